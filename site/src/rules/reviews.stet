@@ -1,0 +1,84 @@
+// What counts as a review. Every figure on the page is built on `Change.counts_for`.
+import ./folder { Folder, root }
+
+// Someone's workload is the number of reviews that they gave in this many days.
+pub const workload_days = 30
+
+// People are known by their first names, which differ within a team.
+pub type Person = Text
+
+pub data File { folder: Folder, name: Text }
+
+// A merged change. Its approvers are as they were recorded, so they may include the author, or
+// name someone twice.
+pub data Change {
+  key number: Int,
+  title: Text,
+  author: Person,
+  approvers: List<Person>,
+  days_ago: Size,
+  files: List<File>,
+}
+
+pub data History { team: List<Person>, changes: List<Change> }
+
+pub fn File.path(self) -> Text { "{@folder.path()}/{@name}" }
+
+pub fn Change.is_reviewed_by(self, person: Str) -> Bool {
+  person != @author and @approvers.has(person)
+}
+
+pub fn Change.touches(self, folder: Folder) -> Bool {
+  @files.any(file => folder.holds(file.folder))
+}
+
+// Whether this change is a review by `person` in `folder`. The answer is yes or no, and not a
+// number, so neither more files nor more approvals can make it count twice.
+pub fn Change.counts_for(self, person: Str, folder: Folder) -> Bool {
+  spec is_below = any file in @files { folder.holds(file.folder) }
+  claim result == (person != @author and @approvers.has(person) and is_below)
+
+  @is_reviewed_by(person) and @touches(folder)
+}
+
+pub fn review_count(changes: [Change], person: Str, folder: Folder) -> Int {
+  changes.count(change => change.counts_for(person, folder))
+}
+
+pub fn recent_count(changes: [Change], person: Str, folder: Folder) -> Int {
+  changes.count(change => change.days_ago < workload_days and change.counts_for(person, folder))
+}
+
+// A workload covers the whole repository, whichever folder is being looked at.
+pub fn workload(changes: [Change], person: Str) -> Int {
+  claim result == changes.count(change => change.days_ago < 30 and change.counts_for(person, root))
+
+  recent_count(changes, person, root)
+}
+
+// A change adds nothing to its own author's counts, whoever approved it.
+pub proof fn own_change_is_no_review(
+  changes: [Change],
+  change: Change,
+  folder: Folder,
+  after: [Change],
+) {
+  require after == changes + [change]
+  claim review_count(after, change.author, folder) == review_count(changes, change.author, folder)
+  claim recent_count(after, change.author, folder) == recent_count(changes, change.author, folder)
+}
+
+// A review adds exactly one to each folder above any of its files, however many more it has there.
+pub proof fn review_counts_once(
+  changes: [Change],
+  change: Change,
+  person: Person,
+  file: File,
+  folder: Folder,
+  after: [Change],
+) {
+  require after == changes + [change]
+  require person != change.author and change.approvers.has(person)
+  require change.files.has(file) and folder.holds(file.folder)
+  claim review_count(after, person, folder) == review_count(changes, person, folder) + 1
+}
