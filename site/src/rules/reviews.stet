@@ -24,6 +24,13 @@ pub data History { team: List<Person>, changes: List<Change> }
 
 pub fn File.path(self) -> Text { "{@folder.path()}/{@name}" }
 
+// Every file that a change has touched, once each, sorted by folder and then by name.
+pub fn History.files(self) -> List<File> {
+  var found = Set<File>()
+  for change in @changes { found.extend(change.files) }
+  found.into_list().sorted_by(file => (file.folder.names[..], file.name[..]))
+}
+
 pub fn Change.is_reviewed_by(self, person: Str) -> Bool {
   person != @author and @approvers.has(person)
 }

@@ -1,0 +1,89 @@
+// Who can review each folder, and how many of them are left when some people are away.
+import ./familiarity { HalfLife, fresh_points, score }
+import ./folder { Folder }
+import ./reviews { History, Person }
+
+// The familiarity that it takes to review a folder, as a number of fresh reviews.
+pub type Bar = Int where 1 <= it <= 8
+
+pub data Scoring { half_life: HalfLife = 90, bar: Bar = 2 }
+
+pub table Level | label: Str {
+  uncovered     | "Uncovered"
+  one           | "One reviewer"
+  two           | "Two reviewers"
+  shared        | "Three or more"
+}
+
+// A folder and the people who know it well enough to review it, with the most familiar first.
+pub data Coverage { key folder: Folder, experts: List<Person> }
+
+pub fn Coverage.new(history: History, folder: Folder, scoring: Scoring) -> Coverage {
+  claim result.folder == folder
+  claim every person in result.experts { history.team.has(person) }
+  claim every person in history.team {
+    result.experts.has(person)
+      == (score(history.changes, person, folder, scoring.half_life) >= scoring.bar * fresh_points)
+  }
+
+  var experts = history.team.filter(person => is_expert(history, person, folder, scoring))
+  experts.sort_by(person => -score(history.changes, person, folder, scoring.half_life))
+  Coverage { folder, experts }
+}
+
+fn is_expert(history: History, person: Str, folder: Folder, scoring: Scoring) -> Bool {
+  score(history.changes, person, folder, scoring.half_life) >= scoring.bar * fresh_points
+}
+
+pub fn Coverage.present(self, away: [Person]) -> List<Person> {
+  @experts.filter(person => not away.has(person))
+}
+
+pub fn Coverage.level(self, away: [Person]) -> Level {
+  spec left = @experts.count(person => not away.has(person))
+  claim (result == :uncovered) == (every person in @experts { away.has(person) })
+  claim (result == :one) == (left == 1) and (result == :two) == (left == 2)
+
+  match @present(away).size {
+    0 => :uncovered
+    1 => :one
+    2 => :two
+    else => :shared
+  }
+}
+
+// The coverage of each folder that has files of its own, in the order of their paths.
+pub fn survey(history: History, scoring: Scoring) -> List<Coverage> {
+  var folders = history.files().map(file => file.folder)
+  folders.dedup()
+  folders.map(folder => Coverage(history, folder, scoring))
+}
+
+pub fn count_at(folders: [Coverage], away: [Person], level: Level) -> Int {
+  folders.count(coverage => coverage.level(away) == level)
+}
+
+// The number of folders that would become uncovered if this person left too.
+pub fn count_held_by(folders: [Coverage], away: [Person], person: Person) -> Int {
+  folders.count(coverage => coverage.present(away) == [person])
+}
+
+// Marking someone else away never makes an uncovered folder look covered.
+pub proof fn absence_never_covers(coverage: Coverage, away: [Person], more_away: [Person]) {
+  require every person in away { more_away.has(person) }
+  claim if coverage.level(away) == :uncovered { coverage.level(more_away) == :uncovered }
+}
+
+// However much of a folder someone wrote and approved, that alone doesn't let them cover it.
+pub proof fn own_changes_make_no_expert(
+  history: History,
+  person: Person,
+  folder: Folder,
+  scoring: Scoring,
+) {
+  require every change in history.changes {
+    if change.approvers.has(person) { change.author == person }
+  }
+
+  claim not Coverage(history, folder, scoring).experts.has(person)
+}

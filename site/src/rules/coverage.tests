@@ -1,0 +1,40 @@
+import ./examples { change, words }
+
+fn small_history() -> History {
+  History {
+    team: words("Ana Ben Cy Dee"),
+    changes: [
+      change("Dee", "Ana Ben Cy", "web/app/a.ts web/app/b.ts"),
+      change("Dee", "Ana Ben Dee", "web/app/a.ts api/auth/c.go"),
+      change("Dee", "Ben Dee", "web/app/a.ts api/auth/c.go"),
+      change("Dee", "Cy", "web/app/a.ts web/ui/d.ts", days_ago: 1),
+    ],
+  }
+}
+
+test "an expert has reached the bar, and the most familiar comes first" {
+  // In web/app, Ben has 3 reviews' worth, Ana has exactly 2, and Cy has just under 2.
+  expect survey(small_history(), Scoring { bar: 2 }) == [
+    Coverage { folder: Folder("api/auth"), experts: ["Ben"] },
+    Coverage { folder: Folder("web/app"), experts: ["Ben", "Ana"] },
+    Coverage { folder: Folder("web/ui"), experts: [] },
+  ]
+}
+
+test "a folder's level falls as its experts leave, and nobody else affects it" {
+  coverage = Coverage(small_history(), Folder("web/app"), Scoring { bar: 1 })
+  expect coverage.level(words("Dee")) == :shared
+  expect coverage.level(words("Ana Ana")) == :two
+  expect coverage.level(words("Cy Ana")) == :one
+  expect coverage.level(words("Ana Ben Cy")) == :uncovered
+}
+
+test "a person holds the folders in which they're the last expert left" {
+  folders = survey(small_history(), Scoring { bar: 2 })
+  expect count_held_by(folders, [], "Ben") == 1
+  expect count_held_by(folders, ["Ana"], "Ben") == 2
+  expect count_held_by(folders, ["Ben"], "Ben") == 0
+  expect count_at(folders, ["Ben"], :uncovered) == 2
+}
+
+expect survey(History { team: [], changes: [] }, Scoring {}).is_empty()
