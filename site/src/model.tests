@@ -1,0 +1,38 @@
+// A slow, plain version of the rules, which the page tests compare the page with. It shares only
+// the types and the invented history with the real code, so keep it from calling the rules.
+import ./rules/reviews { Change, History }
+import ./sample/blueprint
+import ./sample/invent
+
+// The history that a first visit shows.
+pub fn sample() -> History { invent.history(9) }
+
+pub fn paths() -> List<Text> { blueprint.folders.map(entry => entry.0) }
+
+// The path of the whole repository is "".
+pub fn changes_in(history: History, path: Str) -> List<Change> {
+  prefix = if path.is_empty() { "" } else { "{path}/" }
+  history.changes.filter(change => change.files.any(file => file.path().starts_with(prefix)))
+}
+
+pub fn reviews_by(changes: [Change], person: Str) -> List<Change> {
+  changes.filter(change => change.approvers.has(person) and change.author != person)
+}
+
+pub fn points(reviews: [Change], half_life: Int = 90) -> Int {
+  reviews.sum(
+    review => (1000 - 500 * (review.days_ago % half_life) / half_life)
+      >> (review.days_ago / half_life)
+  )
+}
+
+pub fn experts(history: History, path: Str, half_life: Int = 90, bar: Int = 2) -> List<Text> {
+  changes = changes_in(history, path)
+  history.team.filter(
+    person => points(reviews_by(changes, person), half_life: half_life) >= bar * 1000
+  )
+}
+
+pub fn level(experts: [Text], away: [Text]) -> Text {
+  ["uncovered", "one", "two", "shared"][min(3, experts.count(person => not away.has(person)))]
+}

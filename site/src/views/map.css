@@ -1,0 +1,31 @@
+.legend {
+  display: flex;
+  flex-wrap: wrap;
+  gap: 0.375rem 1.25rem;
+  margin: 0;
+  padding: 0;
+  list-style: none;
+}
+
+.legend b {
+  display: inline-block;
+  min-width: 1.875rem;
+  margin-inline-end: 0.125rem;
+  padding-block: 0.125rem;
+  border-radius: 0.375rem;
+  background: var(--fill);
+  color: var(--ink);
+  text-align: center;
+}
+
+.selection { display: flex; flex-wrap: wrap; align-items: baseline; gap: 0.25rem 1rem }
+nav { display: flex; align-items: baseline; font-family: var(--font-mono) }
+nav [aria-current] { color: var(--foreground); font-weight: 700; text-decoration: none }
+
+nav button + button::before {
+  content: "/" / "";
+  display: inline-block;
+  margin-inline: 0.25rem;
+  color: var(--muted-foreground);
+  font-weight: 400;
+}

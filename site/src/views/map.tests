@@ -1,0 +1,35 @@
+import test_tabs { BrowserTab, css, open_tab }
+import ../model
+
+with test_tabs
+
+// Compares every tile's color and names, and the legend, with the model's.
+fn expect_map(tab: BrowserTab, away: [Text], half_life: Int = 90, bar: Int = 2) {
+  history = model.sample()
+  var levels = List<Text>()
+  for path in model.paths() {
+    experts = model.experts(history, path, half_life: half_life, bar: bar)
+    level = model.level(experts, away)
+    tile = ".tile[aria-label='{path}']"
+    expect tab.count(css("{tile}.level-{level}")) == 1
+    expect tab.texts(css("{tile} .experts span")).sorted() == experts.filter(it => not away.has(it))
+    expect tab.texts(css("{tile} s")).sorted() == experts.filter(it => away.has(it))
+    levels.push(level)
+  }
+
+  counts = ["uncovered", "one", "two", "shared"].map(level => "{levels.count(it => it == level)}")
+  expect tab.texts(css(".legend b")) == counts
+}
+
+test "each tile shows who can review its folder" { expect_map(open_tab("/"), []) }
+
+test "a click selects a folder, and a second click or the trail goes back up" {
+  tab = open_tab("/")
+  tab.click("data/reports")
+  expect tab.texts(css(".selection button")) == ["lantern", "data", "reports"]
+  expect tab.texts(css(".selection p")) == ["Freya and Hana can review it."]
+  tab.click(css(".selection button", text: "data"))
+  expect tab.texts(css(".treemap [aria-pressed=true]")) == ["data"]
+  tab.click(css(".heading", text: "data"))
+  expect tab.texts(css(".selection p")) == ["Uncovered inside: 1 of 27 folders."]
+}

@@ -1,0 +1,75 @@
+// The treemap. Its tiles are buttons, so they work by keyboard and their text wraps.
+import ../dashboard
+import ../rules/coverage { Coverage }
+import ../rules/folder { Folder, root }
+import ../rules/treemap { Tile }
+import ./words
+
+// tiles.css makes the map tall at the same width.
+const narrow_screen = "(max-width: 700px)"
+
+pub view Treemap() {
+  var is_narrow = Window.matches_media(narrow_screen)
+  live aspect_ratio = if @is_narrow { 0.4 } else { 1.5 }
+  live layout = treemap.tiles(dashboard.files, root, @aspect_ratio, 1.0)
+
+  task follow_window {
+    loop {
+      await Window.wait_for(["resize"])
+      @is_narrow = Window.matches_media(narrow_screen)
+    }
+  }
+
+  <div class="treemap"><Tiles tiles={@layout}/></div>
+}
+
+view Tiles(tiles: [Tile]) {
+  <div class="tiles">
+    for tile in tiles {
+      <div
+        class="frame"
+        class.selected={tile.folder == dashboard.selected}
+        style.left="{tile.frame.x}%"
+        style.top="{tile.frame.y}%"
+        style.width="{tile.frame.width}%"
+        style.height="{tile.frame.height}%"
+      >
+        if dashboard.folders.first_where(it => it.folder == tile.folder) is some(coverage) {
+          <Leaf coverage={coverage}/>
+        } else {
+          <div class="group">
+            <FolderButton class="heading" folder={tile.folder}/>
+            <Tiles tiles={tile.children}/>
+          </div>
+        }
+      </div>
+    }
+  </div>
+}
+
+view Leaf(coverage: Coverage) {
+  <FolderButton
+    class="tile level-{coverage.level(dashboard.away).name}"
+    folder={coverage.folder}
+    data-tip="{coverage.folder.path()}: {words.verdict(coverage, dashboard.away)}"
+  >
+    <span class="experts">
+      for person in coverage.present(dashboard.away) { <span>{person}</span> }
+      for person in coverage.experts if dashboard.away.has(person) { <s>{person}</s> }
+      if coverage.experts.is_empty() { <i>"nobody"</i> }
+    </span>
+  </FolderButton>
+}
+
+view FolderButton(folder: Folder, children: view(), ...button) {
+  <button
+    class="plain"
+    aria-label={folder.path()}
+    aria-pressed={folder == dashboard.selected}
+    on.click={dashboard.toggle_selected(folder)}
+    ...
+  >
+    <b>{folder.names.last() else ""}</b>
+    children()
+  </button>
+}

@@ -1,0 +1,34 @@
+// Wording that several views share.
+import ../rules/coverage { Coverage }
+import ../rules/folder { Folder, root }
+import ../rules/reviews { Person }
+
+pub fn place(folder: Folder) -> Text {
+  if folder == root { "the whole repository" } else { folder.path() }
+}
+
+pub fn names(people: [Person]) -> Text {
+  if people.size < 2 { return people.join("") }
+  "{people[..people.size - 1].join(", ")} and {people[people.size - 1]}"
+}
+
+// Writes "Ana is" or "Ana and Ben are".
+pub fn names_are(people: [Person]) -> Text {
+  "{names(people)} {if people.size == 1 { "is" } else { "are" }}"
+}
+
+// Answers the question in the page's title.
+pub fn verdict(coverage: Coverage, away: [Person]) -> Text {
+  if coverage.experts.is_empty() { return "Nobody knows it well enough, even with everyone in." }
+  present = coverage.present(away)
+  absent = coverage.experts.filter(person => away.has(person))
+  answer = "{if present.is_empty() { "Nobody" } else { names(present) }} can review it."
+  if absent.is_empty() { answer } else { "{answer} {names_are(absent)} away." }
+}
+
+test "a verdict says who's in and who's away" {
+  coverage = Coverage { folder: root, experts: ["Ana", "Ben", "Cy"] }
+  expect verdict(coverage, ["Dee"]) == "Ana, Ben and Cy can review it."
+  expect verdict(coverage, ["Ben"]) == "Ana and Cy can review it. Ben is away."
+  expect verdict(coverage, coverage.experts) == "Nobody can review it. Ana, Ben and Cy are away."
+}
