@@ -2,6 +2,7 @@
 import random { Rng }
 import ../rules/folder { Folder }
 import ../rules/reviews { Change, File, History, Person }
+import ../rules/season { Schedule, Week }
 import ./blueprint
 
 const team_size = 12
@@ -26,6 +27,18 @@ pub fn history(seed: Int) -> History {
   )
   changes = List.filled_by(change_count, index => invent_change(edit rng, members, areas, index))
   History { team: members.map(member => member.name).sorted(), changes }
+}
+
+// The same team's vacations, of one or two weeks each, which bunch up in the middle of the season.
+pub fn schedule(seed: Int) -> Schedule {
+  var rng = random.new(seed), booked = Schedule {}
+  for member in invent_members(edit rng) {
+    start = rng.below(4) + rng.below(4)
+    length = if rng.chance(0.7) { 2 } else { 1 }
+    for week in Week.all[start..start + length] { booked.mark(member.name, week, true) }
+  }
+
+  booked
 }
 
 fn invent_members(edit rng: Rng) -> List<Member> {

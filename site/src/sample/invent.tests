@@ -30,3 +30,9 @@ test "every folder of the blueprint has a sibling, and no subfolder" {
     expect folders.count(other => other.parent() == folder.parent()) > 1
   }
 }
+
+test "the vacations are those of the same seed's team" {
+  seed = each(1..4)
+  expect Set.of(schedule(seed).absences.map(absence => absence.person))
+    == Set.of(history(seed).team)
+}

@@ -1,0 +1,49 @@
+// Who's away in each week of the vacation season.
+import ./reviews { Person }
+
+// Each week is named by its Monday. The invented history ends as the first one begins.
+pub table Week | month: Str | day: Int {
+  jul_5        | "Jul"      | 5
+  jul_12       | "Jul"      | 12
+  jul_19       | "Jul"      | 19
+  jul_26       | "Jul"      | 26
+  aug_2        | "Aug"      | 2
+  aug_9        | "Aug"      | 9
+  aug_16       | "Aug"      | 16
+  aug_23       | "Aug"      | 23
+}
+
+pub fn Week.label(self) -> Text { "{@month} {@day}" }
+
+pub data Absence { person: Person, week: Week }
+
+pub data Schedule { absences: List<Absence> = [] }
+
+pub fn Schedule.is_away(self, person: Person, week: Week) -> Bool {
+  @absences.has(Absence { person, week })
+}
+
+pub fn Schedule.mark(edit self, person: Person, week: Week, is_away: Bool) {
+  claim @is_away(person, week) == is_away
+  claim every other: Absence {
+    other == Absence { person, week } or @absences.has(other) == (old @absences).has(other)
+  }
+
+  absence = Absence { person, week }
+  @absences.retain(other => other != absence)
+  if is_away { @absences.push(absence) }
+}
+
+pub fn Schedule.away_in(self, week: Week, team: [Person]) -> List<Person> {
+  claim every person in team { result.has(person) == @is_away(person, week) }
+
+  team.filter(person => @is_away(person, week))
+}
+
+test "marking someone twice is undone by unmarking them once, and other weeks stay" {
+  var schedule = Schedule {}
+  for week in [Week.jul_5, :jul_5, :jul_12] { schedule.mark("Ben", week, true) }
+  schedule.mark("Ben", :jul_5, false)
+  expect schedule.away_in(:jul_5, ["Ana", "Ben"]).is_empty()
+  expect schedule.away_in(:jul_12, ["Ana", "Ben"]) == ["Ben"]
+}
