@@ -28,6 +28,8 @@ html, body { background: var(--paper) }
 .masthead hgroup { flex: 1 1 15rem }
 .masthead h1 { font-size: 1.75rem; line-height: 1.1 }
 
+.band { display: grid; grid-template-columns: 24.5rem minmax(0, 1fr); gap: 1rem }
+
 .panel {
   display: flex;
   flex-direction: column;
@@ -50,6 +52,10 @@ html, body { background: var(--paper) }
 .panel > header > hgroup { flex: 1 1 12rem }
 .panel h2 { font-family: var(--font-heading); font-size: 1.3rem }
 .panel hgroup p, .note { color: var(--muted-foreground); font-size: 0.8125rem }
+
+@media (max-width: 1050px) {
+  .band { grid-template-columns: minmax(0, 1fr) }
+}
 
 @media (max-width: 700px) {
   .dashboard { padding: 1rem 0.5rem }

@@ -1,5 +1,6 @@
 import widgets/tooltips { Tooltips }
 import ./views/map { FolderMap }
+import ./views/planner { Planner }
 
 view Page() {
   <main class="dashboard">
@@ -10,7 +11,10 @@ view Page() {
         <p>"Find where review knowledge is thin, before everyone goes on vacation."</p>
       </hgroup>
     </header>
-    <FolderMap/>
+    <div class="band">
+      <Planner/>
+      <FolderMap/>
+    </div>
     <Tooltips/>
   </main>
 }

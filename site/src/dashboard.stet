@@ -1,16 +1,16 @@
 // What's being looked at, and the figures that follow from it.
+import ./plan
 import ./rules/coverage { Coverage, Scoring, survey }
 import ./rules/folder { Folder, root }
-import ./rules/reviews { Person }
 import ./sample/invent
 
 pub var selected = root
 
-pub live history = invent.history(9)
+pub live history = invent.history(plan.seed)
 pub live files = @history.files()
 pub live folders = survey(@history, Scoring {})
 pub live selected_coverage = Coverage(@history, @selected, Scoring {})
-pub live away = List<Person>()
+pub live away = plan.schedule.away_in(plan.week, @history.team)
 
 pub fn select(folder: Folder) { @selected = folder }
 

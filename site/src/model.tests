@@ -4,8 +4,11 @@ import ./rules/reviews { Change, History }
 import ./sample/blueprint
 import ./sample/invent
 
-// The history that a first visit shows.
-pub fn sample() -> History { invent.history(9) }
+// A first visit shows this seed's history, in a week when these people are away.
+pub const seed = 4
+pub const first_away: List<Text> = ["Goran", "Kenji", "Priya", "Rosa", "Zofia"]
+
+pub fn sample() -> History { invent.history(seed) }
 
 pub fn paths() -> List<Text> { blueprint.folders.map(entry => entry.0) }
 

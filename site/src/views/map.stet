@@ -1,5 +1,6 @@
 // The panel round the treemap, with its legend and a line about the selected folder.
 import ../dashboard
+import ../plan
 import ../rules/coverage { Level, count_at }
 import ../rules/folder { root }
 import ../sample/blueprint { repository_name }
@@ -10,7 +11,7 @@ pub view FolderMap() {
   <section class="panel" aria-label="Map of folders">
     <header>
       <hgroup>
-        <h2>"Coverage"</h2>
+        <h2>"Coverage in the week of {plan.week.label()}"</h2>
         <p>"Larger folders have more files. Click one to filter the reviews below."</p>
       </hgroup>
     </header>

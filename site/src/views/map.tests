@@ -21,15 +21,22 @@ fn expect_map(tab: BrowserTab, away: [Text], half_life: Int = 90, bar: Int = 2) 
   expect tab.texts(css(".legend b")) == counts
 }
 
-test "each tile shows who can review its folder" { expect_map(open_tab("/"), []) }
+test "each tile shows who can review its folder, and follows the absences" {
+  tab = open_tab("/")
+  expect_map(tab, model.first_away)
+  tab.click("Week of Jul 5")
+  expect_map(tab, [])
+  tab.click("Idris is away")
+  expect_map(tab, ["Idris"])
+}
 
 test "a click selects a folder, and a second click or the trail goes back up" {
   tab = open_tab("/")
   tab.click("data/reports")
   expect tab.texts(css(".selection button")) == ["lantern", "data", "reports"]
-  expect tab.texts(css(".selection p")) == ["Freya and Hana can review it."]
+  expect tab.texts(css(".selection p")) == ["Nobody can review it. Rosa and Kenji are away."]
   tab.click(css(".selection button", text: "data"))
   expect tab.texts(css(".treemap [aria-pressed=true]")) == ["data"]
   tab.click(css(".heading", text: "data"))
-  expect tab.texts(css(".selection p")) == ["Uncovered inside: 1 of 27 folders."]
+  expect tab.texts(css(".selection p")) == ["Uncovered inside: 6 of 27 folders."]
 }

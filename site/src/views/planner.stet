@@ -1,0 +1,87 @@
+// A calendar of the season, for marking people away and choosing the week to look at.
+import ../dashboard
+import ../plan
+import ../rules/coverage { count_at, count_held_by }
+import ../rules/reviews { Person }
+import ../rules/season { Week }
+
+pub view Planner() {
+  live uncovered = Week.all.map(week => {
+    count_at(dashboard.folders, plan.schedule.away_in(week, dashboard.history.team), :uncovered)
+  })
+
+  live worst = max(1, @uncovered.max() else 0)
+
+  <section class="panel" aria-label="Who's away">
+    <header>
+      <hgroup>
+        <h2>"Who's away"</h2>
+        <p>"Pick a week, and tick whoever is away in it."</p>
+      </hgroup>
+    </header>
+    <table class="planner">
+      <thead>
+        <tr>
+          <td class="note">"Folders uncovered in each week"</td>
+          for index, week in Week.all key index {
+            <WeekHeading week={week} uncovered={@uncovered[index]} worst={@worst}/>
+          }
+        </tr>
+      </thead>
+      <tbody>
+        for person in dashboard.history.team { <PersonRow person={person}/> }
+      </tbody>
+    </table>
+    <p class="note">"A badge counts the folders with only that person left."</p>
+  </section>
+}
+
+view WeekHeading(week: Week, uncovered: Int, worst: Int) {
+  <th scope="col" class.current={week == plan.week}>
+    <button
+      class="plain week"
+      aria-label="Week of {week.label()}"
+      aria-pressed={week == plan.week}
+      data-tip="{uncovered.with_noun("folder", "folders")} uncovered"
+      on.click={plan.show_week(week)}
+    >
+      <b>{uncovered}</b>
+      <span class="bar" style.height="{28 * uncovered / worst}px"></span>
+      <small>{week.month}</small>
+      <span>{week.day}</span>
+    </button>
+  </th>
+}
+
+view PersonRow(person: Person) {
+  live held = count_held_by(dashboard.folders, dashboard.away, person)
+
+  <tr>
+    <th scope="row">
+      <label>
+        <input
+          type="checkbox"
+          aria-label="{person} is away"
+          checked={dashboard.away.has(person)}
+          on.change={plan.mark(person, plan.week, checked)}
+        />
+        {person}
+        if @held > 0 { <span class="held level-one">{@held}</span> }
+      </label>
+    </th>
+
+    // The keyboard can do the same with a week's heading and the checkbox, so Tab skips these.
+    for week in Week.all {
+      is_away = plan.schedule.is_away(person, week)
+      <td class.current={week == plan.week}>
+        <button
+          class="plain slot"
+          tabindex="-1"
+          aria-label="{person} is away in the week of {week.label()}"
+          aria-pressed={is_away}
+          on.click={plan.mark(person, week, not is_away)}
+        ></button>
+      </td>
+    }
+  </tr>
+}
