@@ -29,6 +29,7 @@ html, body { background: var(--paper) }
 .masthead h1 { font-size: 1.75rem; line-height: 1.1 }
 
 .band { display: grid; grid-template-columns: 24.5rem minmax(0, 1fr); gap: 1rem }
+.band.lower { align-items: start }
 
 .panel {
   display: flex;
@@ -52,6 +53,9 @@ html, body { background: var(--paper) }
 .panel > header > hgroup { flex: 1 1 12rem }
 .panel h2 { font-family: var(--font-heading); font-size: 1.3rem }
 .panel hgroup p, .note { color: var(--muted-foreground); font-size: 0.8125rem }
+
+.slider { gap: 0.25rem; font-size: 0.8125rem; font-weight: 400 }
+.slider input { width: 100%; height: 1.25rem; min-height: 0 }
 
 @media (max-width: 1050px) {
   .band { grid-template-columns: minmax(0, 1fr) }

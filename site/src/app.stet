@@ -1,4 +1,5 @@
 import widgets/tooltips { Tooltips }
+import ./views/gaps { Gaps }
 import ./views/map { FolderMap }
 import ./views/planner { Planner }
 
@@ -14,6 +15,9 @@ view Page() {
     <div class="band">
       <Planner/>
       <FolderMap/>
+    </div>
+    <div class="band lower">
+      <Gaps/>
     </div>
     <Tooltips/>
   </main>

@@ -1,16 +1,20 @@
 // What's being looked at, and the figures that follow from it.
 import ./plan
-import ./rules/coverage { Coverage, Scoring, survey }
+import ./rules/coverage { Coverage, survey }
 import ./rules/folder { Folder, root }
+import ./rules/learners { Limits, find_gaps }
 import ./sample/invent
 
 pub var selected = root
 
 pub live history = invent.history(plan.seed)
 pub live files = @history.files()
-pub live folders = survey(@history, Scoring {})
-pub live selected_coverage = Coverage(@history, @selected, Scoring {})
+pub live folders = survey(@history, plan.scoring)
+pub live selected_coverage = Coverage(@history, @selected, plan.scoring)
 pub live away = plan.schedule.away_in(plan.week, @history.team)
+
+live limits = Limits { away: @away, max_workload: plan.max_workload }
+pub live gaps = find_gaps(@history, @folders, @limits, plan.scoring.half_life)
 
 pub fn select(folder: Folder) { @selected = folder }
 

@@ -39,3 +39,7 @@ pub fn experts(history: History, path: Str, half_life: Int = 90, bar: Int = 2) -
 pub fn level(experts: [Text], away: [Text]) -> Text {
   ["uncovered", "one", "two", "shared"][min(3, experts.count(person => not away.has(person)))]
 }
+
+pub fn workload(history: History, person: Str) -> Int {
+  reviews_by(history.changes, person).count(review => review.days_ago <= 29)
+}

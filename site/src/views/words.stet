@@ -1,6 +1,7 @@
 // Wording that several views share.
 import ../rules/coverage { Coverage }
 import ../rules/folder { Folder, root }
+import ../rules/learners { Gap }
 import ../rules/reviews { Person }
 
 pub fn place(folder: Folder) -> Text {
@@ -13,7 +14,7 @@ pub fn names(people: [Person]) -> Text {
 }
 
 // Writes "Ana is" or "Ana and Ben are".
-pub fn names_are(people: [Person]) -> Text {
+fn names_are(people: [Person]) -> Text {
   "{names(people)} {if people.size == 1 { "is" } else { "are" }}"
 }
 
@@ -24,6 +25,10 @@ pub fn verdict(coverage: Coverage, away: [Person]) -> Text {
   absent = coverage.experts.filter(person => away.has(person))
   answer = "{if present.is_empty() { "Nobody" } else { names(present) }} can review it."
   if absent.is_empty() { answer } else { "{answer} {names_are(absent)} away." }
+}
+
+pub fn cause(gap: Gap) -> Text {
+  if gap.experts.is_empty() { "Nobody knows it" } else { "{names_are(gap.experts)} away" }
 }
 
 test "a verdict says who's in and who's away" {

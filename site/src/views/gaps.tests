@@ -1,0 +1,81 @@
+import test_tabs { BrowserTab, css, open_tab }
+import ../model
+import ../rules/reviews { History }
+
+with test_tabs
+
+// Compares the list with the model's, and checks each card.
+fn expect_gaps(tab: BrowserTab, away: [Text], limit: Int) {
+  history = model.sample()
+  uncovered =
+    model.paths().filter(path => model.level(model.experts(history, path), away) == "uncovered")
+  expect tab.texts(css(".gaps .link")) == uncovered
+
+  free =
+    history.team.filter(person => not away.has(person) and model.workload(history, person) <= limit)
+  for index, path in uncovered {
+    expect_card(tab, ".gaps li:nth-child({index + 1})", history, path, free)
+  }
+}
+
+fn expect_card(tab: BrowserTab, card: Str, history: History, path: Str, free: [Text]) {
+  (parent, _) = path.cut_last('/')
+  nearby = model.changes_in(history, parent)
+  allowed = free.filter(person => not model.reviews_by(nearby, person).is_empty())
+  if allowed.is_empty() {
+    expect tab.count(css("{card} .no-learner")) == 1
+    return
+  }
+
+  learner = tab.texts(css("{card} .learner b")).join("")
+  expect allowed.has(learner)
+
+  count = model.reviews_by(nearby, learner).size.with_noun("review", "reviews")
+  points = model.points(model.reviews_by(model.changes_in(history, path), learner))
+  expect tab.texts(css("{card} small")) == [
+    "{count} in {parent} · workload {model.workload(history, learner)}",
+    "{points / 1000}.{points / 100 % 10} of 2",
+  ]
+}
+
+test "every uncovered folder is listed, with a learner who's in and within the limit" {
+  tab = open_tab("/")
+  expect_gaps(tab, model.first_away, 15)
+  for limit in [40, 7, 4, 3] {
+    tab.type("Workload limit", "{limit}")
+    expect_gaps(tab, model.first_away, limit)
+  }
+}
+
+test "a learner who's marked away is replaced" {
+  tab = open_tab("/")
+  learner = tab.texts(css(".learner b"))[0]
+  tab.click("{learner} is away")
+  expect_gaps(tab, model.first_away + [learner], 15)
+}
+
+test "selecting a folder changes neither the list nor anyone's workload" {
+  tab = open_tab("/")
+  tab.click("Select mobile/ios")
+  expect tab.attribute(css(".tile[aria-pressed=true]"), "aria-label") == "mobile/ios"
+  expect_gaps(tab, model.first_away, 15)
+}
+
+test "a card says why its folder is uncovered, and why it has no learner" {
+  tab = open_tab("/")
+  expect tab.texts(css(".cause"))[..3]
+    == ["Rosa and Kenji are away", "Kenji is away", "Nobody knows it"]
+  tab.type("Workload limit", "0")
+  expect tab.texts(css(".no-learner")).last()
+    == "No learner. A workload limit of 4 would allow Dalia."
+  tab.type("Workload limit", "4")
+  expect tab.texts(css(".gaps li:last-child .learner b")) == ["Dalia"]
+
+  for person in model.sample().team {
+    if not model.first_away.has(person) { tab.click("{person} is away") }
+  }
+
+  expect tab.count(
+    css(".no-learner", text: "No learner. Everyone who reviews nearby code is away.")
+  ) == 27
+}
