@@ -30,6 +30,8 @@ html, body { background: var(--paper) }
 
 .band { display: grid; grid-template-columns: 24.5rem minmax(0, 1fr); gap: 1rem }
 .band.lower { align-items: start }
+.details { display: flex; flex-wrap: wrap; gap: 1rem }
+.details > * { flex: 1 1 28rem }
 
 .panel {
   display: flex;
@@ -53,6 +55,8 @@ html, body { background: var(--paper) }
 .panel > header > hgroup { flex: 1 1 12rem }
 .panel h2 { font-family: var(--font-heading); font-size: 1.3rem }
 .panel hgroup p, .note { color: var(--muted-foreground); font-size: 0.8125rem }
+
+.panel hgroup p b { color: var(--primary-text) }
 
 .slider { gap: 0.25rem; font-size: 0.8125rem; font-weight: 400 }
 .slider input { width: 100%; height: 1.25rem; min-height: 0 }

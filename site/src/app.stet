@@ -2,6 +2,7 @@ import widgets/tooltips { Tooltips }
 import ./views/gaps { Gaps }
 import ./views/map { FolderMap }
 import ./views/planner { Planner }
+import ./views/reviewers { Reviewers }
 
 view Page() {
   <main class="dashboard">
@@ -18,6 +19,9 @@ view Page() {
     </div>
     <div class="band lower">
       <Gaps/>
+      <div class="details">
+        <Reviewers/>
+      </div>
     </div>
     <Tooltips/>
   </main>

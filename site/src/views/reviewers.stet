@@ -1,0 +1,73 @@
+// The table of reviewer loads for the selected folder.
+import extra/data_table { column }
+import ../dashboard
+import ../plan
+import ../rules/familiarity { fresh_points, in_reviews }
+import ../rules/loads { Load, loads_in }
+import ../rules/reviews { workload_days }
+import ./words
+
+const columns = [
+  column("person", "Reviewer"),
+  column("familiarity", "Familiarity"),
+  column("reviews", "Year"),
+  column("recent", "{workload_days} days"),
+  column("workload", "Workload"),
+]
+
+pub view Reviewers() {
+  live rows = loads_in(dashboard.history, dashboard.selected, plan.scoring.half_life)
+  live table = data_table.table(@rows, load => load.person, columns, default_sort: "-familiarity")
+  live scale =
+    max(@rows.map(load => load.familiarity).max() else 0, plan.scoring.bar * fresh_points)
+
+  <section class="panel loads" aria-label="Reviewer loads">
+    <hgroup>
+      <h2>"Reviewer loads"</h2>
+      <p>"Reviews given in " <b>{words.place(dashboard.selected)}</b></p>
+    </hgroup>
+    <data_table.Table
+      table={@table}
+      label="Reviewers"
+      empty="Nobody has reviewed this folder."
+      cards={false}
+    >
+      view cell(load, field) {
+        match field {
+          "person" => <Name load={load}/>
+          "familiarity" => <Familiarity load={load} scale={@scale}/>
+          "workload" => <Workload load={load}/>
+          else => "{@table.cell_text(load, field)}"
+        }
+      }
+    </data_table.Table>
+    <p class="note">
+      "Whoever reaches the line can review here. "
+      "Workload is {workload_days} days of reviews in all folders."
+    </p>
+  </section>
+}
+
+view Name(load: Load) {
+  <span class="name">{load.person}</span>
+  if dashboard.away.has(load.person) { " " <span class="badge">"away"</span> }
+}
+
+view Familiarity(load: Load, scale: Int) {
+  <span class="familiarity">
+    <span class="track">
+      <span
+        class="fill"
+        class.expert={dashboard.selected_coverage.experts.has(load.person)}
+        style.width="{100 * load.familiarity / scale}%"
+      ></span>
+      <span class="line" style.left="{100 * plan.scoring.bar * fresh_points / scale}%"></span>
+    </span>
+    {in_reviews(load.familiarity)}
+  </span>
+}
+
+view Workload(load: Load) {
+  if load.workload > plan.max_workload { <span class="badge warning">"over"</span> " " }
+  {load.workload}
+}
