@@ -1,6 +1,7 @@
 import widgets/tooltips { Tooltips }
 import ./views/gaps { Gaps }
 import ./views/map { FolderMap }
+import ./views/pair_grid { PairGrid }
 import ./views/planner { Planner }
 import ./views/reviewers { Reviewers }
 
@@ -21,6 +22,7 @@ view Page() {
       <Gaps/>
       <div class="details">
         <Reviewers/>
+        <PairGrid/>
       </div>
     </div>
     <Tooltips/>
