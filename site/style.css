@@ -34,6 +34,7 @@ html, body { background: var(--paper) }
 .details > * { flex: 1 1 28rem }
 
 .panel {
+  --background: var(--card);
   display: flex;
   flex-direction: column;
   gap: 0.75rem;

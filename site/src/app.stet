@@ -1,4 +1,6 @@
 import widgets/tooltips { Tooltips }
+import ./dashboard
+import ./views/changes { Changes }
 import ./views/gaps { Gaps }
 import ./views/map { FolderMap }
 import ./views/pair_grid { PairGrid }
@@ -23,6 +25,9 @@ view Page() {
       <div class="details">
         <Reviewers/>
         <PairGrid/>
+
+        // The key takes the list back to its first page when another folder is selected.
+        <Changes key={dashboard.selected.path()} folder={dashboard.selected}/>
       </div>
     </div>
     <Tooltips/>

@@ -1,0 +1,91 @@
+// The changes behind the selected folder's figures, so that anyone can check them.
+import fields
+import extra/data_table { Query, column }
+import ../dashboard
+import ../rules/folder { Folder }
+import ../rules/reviews { Change }
+import ./words
+
+data Row {
+  number: Int,
+  title: Text,
+  author: Text,
+  reviewers: Text,
+  is_self_approved: Bool,
+  file_count: Int,
+  paths: Text,
+  days_ago: Int,
+}
+
+pub Row is fields.Fields
+
+const columns = [
+  column("title", "Change"),
+  column("author", "Author"),
+  column("reviewers", "Reviewed by"),
+  column("file_count", "Files here"),
+  column("days_ago", "Days ago"),
+]
+
+fn Row.new(change: Change, folder: Folder) -> Row {
+  files = change.files.filter(file => folder.holds(file.folder))
+  Row {
+    number: change.number,
+    title: change.title,
+    author: change.author,
+    reviewers: words.names(change.approvers.filter(person => change.is_reviewed_by(person))),
+    is_self_approved: change.approvers.has(change.author),
+    file_count: files.size,
+    paths: files.map(file => file.path()).join(", "),
+    days_ago: change.days_ago,
+  }
+}
+
+pub view Changes(folder: Folder) {
+  var query = Query { page_size: 10 }
+  live rows = dashboard.history.changes.filter_map(change => if change.touches(folder) {
+    some(Row(change, folder))
+  } else {
+    none
+  })
+
+  live table = data_table.table(
+    @rows,
+    row => "{row.number}",
+    columns,
+    @query,
+    default_sort: "days_ago",
+    on.query: @query = value,
+  )
+
+  <section class="panel changes" aria-label="Changes">
+    <hgroup>
+      <h2>"The changes behind the numbers"</h2>
+      <p>
+        "{@rows.size.with_noun("change", "changes")} in "
+        <b>{words.place(folder)}</b>
+        ". Each counts once for a reviewer, however many files it touched."
+      </p>
+    </hgroup>
+    <data_table.Table table={@table} label="Merged changes">
+      view cell(row, field) {
+        match field {
+          "title" => <span>"{row.title} " <small class="muted">"#{row.number}"</small></span>
+          "reviewers" => <Approvals row={row}/>
+          "file_count" => <span class="files" tabindex="0" data-tip="{row.paths}">
+            {row.file_count}
+          </span>
+          else => "{@table.cell_text(row, field)}"
+        }
+      }
+    </data_table.Table>
+    <data_table.Footer table={@table}/>
+  </section>
+}
+
+view Approvals(row: Row) {
+  <span>
+    "{row.reviewers} "
+    if row.is_self_approved { <span class="badge">"own approval ignored"</span> }
+  </span>
+}
