@@ -6,6 +6,7 @@ import ./views/map { FolderMap }
 import ./views/pair_grid { PairGrid }
 import ./views/planner { Planner }
 import ./views/reviewers { Reviewers }
+import ./views/scoring { ScoringButton }
 
 view Page() {
   <main class="dashboard">
@@ -15,6 +16,9 @@ view Page() {
         <h1>"Who Can Review This"</h1>
         <p>"Find where review knowledge is thin, before everyone goes on vacation."</p>
       </hgroup>
+      <div class="row">
+        <ScoringButton/>
+      </div>
     </header>
     <div class="band">
       <Planner/>

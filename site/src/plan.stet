@@ -1,7 +1,8 @@
 // The maintainer's choices, which are saved in the browser.
 import json { Json }
 import storage
-import ./rules/coverage { Scoring }
+import ./rules/coverage { Bar, Scoring }
+import ./rules/familiarity { HalfLife }
 import ./rules/reviews { Person }
 import ./rules/season { Schedule, Week }
 import ./sample/invent
@@ -40,3 +41,7 @@ pub fn mark(person: Person, during: Week, is_away: Bool) {
 }
 
 pub fn set_max_workload(limit: WorkloadLimit) { @saved.change(plan => plan.max_workload = limit) }
+
+pub fn set_half_life(days: HalfLife) { @saved.change(plan => plan.scoring.half_life = days) }
+
+pub fn set_bar(bar: Bar) { @saved.change(plan => plan.scoring.bar = bar) }

@@ -79,3 +79,13 @@ test "a card says why its folder is uncovered, and why it has no learner" {
     css(".no-learner", text: "No learner. Everyone who reviews nearby code is away.")
   ) == 27
 }
+
+test "a week with nothing uncovered says so" {
+  tab = open_tab("/")
+  tab.click("Week of Jul 5")
+  expect not tab.is_visible("Every folder has a reviewer that week.")
+  tab.click("Scoring")
+  tab.type("Familiarity needed", "1")
+  expect tab.is_visible("Every folder has a reviewer that week.")
+  expect tab.count(css(".gaps li")) == 0
+}

@@ -40,3 +40,14 @@ test "a click selects a folder, and a second click or the trail goes back up" {
   tab.click(css(".heading", text: "data"))
   expect tab.texts(css(".selection p")) == ["Uncovered inside: 6 of 27 folders."]
 }
+
+test "the map follows the scoring, which is kept after a reload" {
+  tab = open_tab("/")
+  tab.click("Scoring")
+  tab.type("Half-life", "180")
+  expect tab.attribute(css(".fade rect[x='180']"), "height") == "50"
+  expect_map(tab, model.first_away, half_life: 180)
+  tab.type("Familiarity needed", "5")
+  tab.reload()
+  expect_map(tab, model.first_away, half_life: 180, bar: 5)
+}
