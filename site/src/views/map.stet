@@ -4,6 +4,7 @@ import ../plan
 import ../rules/coverage { Level, count_at }
 import ../rules/folder { root }
 import ../sample/blueprint { repository_name }
+import ./finder { FileFinder }
 import ./tiles { Treemap }
 import ./words
 
@@ -14,6 +15,7 @@ pub view FolderMap() {
         <h2>"Coverage in the week of {plan.week.label()}"</h2>
         <p>"Larger folders have more files. Click one to filter the reviews below."</p>
       </hgroup>
+      <FileFinder/>
     </header>
     <Legend/>
     <Treemap/>

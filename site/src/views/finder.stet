@@ -1,0 +1,42 @@
+// Finds a file by part of its path, and selects its folder.
+import text_search
+import widgets/combobox { Combobox }
+import ../dashboard
+import ../rules/reviews { File }
+import ./words
+
+const max_matches = 8
+
+pub view FileFinder() {
+  var typed = ""
+  live matches = dashboard.files.filter(file => text_search.contains(file.path(), @typed.trim()))
+
+  fn pick(file: File) {
+    dashboard.select(file.folder)
+    @typed = ""
+  }
+
+  <div class="finder">
+    <Combobox
+      aria-label="Find a file"
+      placeholder="Who can review… (try tax.go)"
+      mode={:auto_highlight}
+      no_options="No file has that in its path."
+      text={@typed}
+      options={@matches.first_items(max_matches)}
+      on.input={@typed = value}
+      on.pick={pick(value)}
+    >
+      view row(file) { <Match file={file}/> }
+    </Combobox>
+  </div>
+}
+
+view Match(file: File) {
+  <span class="match">
+    {file.path()}
+    if dashboard.folders.first_where(it => it.folder == file.folder) is some(coverage) {
+      <small class="muted">{words.verdict(coverage, dashboard.away)}</small>
+    }
+  </span>
+}
