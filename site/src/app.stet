@@ -1,5 +1,8 @@
+import icons { Icon }
+import widgets/toasts { ToastList }
 import widgets/tooltips { Tooltips }
 import ./dashboard
+import ./plan
 import ./views/changes { Changes }
 import ./views/gaps { Gaps }
 import ./views/map { FolderMap }
@@ -18,6 +21,9 @@ view Page() {
       </hgroup>
       <div class="row">
         <ScoringButton/>
+        <button on.click={plan.invent_team()}>
+          <Icon name={icons.dices}/>"Invent another team"
+        </button>
       </div>
     </header>
     <div class="band">
@@ -34,6 +40,10 @@ view Page() {
         <Changes key={dashboard.selected.path()} folder={dashboard.selected}/>
       </div>
     </div>
+    <p class="note">
+      "The people, the repository and the reviews are all invented. Your choices stay in this browser."
+    </p>
     <Tooltips/>
+    <ToastList/>
   </main>
 }

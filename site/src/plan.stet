@@ -1,6 +1,7 @@
 // The maintainer's choices, which are saved in the browser.
 import json { Json }
 import storage
+import widgets/toasts
 import ./rules/coverage { Bar, Scoring }
 import ./rules/familiarity { HalfLife }
 import ./rules/reviews { Person }
@@ -22,7 +23,11 @@ data Plan {
 
 Plan is Json
 
-live saved = storage.slot("plan", Plan { seed: first_seed, schedule: invent.schedule(first_seed) })
+live saved = storage.slot(
+  "plan",
+  Plan { seed: first_seed, schedule: invent.schedule(first_seed) },
+  on.outside_change: start_over.stop(),
+)
 
 pub live seed = @saved.value.seed
 pub live schedule = @saved.value.schedule
@@ -34,6 +39,7 @@ pub fn show_week(chosen: Week) { @saved.change(plan => plan.week = chosen) }
 
 // This also turns to that week, so that the map shows what the change did.
 pub fn mark(person: Person, during: Week, is_away: Bool) {
+  start_over.stop()
   @saved.change(plan => {
     plan.schedule.mark(person, during, is_away)
     plan.week = during
@@ -45,3 +51,26 @@ pub fn set_max_workload(limit: WorkloadLimit) { @saved.change(plan => plan.max_w
 pub fn set_half_life(days: HalfLife) { @saved.change(plan => plan.scoring.half_life = days) }
 
 pub fn set_bar(bar: Bar) { @saved.change(plan => plan.scoring.bar = bar) }
+
+pub fn clear_schedule() { start_over(@seed, Schedule {}, "Everyone is in all season.") }
+
+pub fn invent_team() {
+  start_over(@seed + 1, invent.schedule(@seed + 1), "Here's another team.")
+}
+
+// Replaces the schedule, and offers to put it back. The offer is withdrawn once the new schedule
+// has been edited, here or in another tab, since Undo would then erase that work.
+action start_over(new_seed: Int, new_schedule: Schedule, message: Text) {
+  restart if running
+
+  (earlier_seed, earlier_schedule) = (@seed, copy @schedule)
+  set_schedule(new_seed, new_schedule)
+  if await toasts.show_with_button(message, "Undo") { set_schedule(earlier_seed, earlier_schedule) }
+}
+
+fn set_schedule(team_seed: Int, absences: Schedule) {
+  @saved.change(plan => {
+    plan.seed = team_seed
+    plan.schedule = absences
+  })
+}

@@ -18,6 +18,13 @@ pub view Planner() {
         <h2>"Who's away"</h2>
         <p>"Pick a week, and tick whoever is away in it."</p>
       </hgroup>
+      <button
+        class="small"
+        disabled={plan.schedule.absences.is_empty()}
+        on.click={plan.clear_schedule()}
+      >
+        "Clear all"
+      </button>
     </header>
     <table class="planner">
       <thead>
