@@ -3,9 +3,11 @@ import ./plan
 import ./rules/coverage { Coverage, survey }
 import ./rules/folder { Folder, root }
 import ./rules/learners { Limits, find_gaps }
+import ./rules/reviews { Person }
 import ./sample/invent
 
 pub var selected = root
+var pointed_at: Person? = none
 
 pub live history = invent.history(plan.seed)
 pub live files = @history.files()
@@ -15,6 +17,12 @@ pub live away = plan.schedule.away_in(plan.week, @history.team)
 
 live limits = Limits { away: @away, max_workload: plan.max_workload }
 pub live gaps = find_gaps(@history, @folders, @limits, plan.scoring.half_life)
+
+// The map picks out the folders of the person whose name the pointer is on. If the team is replaced
+// meanwhile, that name never hears the pointer leave.
+pub live spotlight = @history.team.first_where(person => @pointed_at == person)
+
+pub fn point_at(person: Person?) { @pointed_at = person }
 
 pub fn select(folder: Folder) { @selected = folder }
 

@@ -1,3 +1,6 @@
+.key { display: flex; flex-wrap: wrap; align-items: center; justify-content: space-between; gap: 0.5rem }
+.key .note { display: flex; gap: 1rem }
+
 .legend {
   display: flex;
   flex-wrap: wrap;

@@ -1,4 +1,5 @@
 // The panel round the treemap, with its legend and a line about the selected folder.
+import icons { Icon }
 import ../dashboard
 import ../plan
 import ../rules/coverage { Level, count_at }
@@ -17,7 +18,12 @@ pub view FolderMap() {
       </hgroup>
       <FileFinder/>
     </header>
-    <Legend/>
+    <div class="key">
+      <Legend/>
+      <p class="note">
+        <s>"Away"</s><span><Icon name={icons.graduation_cap}/>" Suggested learner"</span>
+      </p>
+    </div>
     <Treemap/>
     <Selection/>
   </section>

@@ -51,3 +51,33 @@ test "the map follows the scoring, which is kept after a reload" {
   tab.reload()
   expect_map(tab, model.first_away, half_life: 180, bar: 5)
 }
+
+test "pointing at a name picks out that person's folders, until the pointer leaves" {
+  tab = open_tab("/")
+  tab.hover(css(".planner label", showing: "Rosa"))
+  history = model.sample()
+  for path in model.paths() {
+    is_faded = tab.count(css(".faded[aria-label='{path}']")) == 1
+    expect is_faded != model.experts(history, path).has("Rosa")
+  }
+
+  tab.hover(css("h1"))
+  expect tab.count(css(".faded")) == 0
+}
+
+test "an uncovered tile names the same learner as the list" {
+  tab = open_tab("/")
+  learners = tab.texts(css(".learner b"))
+  expect tab.count(css(".suggested")) == 6
+  for index, path in tab.texts(css(".gaps .link")) {
+    expect tab.texts(css("[aria-label='{path}'] .suggested")) == [learners[index]]
+  }
+}
+
+test "the map isn't left faded when the name under the pointer goes" {
+  tab = open_tab("/")
+  tab.hover(css(".planner label", showing: "Kenji"))
+  tab.press_in("Invent another team", "enter")
+  expect not tab.is_visible("Kenji is away")
+  expect tab.count(css(".faded")) < 27
+}

@@ -39,7 +39,9 @@ pub view Planner() {
         for person in dashboard.history.team { <PersonRow person={person}/> }
       </tbody>
     </table>
-    <p class="note">"A badge counts the folders with only that person left."</p>
+    <p class="note">
+      "A badge counts the folders with only that person left. Point at a name to see the folders that they know."
+    </p>
   </section>
 }
 
@@ -65,7 +67,10 @@ view PersonRow(person: Person) {
 
   <tr>
     <th scope="row">
-      <label>
+      <label
+        on.pointerenter={dashboard.point_at(person)}
+        on.pointerleave={dashboard.point_at(none)}
+      >
         <input
           type="checkbox"
           aria-label="{person} is away"

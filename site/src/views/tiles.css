@@ -45,6 +45,22 @@
 }
 
 .experts { display: flex; flex-wrap: wrap; column-gap: 0.45em; font-size: 0.75rem }
+
+.suggested {
+  display: flex;
+  align-items: center;
+  align-self: start;
+  gap: 0.25rem;
+  margin-top: auto;
+  padding: 0.0625rem 0.4rem;
+  border-radius: 1rem;
+  background: #fff;
+  color: #8f1b30;
+  font-size: 0.75rem;
+  font-weight: 600;
+}
+
+.faded { opacity: 0.3 }
 .selected { z-index: 1 }
 .selected > * { outline: 3px solid var(--primary-text); outline-offset: 0 }
 

@@ -1,4 +1,5 @@
 // The treemap. Its tiles are buttons, so they work by keyboard and their text wraps.
+import icons { Icon }
 import ../dashboard
 import ../rules/coverage { Coverage }
 import ../rules/folder { Folder, root }
@@ -48,8 +49,11 @@ view Tiles(tiles: [Tile]) {
 }
 
 view Leaf(coverage: Coverage) {
+  live learner = dashboard.gaps.first_where(gap => gap.folder == coverage.folder)?.learner
+
   <FolderButton
     class="tile level-{coverage.level(dashboard.away).name}"
+    class.faded={dashboard.spotlight is some(person) and not coverage.experts.has(person)}
     folder={coverage.folder}
     data-tip="{coverage.folder.path()}: {words.verdict(coverage, dashboard.away)}"
   >
@@ -58,6 +62,9 @@ view Leaf(coverage: Coverage) {
       for person in coverage.experts if dashboard.away.has(person) { <s>{person}</s> }
       if coverage.experts.is_empty() { <i>"nobody"</i> }
     </span>
+    if @learner is some(person) {
+      <span class="suggested"><Icon name={icons.graduation_cap}/>{person}</span>
+    }
   </FolderButton>
 }
 
