@@ -1,6 +1,7 @@
 // The folders left uncovered, each with a suggested learner.
 import avatar { Avatar }
 import icons { Icon }
+import widgets/toasts
 import ../dashboard
 import ../plan
 import ../rules/familiarity { fresh_points, in_reviews, score }
@@ -9,6 +10,16 @@ import ../rules/learners { Gap, neighbors }
 import ../rules/reviews { Person, review_count, workload, workload_days }
 import ./words
 
+action copy_checklist() {
+  skip if running
+
+  if await Clipboard.write(words.checklist(dashboard.gaps, plan.week)) {
+    toasts.show("Copied as a checklist.", kind: :success)
+  } else {
+    toasts.show("This browser wouldn't copy the list.", kind: :error)
+  }
+}
+
 pub view Gaps() {
   <section class="panel" aria-label="Uncovered folders">
     <header>
@@ -16,6 +27,9 @@ pub view Gaps() {
         <h2>"Left uncovered"</h2>
         <p>"Who could learn each, before {plan.week.label()}."</p>
       </hgroup>
+      <button class="small" disabled={dashboard.gaps.is_empty()} on.click={copy_checklist()}>
+        "Copy list"
+      </button>
     </header>
     <WorkloadLimit/>
     if dashboard.gaps.is_empty() {

@@ -89,3 +89,11 @@ test "a week with nothing uncovered says so" {
   expect tab.is_visible("Every folder has a reviewer that week.")
   expect tab.count(css(".gaps li")) == 0
 }
+
+test "the week's list is copied as a checklist" {
+  tab = open_tab("/")
+  tab.click("Week of Jul 5")
+  tab.click("Copy list")
+  expect tab.copied()
+    == "Uncovered in the week of Jul 5:\n- [ ] `mobile/ios`: Nobody knows it. Learner: Oskar."
+}

@@ -3,6 +3,7 @@ import ../rules/coverage { Coverage }
 import ../rules/folder { Folder, root }
 import ../rules/learners { Gap }
 import ../rules/reviews { Person }
+import ../rules/season { Week }
 
 pub fn place(folder: Folder) -> Text {
   if folder == root { "the whole repository" } else { folder.path() }
@@ -29,6 +30,14 @@ pub fn verdict(coverage: Coverage, away: [Person]) -> Text {
 
 pub fn cause(gap: Gap) -> Text {
   if gap.experts.is_empty() { "Nobody knows it" } else { "{names_are(gap.experts)} away" }
+}
+
+// A checklist in Markdown, to paste into an issue or a chat.
+pub fn checklist(gaps: [Gap], week: Week) -> Text {
+  lines = gaps.map(
+    gap => "- [ ] `{gap.folder.path()}`: {cause(gap)}. Learner: {gap.learner else "none free"}."
+  )
+  "Uncovered in the week of {week.label()}:\n{lines.join("\n")}"
 }
 
 test "a verdict says who's in and who's away" {
