@@ -31,10 +31,9 @@ html, body { background: var(--paper) }
 .band { display: grid; grid-template-columns: 24.5rem minmax(0, 1fr); gap: 1rem }
 .band.lower { align-items: start }
 .details { display: flex; flex-wrap: wrap; gap: 1rem }
-.details > * { flex: 1 1 28rem }
+.details > * { flex: 1 1 25rem }
 
 .panel {
-  --background: var(--card);
   display: flex;
   flex-direction: column;
   gap: 0.75rem;
@@ -54,6 +53,7 @@ html, body { background: var(--paper) }
 }
 
 .panel > header > hgroup { flex: 1 1 12rem }
+.panel :is(table, tr) { --row-background: var(--card) }
 .panel h2 { font-family: var(--font-heading); font-size: 1.3rem }
 .panel hgroup p, .note { color: var(--muted-foreground); font-size: 0.8125rem }
 

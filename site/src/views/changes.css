@@ -1,2 +1,7 @@
 section.changes { flex-basis: 100% }
-.files { padding-inline-start: 1rem; text-decoration: underline dotted; cursor: help }
+.files { text-decoration: underline dotted; cursor: help }
+
+@media (min-width: 701px) {
+  .changes :global(td) { height: 2.125rem; padding-block: 0; vertical-align: middle }
+  .files { padding-inline-start: 1rem }
+}

@@ -1,5 +1,5 @@
-.finder { flex: 0 1 19rem }
-.match { display: grid }
+.finder { display: grid; flex: 0 1 19rem }
+.match { display: grid; padding-block: 0.25rem }
 
 @media (max-width: 700px) {
   .finder { flex-grow: 1 }

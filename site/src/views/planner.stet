@@ -16,7 +16,7 @@ pub view Planner() {
     <header>
       <hgroup>
         <h2>"Who's away"</h2>
-        <p>"Pick a week, and tick whoever is away in it."</p>
+        <p>"Pick a week, and tick who's away."</p>
       </hgroup>
       <button
         class="small"

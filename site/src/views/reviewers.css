@@ -1,8 +1,13 @@
-.loads :global(:is(td, th)) { height: 2rem; padding: 0 0.375rem }
+.loads :global(:is(td, th)) { height: 2rem; padding: 0 0.25rem; vertical-align: middle }
+
+/* Keeping room for every column's sort arrow would push the last column out of the panel. */
+.loads :global(th:not([aria-sort$="ending"]) svg) { display: none }
+
+.badge { padding-inline: 0.25rem; font-size: 0.6875rem }
 
 .familiarity {
   display: grid;
-  grid-template-columns: minmax(3.5rem, 1fr) 2.25rem;
+  grid-template-columns: minmax(2rem, 1fr) 2.6rem;
   align-items: center;
 }
 

@@ -1,4 +1,4 @@
-.treemap { display: flex; flex: 1; min-height: 33rem; margin: -2px }
+.treemap { display: flex; flex: 1; min-height: 34rem; margin: -2px }
 .tiles { position: relative; flex: 1 }
 .frame { position: absolute; display: flex; padding: 2px }
 
@@ -17,6 +17,7 @@
 .heading b::after { content: "/"; opacity: 0.5 }
 
 .tile {
+  position: relative;
   container-type: size;
   display: flex;
   flex: 1;
@@ -69,7 +70,11 @@
   .experts { font-size: 0.6875rem; line-height: 1.15 }
 }
 
+@container (width > 5.5rem) and (height < 3.5rem) {
+  .suggested { position: absolute; inset: 0.1875rem 0.25rem auto auto }
+}
+
 @media (max-width: 700px) {
-  .treemap { min-height: 58rem }
+  .treemap { min-height: 68rem }
   .tile { padding: 0.25rem 0.375rem }
 }

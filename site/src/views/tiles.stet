@@ -11,7 +11,9 @@ const narrow_screen = "(max-width: 700px)"
 
 pub view Treemap() {
   var is_narrow = Window.matches_media(narrow_screen)
-  live aspect_ratio = if @is_narrow { 0.4 } else { 1.5 }
+
+  // The map is usually drawn wider than this, which stretches the tiles to suit their text.
+  live aspect_ratio = if @is_narrow { 0.2 } else { 1.5 }
   live layout = treemap.tiles(dashboard.files, root, @aspect_ratio, 1.0)
 
   task follow_window {
