@@ -3,6 +3,7 @@
 /* Keeping room for every column's sort arrow would push the last column out of the panel. */
 .loads :global(th:not([aria-sort$="ending"]) svg) { display: none }
 
+.concentration b { font-size: 1.5rem; line-height: 1 }
 .badge { padding-inline: 0.25rem; font-size: 0.6875rem }
 
 .familiarity {

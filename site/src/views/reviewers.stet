@@ -26,6 +26,7 @@ pub view Reviewers() {
       <h2>"Reviewer loads"</h2>
       <p>"Reviews given in " <b>{words.place(dashboard.selected)}</b></p>
     </hgroup>
+    <Concentration rows={@rows}/>
     <data_table.Table
       table={@table}
       label="Reviewers"
@@ -46,6 +47,16 @@ pub view Reviewers() {
       "Workload is {workload_days} days of reviews in all folders."
     </p>
   </section>
+}
+
+view Concentration(rows: [Load]) {
+  busiest = rows.max_by(load => load.reviews) else return
+  total = rows.sum(load => load.reviews)
+
+  <p class="concentration">
+    <b>"{100 * busiest.reviews / total}%"</b>
+    " of the year's {total.with_noun("review", "reviews")} came from {busiest.person}."
+  </p>
 }
 
 view Name(load: Load) {

@@ -40,3 +40,10 @@ test "someone who's exactly at the limit isn't marked as over it" {
   tab.type("Workload limit", "19")
   expect cells(tab, 5).filter(text => text.starts_with("over")) == ["over 20"]
 }
+
+test "the headline gives the busiest reviewer's share" {
+  tab = open_tab("/")
+  tab.click("server/api/auth")
+  expect cells(tab, 3) == ["49", "3", "1"]
+  expect tab.texts(css(".concentration")) == ["92% of the year's 53 reviews came from Rosa."]
+}
