@@ -17,3 +17,8 @@ test "nothing is cut off at the side, on a phone or a laptop" {
     expect tab.bounding_box(css(".loads table")).width < tab.bounding_box(css(".loads")).width
   }
 }
+
+test "clicking and typing at random breaks nothing" {
+  set_time_limit(120s)
+  open_tab("/").run_random_steps(60)
+}

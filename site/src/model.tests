@@ -43,3 +43,17 @@ pub fn level(experts: [Text], away: [Text]) -> Text {
 pub fn workload(history: History, person: Str) -> Int {
   reviews_by(history.changes, person).count(review => review.days_ago <= 29)
 }
+
+// `asked` has a name for each folder that already has a learner.
+pub fn learner(history: History, path: Str, free: [Text], asked: [Text], half_life: Int) -> Text? {
+  (inside, around) = (changes_in(history, path), changes_in(history, path.cut_last('/').0))
+  var best: Text? = none, best_fit = -1
+  for person in free {
+    nearby = reviews_by(around, person)
+    total = points(nearby + reviews_by(inside, person).repeat(4), half_life: half_life)
+    fit = total / (1 + asked.count(name => name == person))
+    if not nearby.is_empty() and fit > best_fit { (best, best_fit) = (person, fit) }
+  }
+
+  best
+}

@@ -5,35 +5,41 @@ import ../rules/reviews { History }
 with test_tabs
 
 // Compares the list with the model's, and checks each card.
-fn expect_gaps(tab: BrowserTab, away: [Text], limit: Int) {
+fn expect_gaps(tab: BrowserTab, away: [Text], limit: Int, half_life: Int = 90) {
   history = model.sample()
-  uncovered =
-    model.paths().filter(path => model.level(model.experts(history, path), away) == "uncovered")
+  uncovered = model.paths()
+    .filter(path => model.experts(history, path, half_life: half_life).all(it => away.has(it)))
   expect tab.texts(css(".gaps .link")) == uncovered
 
-  free =
-    history.team.filter(person => not away.has(person) and model.workload(history, person) <= limit)
+  free = history.team.filter(it => not away.has(it) and model.workload(history, it) <= limit)
+  var asked = List<Text>()
   for index, path in uncovered {
-    expect_card(tab, ".gaps li:nth-child({index + 1})", history, path, free)
+    card = ".gaps li:nth-child({index + 1})"
+    if model.learner(history, path, free, asked, half_life) is some(learner) {
+      expect_card(tab, card, history, path, learner, half_life)
+      asked.push(learner)
+    } else {
+      expect tab.count(css("{card} .no-learner")) == 1
+    }
   }
 }
 
-fn expect_card(tab: BrowserTab, card: Str, history: History, path: Str, free: [Text]) {
+fn expect_card(
+  tab: BrowserTab,
+  card: Str,
+  history: History,
+  path: Str,
+  learner: Str,
+  half_life: Int,
+) {
   (parent, _) = path.cut_last('/')
-  nearby = model.changes_in(history, parent)
-  allowed = free.filter(person => not model.reviews_by(nearby, person).is_empty())
-  if allowed.is_empty() {
-    expect tab.count(css("{card} .no-learner")) == 1
-    return
-  }
-
-  learner = tab.texts(css("{card} .learner b")).join("")
-  expect allowed.has(learner)
-
-  count = model.reviews_by(nearby, learner).size.with_noun("review", "reviews")
-  points = model.points(model.reviews_by(model.changes_in(history, path), learner))
+  nearby = model.reviews_by(model.changes_in(history, parent), learner)
+  own = model.reviews_by(model.changes_in(history, path), learner)
+  (points, load) = (model.points(own, half_life: half_life), model.workload(history, learner))
+  expect tab.texts(css("{card} .learner b")) == [learner]
+  expect tab.attribute(css("{card} progress"), "value") == "{points}"
   expect tab.texts(css("{card} small")) == [
-    "{count} in {parent} · workload {model.workload(history, learner)}",
+    "{nearby.size.with_noun("review", "reviews")} in {parent} · workload {load}",
     "{points / 1000}.{points / 100 % 10} of 2",
   ]
 }
@@ -96,4 +102,11 @@ test "the week's list is copied as a checklist" {
   tab.click("Copy list")
   expect tab.copied()
     == "Uncovered in the week of Jul 5:\n- [ ] `mobile/ios`: Nobody knows it. Learner: Oskar."
+}
+
+test "the learners follow the half-life" {
+  tab = open_tab("/")
+  tab.click("Scoring")
+  tab.type("Half-life", "30")
+  expect_gaps(tab, model.first_away, 15, half_life: 30)
 }

@@ -37,6 +37,7 @@ test "a click selects a folder, and a second click or the trail goes back up" {
   expect tab.texts(css(".selection p")) == ["Nobody can review it. Rosa and Kenji are away."]
   tab.click(css(".selection button", text: "data"))
   expect tab.texts(css(".treemap [aria-pressed=true]")) == ["data"]
+  expect tab.texts(css(".selection p"))[0].ends_with("Uncovered inside: 1 of 3 folders.")
   tab.click(css(".heading", text: "data"))
   expect tab.texts(css(".selection p")) == ["Uncovered inside: 6 of 27 folders."]
 }
@@ -80,4 +81,20 @@ test "the map isn't left faded when the name under the pointer goes" {
   tab.press_in("Invent another team", "enter")
   expect not tab.is_visible("Kenji is away")
   expect tab.count(css(".faded")) < 27
+}
+
+test "as they're drawn, no tiles overlap, and twice the files take about twice the room" {
+  tab = open_tab("/")
+  boxes = Map.of(model.paths(), path => (path, tab.bounding_box(css(".tile[aria-label='{path}']"))))
+  for path, a in boxes {
+    for other, b in boxes {
+      is_across = a.x < b.x + b.width and b.x < a.x + a.width
+      is_down = a.y < b.y + b.height and b.y < a.y + a.height
+      expect (is_across and is_down) == (path == other)
+    }
+  }
+
+  // These have eight files and four.
+  (billing, imports) = (boxes["server/api/billing"], boxes["server/jobs/imports"])
+  expect 1.7 < billing.width * billing.height / (imports.width * imports.height) < 2.3
 }

@@ -23,3 +23,10 @@ test "the grid and its totals are those of the folder that was clicked" {
   totals = history.team.map(reviewer => "{model.reviews_by(changes, reviewer).size}")
   expect tab.texts(css(".pairs tfoot td")) == totals
 }
+
+test "a cell's heat is its share of the largest count" {
+  tab = open_tab("/")
+  tab.click("server/api/auth")
+  expect tab.attribute(css(".pairs tbody td", text: "31"), "style") == "--heat: 100;"
+  expect tab.attribute(css(".pairs tbody td", text: "5"), "style") == "--heat: 16;"
+}

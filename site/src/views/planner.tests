@@ -17,6 +17,8 @@ test "each week shows its own absences, and the number of folders that they leav
     away = invent.schedule(model.seed).absences.filter(it => it.week == week).map(it => it.person)
     uncovered = folders.count(experts => model.level(experts, away) == "uncovered")
     expect tab.texts(css(".week b"))[index] == "{uncovered}"
+    bar = css("[aria-label='Week of {week.label()}'] .bar")
+    expect tab.attribute(bar, "style") == "height: {28 * uncovered / 6}px;"
     for person in history.team {
       slot = "{person} is away in the week of {week.label()}"
       expect tab.attribute(slot, "aria-pressed") == "{away.has(person)}"

@@ -47,3 +47,16 @@ test "the headline gives the busiest reviewer's share" {
   expect cells(tab, 3) == ["49", "3", "1"]
   expect tab.texts(css(".concentration")) == ["92% of the year's 53 reviews came from Rosa."]
 }
+
+test "the familiarities, and who reaches the line, follow the scoring" {
+  tab = open_tab("/")
+  tab.click("data/models")
+  tab.click("Scoring")
+  tab.type("Half-life", "60")
+  tab.type("Familiarity needed", "6")
+  changes = model.changes_in(model.sample(), "data/models")
+  scores = model.sample().team.map(it => model.points(model.reviews_by(changes, it), half_life: 60))
+  best = scores.max() else 0
+  expect cells(tab, 2)[0] == "{best / 1000}.{best / 100 % 10}"
+  expect tab.count(css(".loads .expert")) == scores.count(points => points >= 6000)
+}
