@@ -17,7 +17,6 @@
 .heading b::after { content: "/"; opacity: 0.5 }
 
 .tile {
-  position: relative;
   container-type: size;
   display: flex;
   flex: 1;
@@ -70,8 +69,9 @@
   .experts { font-size: 0.6875rem; line-height: 1.15 }
 }
 
+/* A short tile has its learner beside its name. */
 @container (width > 5.5rem) and (height < 3.5rem) {
-  .suggested { position: absolute; inset: 0.1875rem 0.25rem auto auto }
+  .suggested { order: -1; align-self: end; margin: -0.125rem -0.125rem -1.0625rem 0 }
 }
 
 @media (max-width: 700px) {
