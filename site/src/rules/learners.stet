@@ -11,11 +11,8 @@ const head_start_bonus = 4
 // Who can't be asked: anyone who's away, or whose workload is over `max_workload`.
 pub data Limits { away: List<Person>, max_workload: Int }
 
-pub type Availability = free | away | overloaded
-
-pub fn Limits.availability(self, history: History, person: Str) -> Availability {
-  if @away.has(person) { return :away }
-  if workload(history.changes, person) > @max_workload { :overloaded } else { :free }
+fn Limits.allow(self, history: History, person: Str) -> Bool {
+  not @away.has(person) and workload(history.changes, person) <= @max_workload
 }
 
 // An uncovered folder. All of its `experts`, if it has any, are away.
@@ -69,7 +66,7 @@ fn pick_learner(
   half_life: HalfLife,
   earlier: [Gap],
 ) -> Person? {
-  free = neighbors(history, folder).filter(person => limits.availability(history, person) == :free)
+  free = neighbors(history, folder).filter(person => limits.allow(history, person))
   free.max_by(
     person => fit(history, person, folder, half_life)
       / (1 + earlier.count(gap => gap.learner == person))

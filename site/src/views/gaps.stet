@@ -38,6 +38,9 @@ pub view Gaps() {
     <ul class="gaps">
       for gap in dashboard.gaps { <GapCard gap={gap}/> }
     </ul>
+    <p class="note">
+      "Learners come from those who review nearby code, in the same parent folder. A bar shows how much of the needed familiarity they already have."
+    </p>
   </section>
 }
 

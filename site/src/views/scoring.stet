@@ -6,11 +6,7 @@ import ../plan
 import ../rules/familiarity { HalfLife, fresh_points, points }
 
 pub view ScoringButton() {
-  <Popover
-    popup_label="How familiarity is scored"
-    popup_class="scoring"
-    placement={Placement { align: :end }}
-  >
+  <Popover popup_label="How familiarity is scored" placement={Placement { align: :end }}>
     view label() { <Icon name={icons.sliders_horizontal}/> "Scoring" }
     <div class="stack">
       <p>
