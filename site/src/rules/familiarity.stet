@@ -43,6 +43,12 @@ pub proof fn newer_is_never_worth_less(newer: Size, older: Size, half_life: Half
   }
 }
 
+pub proof fn worth_halves(days_ago: Size, later: Size, half_life: HalfLife) {
+  require later == days_ago + half_life
+  claim points(0, half_life) == fresh_points
+  claim points(later, half_life) == points(days_ago, half_life) / 2
+}
+
 // A change adds its points once for each reviewer, however many files it has, and none for its
 // author.
 pub proof fn change_scores_once(
@@ -58,5 +64,6 @@ pub proof fn change_scores_once(
   spec gain = score(after, person, folder, half_life) - score(changes, person, folder, half_life)
   claim if person == change.author { gain == 0 }
   claim if change.counts_for(person, folder) { gain == points(change.days_ago, half_life) }
+  claim if not change.counts_for(person, folder) { gain == 0 }
   claim 0 <= gain <= fresh_points
 }

@@ -42,7 +42,7 @@ pub fn find_gaps(
   // A learner is never away or over the workload, and a folder only goes without if it has to.
   claim every gap in result {
     match gap.learner {
-      some(learner) => may_learn(history, limits, learner, gap.folder)
+      some(learner) => history.team.has(learner) and may_learn(history, limits, learner, gap.folder)
       none => every person in history.team { not may_learn(history, limits, person, gap.folder) }
     }
   }
