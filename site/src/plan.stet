@@ -52,7 +52,7 @@ pub fn set_half_life(days: HalfLife) { @saved.change(plan => plan.scoring.half_l
 
 pub fn set_bar(bar: Bar) { @saved.change(plan => plan.scoring.bar = bar) }
 
-pub fn clear_schedule() { start_over(@seed, Schedule {}, "Everyone is in all season.") }
+pub fn clear_schedule() { start_over(@seed, Schedule {}, "The calendar is clear.") }
 
 pub fn invent_team() {
   start_over(@seed + 1, invent.schedule(@seed + 1), "Here's another team.")

@@ -43,12 +43,8 @@ fn Row.new(change: Change, folder: Folder) -> Row {
 
 pub view Changes(folder: Folder) {
   var query = Query { page_size: 10 }
-  live rows = dashboard.history.changes.filter_map(change => if change.touches(folder) {
-    some(Row(change, folder))
-  } else {
-    none
-  })
-
+  live changes = dashboard.history.changes.filter(change => change.touches(folder))
+  live rows = @changes.map(change => Row(change, folder))
   live table = data_table.table(
     @rows,
     row => "{row.number}",

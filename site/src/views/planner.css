@@ -23,6 +23,7 @@ tbody tr:last-child .current { border-radius: 0 0 0.5rem 0.5rem }
 
 .week[aria-pressed="false"]:hover { background: var(--secondary) }
 .week b { color: var(--destructive) }
+.week .clear { color: var(--success) }
 .week small { margin-top: 0.375rem; color: inherit; font-size: 0.6875rem }
 .bar { width: 50%; border-radius: 3px 3px 0 0; background: var(--destructive); transition: height 0.25s }
 

@@ -54,7 +54,7 @@ view WeekHeading(week: Week, uncovered: Int, worst: Int) {
       data-tip="{uncovered.with_noun("folder", "folders")} uncovered"
       on.click={plan.show_week(week)}
     >
-      <b>{uncovered}</b>
+      <b class.clear={uncovered == 0}>{uncovered}</b>
       <span class="bar" style.height="{28 * uncovered / worst}px"></span>
       <small>{week.month}</small>
       <span>{week.day}</span>
