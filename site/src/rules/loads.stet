@@ -1,22 +1,47 @@
 // How much reviewing each person does in a folder.
 import fields
-import ./familiarity { HalfLife, score }
+import ./familiarity { HalfLife, fresh_points, points, score }
 import ./folder { Folder }
-import ./reviews { History, Person, recent_count, review_count, workload }
+import ./reviews { Change, History, Person, recent_count, review_count, workload }
 
 // All but the workload are for the one folder.
 pub data Load { person: Person, familiarity: Int, reviews: Int, recent: Int, workload: Int }
 pub Load is fields.Fields
 
-// Leaves out the people who have never reviewed the folder.
-pub fn loads_in(history: History, folder: Folder, half_life: HalfLife) -> List<Load> {
-  everyone = history.team.map(person => Load {
-    person,
-    familiarity: score(history.changes, person, folder, half_life),
-    reviews: review_count(history.changes, person, folder),
-    recent: recent_count(history.changes, person, folder),
-    workload: workload(history.changes, person),
+fn Load.new(changes: [Change], person: Person, folder: Folder, half_life: HalfLife) -> Load {
+  // Each figure takes each of this person's reviews once.
+  claim result.person == person
+  claim result.reviews == changes.count(it => it.counts_for(person, folder))
+  claim result.recent == changes.count(it => it.days_ago < 30 and it.counts_for(person, folder))
+  claim result.workload == workload(changes, person)
+  claim result.familiarity == changes.sum(it => if it.counts_for(person, folder) {
+    points(it.days_ago, half_life)
+  } else {
+    0
   })
 
+  // Nobody seems to have reviewed more than the others wrote, or to know more than they reviewed.
+  claim result.reviews <= changes.count(it => it.author != person and it.touches(folder))
+  claim 0 <= result.familiarity <= result.reviews * fresh_points
+  claim result.recent <= min(result.reviews, result.workload)
+
+  Load {
+    person,
+    familiarity: score(changes, person, folder, half_life),
+    reviews: review_count(changes, person, folder),
+    recent: recent_count(changes, person, folder),
+    workload: workload(changes, person),
+  }
+}
+
+// Leaves out the people who have never reviewed the folder.
+pub fn loads_in(history: History, folder: Folder, half_life: HalfLife) -> List<Load> {
+  claim result.map(load => load.person)
+    == history.team.filter(person => history.changes.any(it => it.counts_for(person, folder)))
+  claim every load in result {
+    load == Load(history.changes, load.person, folder, half_life)
+  }
+
+  everyone = history.team.map(person => Load(history.changes, person, folder, half_life))
   everyone.filter(load => load.reviews > 0)
 }

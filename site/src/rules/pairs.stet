@@ -8,6 +8,14 @@ pub data AuthorRow { key author: Person, counts: List<Int> }
 pub fn grid(history: History, folder: Folder) -> List<AuthorRow> {
   claim result.map(row => row.author) == history.team
 
+  // A cell takes each of the reviewer's reviews of that author once.
+  claim every row in result {
+    written = history.changes.filter(change => change.author == row.author)
+    row.counts.size == history.team.size and every index, reviewer in history.team {
+      row.counts[index] == written.count(change => change.counts_for(reviewer, folder))
+    }
+  }
+
   // Nobody is ever shown as having reviewed themselves.
   claim every row in result {
     row.counts.size == history.team.size and every index, reviewer in history.team {

@@ -36,6 +36,8 @@ pub fn Change.is_reviewed_by(self, person: Str) -> Bool {
 }
 
 pub fn Change.touches(self, folder: Folder) -> Bool {
+  claim result == any file in @files { folder.holds(file.folder) }
+
   @files.any(file => folder.holds(file.folder))
 }
 
