@@ -16,7 +16,9 @@ pub table Level | label: Str {
 }
 
 // A folder and the people who know it well enough to review it, with the most familiar first.
-pub data Coverage { key folder: Folder, experts: List<Person> }
+pub type Coverage { pub readonly key folder: Folder, pub readonly experts: List<Person> }
+  // A second mention would color a folder that depends on one person as having two.
+  claim @experts.all_distinct(person => person)
 
 pub fn Coverage.new(history: History, folder: Folder, scoring: Scoring) -> Coverage {
   claim result.folder == folder
@@ -25,6 +27,10 @@ pub fn Coverage.new(history: History, folder: Folder, scoring: Scoring) -> Cover
     result.experts.has(person)
       == (score(history.changes, person, folder, scoring.half_life) >= scoring.bar * fresh_points)
   }
+
+  claim result.experts.is_sorted_by(
+    person => -score(history.changes, person, folder, scoring.half_life)
+  )
 
   var experts = history.team.filter(person => is_expert(history, person, folder, scoring))
   experts.sort_by(person => -score(history.changes, person, folder, scoring.half_life))
@@ -36,6 +42,12 @@ fn is_expert(history: History, person: Str, folder: Folder, scoring: Scoring) ->
 }
 
 pub fn Coverage.present(self, away: [Person]) -> List<Person> {
+  claim every person: Person {
+    result.has(person) == (@experts.has(person) and not away.has(person))
+  }
+
+  claim result.all_distinct(person => person)
+
   @experts.filter(person => not away.has(person))
 }
 
@@ -66,6 +78,22 @@ pub fn count_at(folders: [Coverage], away: [Person], level: Level) -> Int {
 // The number of folders that would become uncovered if this person left too.
 pub fn count_held_by(folders: [Coverage], away: [Person], person: Person) -> Int {
   folders.count(coverage => coverage.present(away) == [person])
+}
+
+// A folder that's colored as having two reviewers can spare any one person, and one that's colored
+// as having more can spare any two.
+pub proof fn color_never_overstates(
+  coverage: Coverage,
+  away: [Person],
+  first: Person,
+  second: Person,
+  more_away: [Person],
+) {
+  require every person in more_away { away.has(person) or person == first or person == second }
+
+  spec is_still_covered = coverage.level(more_away) != :uncovered
+  claim if coverage.level(away) == :two and first == second { is_still_covered }
+  claim if coverage.level(away) == :shared { is_still_covered }
 }
 
 // Marking someone else away never makes an uncovered folder look covered.

@@ -1,24 +1,20 @@
 import ./examples { change, words }
 
 fn small_history() -> History {
-  History {
-    team: words("Ana Ben Cy Dee"),
-    changes: [
-      change("Dee", "Ana Ben Cy", "web/app/a.ts web/app/b.ts"),
-      change("Dee", "Ana Ben Dee", "web/app/a.ts api/auth/c.go"),
-      change("Dee", "Ben Dee", "web/app/a.ts api/auth/c.go"),
-      change("Dee", "Cy", "web/app/a.ts web/ui/d.ts", days_ago: 1),
-    ],
-  }
+  changes = [
+    change("Dee", "Ana Ben Cy", "web/app/a.ts web/app/b.ts"),
+    change("Dee", "Ana Ben Dee", "web/app/a.ts api/auth/c.go"),
+    change("Dee", "Ben Dee", "web/app/a.ts api/auth/c.go"),
+    change("Dee", "Cy", "web/app/a.ts web/ui/d.ts", days_ago: 1),
+  ]
+  History(words("Ana Ben Cy Dee"), changes)
 }
 
 test "an expert has reached the bar, and the most familiar comes first" {
   // In web/app, Ben has 3 reviews' worth, Ana has exactly 2, and Cy has just under 2.
-  expect survey(small_history(), Scoring { bar: 2 }) == [
-    Coverage { folder: Folder("api/auth"), experts: ["Ben"] },
-    Coverage { folder: Folder("web/app"), experts: ["Ben", "Ana"] },
-    Coverage { folder: Folder("web/ui"), experts: [] },
-  ]
+  folders = survey(small_history(), Scoring { bar: 2 })
+  expect folders.map(it => it.folder) == [Folder("api/auth"), Folder("web/app"), Folder("web/ui")]
+  expect folders.map(it => it.experts) == [["Ben"], ["Ben", "Ana"], []]
 }
 
 test "a folder's level falls as its experts leave, and nobody else affects it" {
@@ -37,4 +33,4 @@ test "a person holds the folders in which they're the last expert left" {
   expect count_at(folders, ["Ben"], :uncovered) == 2
 }
 
-expect survey(History { team: [], changes: [] }, Scoring {}).is_empty()
+expect survey(History([], []), Scoring {}).is_empty()

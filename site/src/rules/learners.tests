@@ -8,7 +8,7 @@ fn small_history() -> History {
   changes.extend([change("Ana", "Ben Cy", "api/search/c.go")].repeat(2))
   changes.push(change("Ana", "Ben", "api/search/c.go"))
   changes.extend([change("Ana", "Dee", "web/app/d.ts")].repeat(2))
-  History { team: words("Ana Ben Cy Dee Eli"), changes }
+  History(words("Ana Ben Cy Dee Eli"), changes)
 }
 
 fn suggestions(history: History, away: Str, max_workload: Int = 10) -> List<Text> {

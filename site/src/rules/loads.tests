@@ -6,7 +6,7 @@ test "a load counts a review once, however many files or approvals it has" {
     change("Ana", "Ben", "web/ui/c.ts", days_ago: 30),
     change("Ana", "Ben Cy", "api/auth/d.go", days_ago: 29),
   ]
-  history = History { team: words("Ana Ben Cy"), changes }
+  history = History(words("Ana Ben Cy"), changes)
   expect loads_in(history, Folder("web"), 30)
     == [Load { person: "Ben", familiarity: 1500, reviews: 2, recent: 1, workload: 2 }]
   expect loads_in(history, Folder("docs"), 30).is_empty()

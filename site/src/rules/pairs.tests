@@ -7,6 +7,6 @@ test "a row is an author's, and counts each review in the folder once" {
     change("Ben", "Ana", "api/auth/d.go"),
     change("Cy", "Ben", "api/auth/d.go web/ui/c.ts"),
   ]
-  rows = grid(History { team: words("Ana Ben Cy"), changes }, Folder("web"))
+  rows = grid(History(words("Ana Ben Cy"), changes), Folder("web"))
   expect rows.map(row => row.counts) == [[0, 2, 1], [0, 0, 0], [0, 1, 0]]
 }

@@ -20,7 +20,16 @@ pub data Change {
   files: List<File>,
 }
 
-pub data History { team: List<Person>, changes: List<Change> }
+pub type History { pub readonly team: List<Person>, pub changes: List<Change> }
+  // Someone who was on the team twice would count as two reviewers.
+  claim @team.all_distinct(person => person)
+
+pub fn History.new(take team: List<Person>, take changes: List<Change>) -> History {
+  proved require team.all_distinct(person => person)
+  claim result.team == team and result.changes == changes
+
+  History { team, changes }
+}
 
 pub fn File.path(self) -> Text { "{@folder.path()}/{@name}" }
 

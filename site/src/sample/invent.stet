@@ -26,7 +26,7 @@ pub fn history(seed: Int) -> History {
     ((path, ending, stems)) => invent_area(edit rng, members, Folder(path), ending, stems)
   )
   changes = List.filled_by(change_count, index => invent_change(edit rng, members, areas, index))
-  History { team: members.map(member => member.name).sorted(), changes }
+  History(members.map(member => member.name).sorted(), changes)
 }
 
 // The same team's vacations, of one or two weeks each, which bunch up in the middle of the season.
@@ -42,11 +42,18 @@ pub fn schedule(seed: Int) -> Schedule {
 }
 
 fn invent_members(edit rng: Rng) -> List<Member> {
+  claim result.all_distinct(member => member.name)
+
+  prove blueprint.first_names.all_distinct(name => name)
   names = rng.sample(blueprint.first_names, team_size)
-  List.filled_by(team_size, index => {
+  prove names.all_distinct(name => name)
+  var members = List<Member>()
+  for index, name in names {
     (home, _, _) = blueprint.folders[index * blueprint.folders.size / team_size]
-    Member { name: names[index], home: Folder(home), energy: 0.6 + rng.float() }
-  })
+    members.push(Member { name, home: Folder(home), energy: 0.6 + rng.float() })
+  }
+
+  members
 }
 
 fn invent_area(edit rng: Rng, members: [Member], folder: Folder, ending: Str, stems: Str) -> Area {

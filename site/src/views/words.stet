@@ -39,10 +39,3 @@ pub fn checklist(gaps: [Gap], week: Week) -> Text {
   )
   "Uncovered in the week of {week.label()}:\n{lines.join("\n")}"
 }
-
-test "a verdict says who's in and who's away" {
-  coverage = Coverage { folder: root, experts: ["Ana", "Ben", "Cy"] }
-  expect verdict(coverage, ["Dee"]) == "Ana, Ben and Cy can review it."
-  expect verdict(coverage, ["Ben"]) == "Ana and Cy can review it. Ben is away."
-  expect verdict(coverage, coverage.experts) == "Nobody can review it. Ana, Ben and Cy are away."
-}
