@@ -66,8 +66,32 @@ pub fn Coverage.level(self, away: [Person]) -> Level {
 
 // The coverage of each folder that has files of its own, in the order of their paths.
 pub fn survey(history: History, scoring: Scoring) -> List<Coverage> {
-  var folders = history.files().map(file => file.folder)
-  folders.dedup()
+  // No folder is dropped, made up or given twice.
+  claim every change in history.changes {
+    every file in change.files {
+      any coverage in result { coverage.folder == file.folder }
+    }
+  }
+
+  claim every coverage in result {
+    any change in history.changes {
+      any file in change.files { file.folder == coverage.folder }
+    }
+  }
+
+  claim result.all_distinct(coverage => coverage.folder)
+  claim every coverage in result { coverage == Coverage(history, coverage.folder, scoring) }
+
+  files = history.files()
+  folders = Set.of(files.map(file => file.folder)).into_list()
+  prove every folder in folders {
+    any file in files { file.folder == folder }
+  }
+
+  prove every file in files {
+    any change in history.changes { change.files.has(file) }
+  }
+
   folders.map(folder => Coverage(history, folder, scoring))
 }
 

@@ -34,3 +34,13 @@ test "a person holds the folders in which they're the last expert left" {
 }
 
 expect survey(History([], []), Scoring {}).is_empty()
+
+test "each folder with files of its own is surveyed once, in order, even if nobody reviewed it" {
+  changes = [
+    change("Ana", "", "web/z.ts web-old/a.ts web/app/m.ts", days_ago: 100_000),
+    change("Ana", "Ana", "api/auth/a.go web/a.ts web/a.ts"),
+    change("Ana", "Ben", ""),
+  ]
+  expect survey(History(words("Ana Ben"), changes), Scoring {}).map(it => it.folder.path())
+    == ["api/auth", "web", "web/app", "web-old"]
+}

@@ -35,8 +35,21 @@ pub fn File.path(self) -> Text { "{@folder.path()}/{@name}" }
 
 // Every file that a change has touched, once each, sorted by folder and then by name.
 pub fn History.files(self) -> List<File> {
+  claim every file: File {
+    result.has(file) == any change in @changes { change.files.has(file) }
+  }
+
+  claim result.all_distinct(file => file)
+
   var found = Set<File>()
-  for change in @changes { found.extend(change.files) }
+  for index, change in @changes {
+    invariant every file: File {
+      found.has(file) == any done in @changes[..index] { done.files.has(file) }
+    }
+
+    found.extend(change.files)
+  }
+
   found.into_list().sorted_by(file => (file.folder.names[..], file.name[..]))
 }
 
