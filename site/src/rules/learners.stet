@@ -1,8 +1,9 @@
 // Lists the uncovered folders, and suggests someone to learn each.
-import ./coverage { Coverage }
-import ./familiarity { HalfLife, score }
+import ./coverage { Coverage, Scoring, count_at, survey }
+import ./familiarity { HalfLife, fresh_points, score }
 import ./folder { Folder }
 import ./reviews { History, Person, review_count, workload }
+import ./season { Schedule, Week }
 
 // Someone who has made a start on the folder itself has less to learn than someone who only knows
 // its neighbors, so those reviews count this many times more.
@@ -35,9 +36,15 @@ pub fn find_gaps(
   limits: Limits,
   half_life: HalfLife,
 ) -> List<Gap> {
-  // The list has exactly the uncovered folders.
+  // The list has exactly the uncovered folders, each with its own experts.
   spec uncovered = folders.filter(coverage => coverage.level(limits.away) == :uncovered)
   claim result.map(gap => gap.folder) == uncovered.map(coverage => coverage.folder)
+  claim result.map(gap => gap.experts) == uncovered.map(coverage => coverage.experts)
+
+  // Nobody who's in is given as the reason for a gap.
+  claim every gap in result {
+    every person in gap.experts { limits.away.has(person) }
+  }
 
   // A learner is never away or over the workload, and a folder only goes without if it has to.
   claim every gap in result {
@@ -76,4 +83,31 @@ fn pick_learner(
 fn fit(history: History, person: Str, folder: Folder, half_life: HalfLife) -> Int {
   nearby = score(history.changes, person, folder.parent(), half_life)
   nearby + head_start_bonus * score(history.changes, person, folder, half_life)
+}
+
+// Puts the survey, the calendar and the list together, as the dashboard does.
+pub proof fn weeks_list_is_right(
+  history: History,
+  scoring: Scoring,
+  schedule: Schedule,
+  week: Week,
+  limits: Limits,
+  folder: Folder,
+) {
+  require limits.away == schedule.away_in(week, history.team)
+
+  spec folders = survey(history, scoring)
+  spec gaps = find_gaps(history, folders, limits, scoring.half_life)
+  spec has_files = history.changes.any(change => change.files.any(file => file.folder == folder))
+  spec has_reviewer = any person in history.team {
+    not schedule.is_away(person, week)
+      and score(history.changes, person, folder, scoring.half_life) >= scoring.bar * fresh_points
+  }
+
+  claim gaps.any(gap => gap.folder == folder) == (has_files and not has_reviewer)
+  claim gaps.all_distinct(gap => gap.folder)
+  claim gaps.size == count_at(folders, limits.away, :uncovered)
+  claim every gap in gaps {
+    if gap.learner is some(learner) { not schedule.is_away(learner, week) }
+  }
 }

@@ -20,6 +20,8 @@ pub data Absence { person: Person, week: Week }
 pub data Schedule { absences: List<Absence> = [] }
 
 pub fn Schedule.is_away(self, person: Person, week: Week) -> Bool {
+  claim result == any absence in @absences { absence.person == person and absence.week == week }
+
   @absences.has(Absence { person, week })
 }
 
@@ -35,7 +37,9 @@ pub fn Schedule.mark(edit self, person: Person, week: Week, is_away: Bool) {
 }
 
 pub fn Schedule.away_in(self, week: Week, team: [Person]) -> List<Person> {
-  claim every person in team { result.has(person) == @is_away(person, week) }
+  claim every person: Person {
+    result.has(person) == (team.has(person) and @is_away(person, week))
+  }
 
   team.filter(person => @is_away(person, week))
 }
