@@ -96,11 +96,17 @@ pub fn survey(history: History, scoring: Scoring) -> List<Coverage> {
 }
 
 pub fn count_at(folders: [Coverage], away: [Person], level: Level) -> Int {
+  claim result == folders.filter(coverage => coverage.level(away) == level).size
+
   folders.count(coverage => coverage.level(away) == level)
 }
 
 // The number of folders that would become uncovered if this person left too.
 pub fn count_held_by(folders: [Coverage], away: [Person], person: Person) -> Int {
+  claim result == folders.count(
+    coverage => coverage.level(away) == :one and coverage.present(away).has(person)
+  )
+
   folders.count(coverage => coverage.present(away) == [person])
 }
 

@@ -1,6 +1,6 @@
 // Who reviews whom in a folder.
 import ./folder { Folder }
-import ./reviews { Change, History, Person }
+import ./reviews { Change, History, Person, review_count }
 
 // `counts` has a number for each reviewer, in the team's order.
 pub data AuthorRow { key author: Person, counts: List<Int> }
@@ -31,4 +31,34 @@ pub fn grid(history: History, folder: Folder) -> List<AuthorRow> {
 
 fn pair_count(changes: [Change], author: Str, reviewer: Str, folder: Folder) -> Int {
   changes.count(change => change.author == author and change.counts_for(reviewer, folder))
+}
+
+// A column adds up to that person's reviews, so no review is lost or shown in two rows.
+pub proof fn column_matches_load(history: History, folder: Folder, column: Size) {
+  require column < history.team.size
+  require every change in history.changes { history.team.has(change.author) }
+  claim grid(history, folder).sum(row => row.counts[column])
+    == review_count(history.changes, history.team[column], folder)
+
+  reviewer = history.team[column]
+  authors_share_reviews(history.team, history.changes, reviewer, folder)
+  prove grid(history, folder).map(row => row.counts[column])
+    == history.team.map(author => pair_count(history.changes, author, reviewer, folder))
+  prove grid(history, folder).sum(row => row.counts[column])
+    == history.team.sum(author => pair_count(history.changes, author, reviewer, folder))
+}
+
+proof fn authors_share_reviews(
+  authors: [Person],
+  changes: [Change],
+  reviewer: Str,
+  folder: Folder,
+) {
+  require authors.all_distinct(author => author)
+  claim authors.sum(author => pair_count(changes, author, reviewer, folder))
+    == changes.count(change => authors.has(change.author) and change.counts_for(reviewer, folder))
+
+  if authors.size > 0 {
+    authors_share_reviews(authors[1..], changes, reviewer, folder)
+  }
 }
