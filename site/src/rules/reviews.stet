@@ -53,8 +53,22 @@ pub fn History.files(self) -> List<File> {
   found.into_list().sorted_by(file => (file.folder.names[..], file.name[..]))
 }
 
-pub fn Change.is_reviewed_by(self, person: Str) -> Bool {
-  person != @author and @approvers.has(person)
+fn Change.is_reviewed_by(self, person: Str) -> Bool { person != @author and @approvers.has(person) }
+
+// In the order that they first approved.
+pub fn Change.reviewers(self) -> List<Person> {
+  claim every person: Person {
+    result.has(person) == (person != @author and @approvers.has(person))
+  }
+
+  claim result.all_distinct(person => person)
+
+  var found = List<Person>()
+  for person in @approvers {
+    if @is_reviewed_by(person) { found.push_unique(person) }
+  }
+
+  found
 }
 
 pub fn Change.touches(self, folder: Folder) -> Bool {

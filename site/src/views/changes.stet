@@ -33,7 +33,7 @@ fn Row.new(change: Change, folder: Folder) -> Row {
     number: change.number,
     title: change.title,
     author: change.author,
-    reviewers: words.names(change.approvers.filter(person => change.is_reviewed_by(person))),
+    reviewers: words.names(change.reviewers()),
     is_self_approved: change.approvers.has(change.author),
     file_count: files.size,
     paths: files.map(file => file.path()).join(", "),

@@ -1,5 +1,6 @@
 import test_tabs { css, open_tab }
 import ../model
+import ../rules/examples
 
 with test_tabs
 
@@ -23,4 +24,9 @@ test "the list has the selected folder's newest changes, and marks the self-appr
       "{change.days_ago}",
     ]
   }
+}
+
+test "someone who approved a change twice is named once" {
+  row = Row(examples.change("Ana", "Cy Ana Ben Cy", "web/a.ts"), Folder("web"))
+  expect row.reviewers == "Cy and Ben"
 }
