@@ -21,7 +21,31 @@ pub data Gap { key folder: Folder, experts: List<Person>, learner: Person? }
 
 // Nearby code is whatever the folder's parent holds, which includes the folder itself.
 pub fn neighbors(history: History, folder: Folder) -> List<Person> {
+  claim every person: Person { result.has(person) == is_neighbor(history, person, folder) }
+
   history.team.filter(person => review_count(history.changes, person, folder.parent()) > 0)
+}
+
+spec fn is_neighbor(history: History, person: Person, folder: Folder) -> Bool {
+  history.team.has(person)
+    and any change in history.changes { change.counts_for(person, folder.parent()) }
+}
+
+// Who would be the first to qualify as a folder's learner, if the workload limit were raised.
+pub fn least_busy_neighbor(history: History, folder: Folder, away: [Person]) -> Person? {
+  claim if result is some(person) {
+    is_neighbor(history, person, folder) and not away.has(person)
+  }
+
+  claim every other in history.team {
+    if is_neighbor(history, other, folder) and not away.has(other) {
+      result is some(person)
+        and workload(history.changes, person) <= workload(history.changes, other)
+    }
+  }
+
+  present = neighbors(history, folder).filter(person => not away.has(person))
+  present.min_by(person => workload(history.changes, person))
 }
 
 spec fn may_learn(history: History, limits: Limits, person: Person, folder: Folder) -> Bool {

@@ -49,3 +49,10 @@ test "a start on the folder itself beats more reviews next door" {
   history.changes.push(change("Ana", "Dee", "api/auth/a.go"))
   expect suggestions(history, "Ana") == ["api/auth: Dee", "api/billing: Ben"]
 }
+
+test "a higher limit would first allow the least busy neighbor who's in" {
+  (history, folder) = (small_history(), Folder("api/auth"))
+  expect least_busy_neighbor(history, folder, words("Ana")) == "Cy"
+  expect least_busy_neighbor(history, folder, words("Ana Cy")) == "Ben"
+  expect least_busy_neighbor(history, folder, words("Ana Ben Cy")) is none
+}

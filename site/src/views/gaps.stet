@@ -6,7 +6,7 @@ import ../dashboard
 import ../plan
 import ../rules/familiarity { fresh_points, in_reviews, score }
 import ../rules/folder { Folder }
-import ../rules/learners { Gap, neighbors }
+import ../rules/learners { Gap, least_busy_neighbor, neighbors }
 import ../rules/reviews { Person, review_count, workload, workload_days }
 import ./words
 
@@ -110,16 +110,13 @@ view Learner(person: Person, folder: Folder) {
 
 // Says what stands in the way, and what would have to change.
 view NoLearner(folder: Folder) {
-  live nearby = neighbors(dashboard.history, folder)
-  live present = @nearby.filter(person => not dashboard.away.has(person))
-  live least_busy =
-    @present.map(person => (workload(dashboard.history.changes, person), person)).min()
+  live least_busy = least_busy_neighbor(dashboard.history, folder, dashboard.away)
 
   <p class="no-learner">
     <b>"No learner. "</b>
-    if @least_busy is some((load, person)) {
-      "A workload limit of {load} would allow {person}."
-    } else if @nearby.is_empty() {
+    if @least_busy is some(person) {
+      "A workload limit of {workload(dashboard.history.changes, person)} would allow {person}."
+    } else if neighbors(dashboard.history, folder).is_empty() {
       "Nobody reviews nearby code."
     } else {
       "Everyone who reviews nearby code is away."
