@@ -1,6 +1,7 @@
 // A slow, plain version of the rules, which the page tests compare the page with. It shares only
 // the types and the invented history with the real code, so keep it from calling the rules.
 import ./rules/reviews { Change, History }
+import ./rules/season { Absence, Week }
 import ./sample/blueprint
 import ./sample/invent
 
@@ -9,6 +10,37 @@ pub const seed = 4
 pub const first_away: List<Text> = ["Goran", "Kenji", "Priya", "Rosa", "Zofia"]
 
 pub fn sample() -> History { invent.history(seed) }
+
+// All that the page's figures depend on. The defaults are those of a first visit.
+pub data Choices {
+  seed: Int = seed,
+  absences: List<Absence> = vacations(seed),
+  week: Week = :jul_26,
+  limit: Int = 15,
+  half_life: Int = 90,
+  bar: Int = 2,
+  path: Text = "",
+}
+
+pub fn vacations(team_seed: Int) -> List<Absence> { invent.schedule(team_seed).absences }
+
+pub fn Choices.history(self) -> History { invent.history(@seed) }
+
+pub fn Choices.away(self) -> List<Text> {
+  @absences.filter(it => it.week == @week).map(it => it.person).sorted()
+}
+
+expect Choices {}.away() == first_away
+
+// Ticks or unticks someone in the chosen week.
+pub fn Choices.toggle(edit self, person: Text) {
+  absence = Absence { person, week: @week }
+  if @absences.has(absence) {
+    @absences.retain(it => it != absence)
+  } else {
+    @absences.push(absence)
+  }
+}
 
 pub fn paths() -> List<Text> { blueprint.folders.map(entry => entry.0) }
 
@@ -29,11 +61,11 @@ pub fn points(reviews: [Change], half_life: Int = 90) -> Int {
   )
 }
 
+// The most familiar comes first.
 pub fn experts(history: History, path: Str, half_life: Int = 90, bar: Int = 2) -> List<Text> {
   changes = changes_in(history, path)
-  history.team.filter(
-    person => points(reviews_by(changes, person), half_life: half_life) >= bar * 1000
-  )
+  scores = history.team.map(it => (it, points(reviews_by(changes, it), half_life: half_life)))
+  scores.filter(it => it.1 >= bar * 1000).sorted_by(it => -it.1).map(it => it.0)
 }
 
 pub fn level(experts: [Text], away: [Text]) -> Text {
@@ -56,4 +88,12 @@ pub fn learner(history: History, path: Str, free: [Text], asked: [Text], half_li
   }
 
   best
+}
+
+pub fn names(people: [Text]) -> Text {
+  if people.size <= 2 { people.join(" and ") } else { "{people[0]}, {names(people[1..])}" }
+}
+
+pub fn are_away(people: [Text]) -> Text {
+  if people.size == 1 { "{people[0]} is away" } else { "{names(people)} are away" }
 }

@@ -1,25 +1,39 @@
 import test_tabs { BrowserTab, css, open_tab }
-import ../model
+import ../model { Choices }
 import ../rules/reviews { History }
+import ../rules/season { Week }
 
 with test_tabs
 
 // Compares the list with the model's, and checks each card.
-fn expect_gaps(tab: BrowserTab, away: [Text], limit: Int, half_life: Int = 90) {
-  history = model.sample()
-  uncovered = model.paths()
-    .filter(path => model.experts(history, path, half_life: half_life).all(it => away.has(it)))
-  expect tab.texts(css(".gaps .link")) == uncovered
+pub fn expect_gaps(tab: BrowserTab, choices: Choices) {
+  (history, away) = (choices.history(), choices.away())
+  panel = "[aria-label='Uncovered folders']"
+  expect tab.texts(css("{panel} hgroup p"))
+    == ["Who could learn each, before {choices.week.label()}."]
+  expect tab.texts(css("{panel} .slider b"))
+    == ["{choices.limit.with_noun("review", "reviews")} in 30 days"]
 
-  free = history.team.filter(it => not away.has(it) and model.workload(history, it) <= limit)
+  uncovered = model.paths()
+    .map(
+      path => (path, model.experts(history, path, half_life: choices.half_life, bar: choices.bar))
+    )
+    .filter(((_, experts)) => experts.all(it => away.has(it)))
+  expect tab.texts(css(".gaps .link")) == uncovered.map(((path, _)) => path)
+
+  present = history.team.filter(it => not away.has(it))
+  free = present.filter(it => model.workload(history, it) <= choices.limit)
   var asked = List<Text>()
-  for index, path in uncovered {
+  for index, (path, experts) in uncovered {
     card = ".gaps li:nth-child({index + 1})"
-    if model.learner(history, path, free, asked, half_life) is some(learner) {
-      expect_card(tab, card, history, path, learner, half_life)
+    cause = if experts.is_empty() { "Nobody knows it" } else { model.are_away(experts) }
+    expect tab.texts(css("{card} .cause")) == [cause]
+    if model.learner(history, path, free, asked, choices.half_life) is some(learner) {
+      expect_card(tab, card, history, path, learner, choices)
       asked.push(learner)
     } else {
-      expect tab.count(css("{card} .no-learner")) == 1
+      expect tab.texts(css("{card} .no-learner"))
+        == ["No learner. {obstacle(history, path, present)}"]
     }
   }
 }
@@ -30,26 +44,45 @@ fn expect_card(
   history: History,
   path: Str,
   learner: Str,
-  half_life: Int,
+  choices: Choices,
 ) {
   (parent, _) = path.cut_last('/')
   nearby = model.reviews_by(model.changes_in(history, parent), learner)
   own = model.reviews_by(model.changes_in(history, path), learner)
-  (points, load) = (model.points(own, half_life: half_life), model.workload(history, learner))
+  points = model.points(own, half_life: choices.half_life)
+  load = model.workload(history, learner)
   expect tab.texts(css("{card} .learner b")) == [learner]
   expect tab.attribute(css("{card} progress"), "value") == "{points}"
+  expect tab.attribute(css("{card} progress"), "max") == "{choices.bar * 1000}"
   expect tab.texts(css("{card} small")) == [
     "{nearby.size.with_noun("review", "reviews")} in {parent} · workload {load}",
-    "{points / 1000}.{points / 100 % 10} of 2",
+    "{points / 1000}.{points / 100 % 10} of {choices.bar}",
   ]
+}
+
+fn obstacle(history: History, path: Str, present: [Text]) -> Text {
+  around = model.changes_in(history, path.cut_last('/').0)
+  nearby = present.filter(it => not model.reviews_by(around, it).is_empty())
+  match nearby.map(it => (model.workload(history, it), it)).min() {
+    some((load, person)) => "A workload limit of {load} would allow {person}."
+    none => "Everyone who reviews nearby code is away."
+  }
 }
 
 test "every uncovered folder is listed, with a learner who's in and within the limit" {
   tab = open_tab("/")
-  expect_gaps(tab, model.first_away, 15)
-  for limit in [40, 7, 4, 3] {
+  expect_gaps(tab, Choices {})
+  for limit in [40, 7, 4, 3, 0] {
     tab.type("Workload limit", "{limit}")
-    expect_gaps(tab, model.first_away, limit)
+    expect_gaps(tab, Choices { limit })
+  }
+}
+
+test "each week has its own learners" {
+  tab = open_tab("/")
+  for week in Week.all {
+    tab.click("Week of {week.label()}")
+    expect_gaps(tab, Choices { week })
   }
 }
 
@@ -57,14 +90,16 @@ test "a learner who's marked away is replaced" {
   tab = open_tab("/")
   learner = tab.texts(css(".learner b"))[0]
   tab.click("{learner} is away")
-  expect_gaps(tab, model.first_away + [learner], 15)
+  var choices = Choices {}
+  choices.toggle(learner)
+  expect_gaps(tab, choices)
 }
 
 test "selecting a folder changes neither the list nor anyone's workload" {
   tab = open_tab("/")
   tab.click("Select mobile/ios")
   expect tab.attribute(css(".tile[aria-pressed=true]"), "aria-label") == "mobile/ios"
-  expect_gaps(tab, model.first_away, 15)
+  expect_gaps(tab, Choices {})
 }
 
 test "a card says why its folder is uncovered, and why it has no learner" {
@@ -104,9 +139,28 @@ test "the week's list is copied as a checklist" {
     == "Uncovered in the week of Jul 5:\n- [ ] `mobile/ios`: Nobody knows it. Learner: Oskar."
 }
 
-test "the learners follow the half-life" {
+test "the checklist has a line for each card, with or without a learner" {
+  tab = open_tab("/")
+  tab.type("Workload limit", "4")
+  expect tab.count(css(".learner")) > 0 and tab.count(css(".no-learner")) > 0
+
+  var expected = "Uncovered in the week of Jul 26:"
+  for index, path in tab.texts(css(".gaps .link")) {
+    card = ".gaps li:nth-child({index + 1})"
+    cause = tab.texts(css("{card} .cause"))[0]
+    learner = tab.texts(css("{card} .learner b")).first() else "none free"
+    expected.add("\n- [ ] `{path}`: {cause}. Learner: {learner}.")
+  }
+
+  tab.click("Copy list")
+  expect tab.copied() == expected
+}
+
+test "the learners follow the scoring" {
   tab = open_tab("/")
   tab.click("Scoring")
   tab.type("Half-life", "30")
-  expect_gaps(tab, model.first_away, 15, half_life: 30)
+  expect_gaps(tab, Choices { half_life: 30 })
+  tab.type("Familiarity needed", "5")
+  expect_gaps(tab, Choices { half_life: 30, bar: 5 })
 }

@@ -12,8 +12,8 @@ fn expect_map(tab: BrowserTab, away: [Text], half_life: Int = 90, bar: Int = 2) 
     level = model.level(experts, away)
     tile = ".tile[aria-label='{path}']"
     expect tab.count(css("{tile}.level-{level}")) == 1
-    expect tab.texts(css("{tile} .experts span")).sorted() == experts.filter(it => not away.has(it))
-    expect tab.texts(css("{tile} s")).sorted() == experts.filter(it => away.has(it))
+    expect tab.texts(css("{tile} .experts span")) == experts.filter(it => not away.has(it))
+    expect tab.texts(css("{tile} s")) == experts.filter(it => away.has(it))
     levels.push(level)
   }
 
