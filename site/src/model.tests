@@ -68,6 +68,12 @@ pub fn experts(history: History, path: Str, half_life: Int = 90, bar: Int = 2) -
   scores.filter(it => it.1 >= bar * 1000).sorted_by(it => -it.1).map(it => it.0)
 }
 
+// In the order of `paths`.
+pub fn Choices.experts_of_each_folder(self) -> List<List<Text>> {
+  history = @history()
+  paths().map(path => experts(history, path, half_life: @half_life, bar: @bar))
+}
+
 pub fn level(experts: [Text], away: [Text]) -> Text {
   ["uncovered", "one", "two", "shared"][min(3, experts.count(person => not away.has(person)))]
 }
@@ -90,10 +96,20 @@ pub fn learner(history: History, path: Str, free: [Text], asked: [Text], half_li
   best
 }
 
-pub fn names(people: [Text]) -> Text {
+fn names(people: [Text]) -> Text {
   if people.size <= 2 { people.join(" and ") } else { "{people[0]}, {names(people[1..])}" }
 }
 
 pub fn are_away(people: [Text]) -> Text {
   if people.size == 1 { "{people[0]} is away" } else { "{names(people)} are away" }
+}
+
+pub fn verdict(experts: [Text], away: [Text]) -> Text {
+  (left, gone) = (experts.filter(it => not away.has(it)), experts.filter(it => away.has(it)))
+  match (left.size, gone.size) {
+    (0, 0) => "Nobody knows it well enough, even with everyone in."
+    (0, _) => "Nobody can review it. {are_away(gone)}."
+    (_, 0) => "{names(left)} can review it."
+    else => "{names(left)} can review it. {are_away(gone)}."
+  }
 }

@@ -14,6 +14,12 @@ test "a file's match says who can review it, and picking it selects its folder" 
   }
 }
 
+test "a match says who's away" {
+  tab = open_tab("/")
+  tab.type("Find a file", "cohorts")
+  expect tab.texts(css(".match small")) == ["Nobody can review it. Rosa and Kenji are away."]
+}
+
 test "a search that finds nothing says so, and leaves the selection alone" {
   tab = open_tab("/")
   tab.click("mobile/ios")

@@ -1,33 +1,52 @@
 import test_tabs { BrowserTab, css, open_tab }
-import ../model
+import ../model { Choices }
 
 with test_tabs
 
-// Compares every tile's color and names, and the legend, with the model's.
-fn expect_map(tab: BrowserTab, away: [Text], half_life: Int = 90, bar: Int = 2) {
-  history = model.sample()
+// Compares every tile's color, names and tip, and the legend, with the model's.
+pub fn expect_map(tab: BrowserTab, choices: Choices) {
+  (folders, away) = (choices.experts_of_each_folder(), choices.away())
+  expect tab.is_visible("Coverage in the week of {choices.week.label()}")
+
   var levels = List<Text>()
-  for path in model.paths() {
-    experts = model.experts(history, path, half_life: half_life, bar: bar)
+  for index, path in model.paths() {
+    experts = folders[index]
     level = model.level(experts, away)
     tile = ".tile[aria-label='{path}']"
     expect tab.count(css("{tile}.level-{level}")) == 1
     expect tab.texts(css("{tile} .experts span")) == experts.filter(it => not away.has(it))
     expect tab.texts(css("{tile} s")) == experts.filter(it => away.has(it))
+    expect tab.attribute(css(tile), "data-tip") == "{path}: {model.verdict(experts, away)}"
     levels.push(level)
   }
 
-  counts = ["uncovered", "one", "two", "shared"].map(level => "{levels.count(it => it == level)}")
-  expect tab.texts(css(".legend b")) == counts
+  counts = ["uncovered", "one", "two", "shared"].map(level => levels.count(it => it == level))
+  expect tab.texts(css(".legend li")) == [
+    "{counts[0]} Uncovered",
+    "{counts[1]} One reviewer",
+    "{counts[2]} Two reviewers",
+    "{counts[3]} Three or more",
+  ]
+}
+
+// The list is compared with the model in gaps.tests.
+pub fn expect_learners_as_listed(tab: BrowserTab) {
+  expect tab.count(css(".suggested")) == tab.count(css(".learner"))
+  for index, path in tab.texts(css(".gaps .link")) {
+    expect tab.texts(css("[aria-label='{path}'] .suggested"))
+      == tab.texts(css(".gaps li:nth-child({index + 1}) .learner b"))
+  }
 }
 
 test "each tile shows who can review its folder, and follows the absences" {
   tab = open_tab("/")
-  expect_map(tab, model.first_away)
+  expect_map(tab, Choices {})
   tab.click("Week of Jul 5")
-  expect_map(tab, [])
+  var choices = Choices { week: :jul_5 }
+  expect_map(tab, choices)
   tab.click("Idris is away")
-  expect_map(tab, ["Idris"])
+  choices.toggle("Idris")
+  expect_map(tab, choices)
 }
 
 test "a click selects a folder, and a second click or the trail goes back up" {
@@ -47,10 +66,10 @@ test "the map follows the scoring, which is kept after a reload" {
   tab.click("Scoring")
   tab.type("Half-life", "180")
   expect tab.attribute(css(".fade rect[x='180']"), "height") == "50"
-  expect_map(tab, model.first_away, half_life: 180)
+  expect_map(tab, Choices { half_life: 180 })
   tab.type("Familiarity needed", "5")
   tab.reload()
-  expect_map(tab, model.first_away, half_life: 180, bar: 5)
+  expect_map(tab, Choices { half_life: 180, bar: 5 })
 }
 
 test "pointing at a name picks out that person's folders, until the pointer leaves" {
@@ -68,11 +87,10 @@ test "pointing at a name picks out that person's folders, until the pointer leav
 
 test "an uncovered tile names the same learner as the list" {
   tab = open_tab("/")
-  learners = tab.texts(css(".learner b"))
   expect tab.count(css(".suggested")) == 6
-  for index, path in tab.texts(css(".gaps .link")) {
-    expect tab.texts(css("[aria-label='{path}'] .suggested")) == [learners[index]]
-  }
+  expect_learners_as_listed(tab)
+  tab.type("Workload limit", "4")
+  expect_learners_as_listed(tab)
 }
 
 test "the map isn't left faded when the name under the pointer goes" {

@@ -1,7 +1,6 @@
 import test_tabs { BrowserTab, css, open_tab, wait }
-import ../model
+import ../model { Choices }
 import ../rules/season { Week }
-import ../sample/invent
 
 with test_tabs
 
@@ -9,33 +8,52 @@ fn ticked(tab: BrowserTab) -> List<Text> {
   model.sample().team.filter(person => tab.is_checked("{person} is away"))
 }
 
-test "each week shows its own absences, and the number of folders that they leave uncovered" {
-  tab = open_tab("/")
-  history = model.sample()
-  folders = model.paths().map(path => model.experts(history, path))
+// Compares every square, and each week's count and bar, with the model's.
+pub fn expect_calendar(tab: BrowserTab, choices: Choices) {
+  history = choices.history()
+  folders = choices.experts_of_each_folder()
+  absent = Week.all.map(week => Choices { ..choices, week }.away())
+  uncovered = absent.map(away => folders.count(it => model.level(it, away) == "uncovered"))
+  expect tab.texts(css(".week b")) == uncovered.map(count => "{count}")
+  expect tab.attribute(css(".week[aria-pressed=true]"), "aria-label")
+    == "Week of {choices.week.label()}"
+
+  worst = max(1, uncovered.max() else 0)
   for index, week in Week.all {
-    away = invent.schedule(model.seed).absences.filter(it => it.week == week).map(it => it.person)
-    uncovered = folders.count(experts => model.level(experts, away) == "uncovered")
-    expect tab.texts(css(".week b"))[index] == "{uncovered}"
     bar = css("[aria-label='Week of {week.label()}'] .bar")
-    expect tab.attribute(bar, "style") == "height: {28 * uncovered / 6}px;"
+    expect tab.attribute(bar, "style") == "height: {28 * uncovered[index] / worst}px;"
     for person in history.team {
-      slot = "{person} is away in the week of {week.label()}"
-      expect tab.attribute(slot, "aria-pressed") == "{away.has(person)}"
+      slot = css(".slot[aria-label='{person} is away in the week of {week.label()}']")
+      expect tab.attribute(slot, "aria-pressed") == "{absent[index].has(person)}"
     }
   }
 }
 
-test "a badge counts the folders in which someone is the last reviewer left" {
-  tab = open_tab("/")
-  history = model.sample()
-  left = model.paths()
-    .map(path => model.experts(history, path).filter(it => not model.first_away.has(it)))
-  for index, person in history.team {
+pub fn expect_ticks_and_badges(tab: BrowserTab, choices: Choices) {
+  away = choices.away()
+  left = choices.experts_of_each_folder().map(experts => experts.filter(it => not away.has(it)))
+  for index, person in choices.history().team {
+    row = ".planner tbody tr:nth-child({index + 1})"
     held = left.count(people => people == [person])
-    badge = tab.texts(css(".planner tbody tr:nth-child({index + 1}) .held")).join("")
-    expect badge == if held == 0 { "" } else { "{held}" }
+    expect tab.texts(css("{row} .held")).join("") == if held == 0 { "" } else { "{held}" }
+    expect tab.is_checked(css("{row} input")) == away.has(person)
   }
+}
+
+test "each week shows its own absences, and the number of folders that they leave uncovered" {
+  expect_calendar(open_tab("/"), Choices {})
+}
+
+test "a badge counts the folders in which someone is the last reviewer left" {
+  expect_ticks_and_badges(open_tab("/"), Choices {})
+}
+
+test "a click on a marked square unmarks it, and no other" {
+  tab = open_tab("/")
+  tab.click("Kenji is away in the week of Jul 26")
+  var choices = Choices {}
+  choices.toggle("Kenji")
+  expect_calendar(tab, choices)
 }
 
 test "a tick is for the week that's showing, and no other" {
