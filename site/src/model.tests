@@ -1,6 +1,6 @@
 // A slow, plain version of the rules, which the page tests compare the page with. It shares only
 // the types and the invented history with the real code, so keep it from calling the rules.
-import ./rules/reviews { Change, History }
+import ./rules/reviews { Change, File, History }
 import ./rules/season { Absence, Week }
 import ./sample/blueprint
 import ./sample/invent
@@ -45,9 +45,12 @@ pub fn Choices.toggle(edit self, person: Text) {
 pub fn paths() -> List<Text> { blueprint.folders.map(entry => entry.0) }
 
 // The path of the whole repository is "".
+pub fn is_in(file: File, path: Str) -> Bool {
+  path.is_empty() or file.path().starts_with("{path}/")
+}
+
 pub fn changes_in(history: History, path: Str) -> List<Change> {
-  prefix = if path.is_empty() { "" } else { "{path}/" }
-  history.changes.filter(change => change.files.any(file => file.path().starts_with(prefix)))
+  history.changes.filter(change => change.files.any(file => is_in(file, path)))
 }
 
 pub fn reviews_by(changes: [Change], person: Str) -> List<Change> {

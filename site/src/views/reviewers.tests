@@ -1,5 +1,6 @@
 import test_tabs { BrowserTab, css, open_tab }
-import ../model
+import ../model { Choices }
+import ../rules/reviews { Change }
 
 with test_tabs
 
@@ -7,32 +8,46 @@ fn cells(tab: BrowserTab, column_number: Int) -> List<Text> {
   tab.texts(css(".loads tbody td:nth-child({column_number})"))
 }
 
-test "the loads are those of the folder that was clicked" {
-  path = each("", "server", "data/models", "mobile/ios")
-  tab = open_tab("/")
-  if path != "" { tab.click(css(".treemap [aria-label='{path}']")) }
-
-  history = model.sample()
-  changes = model.changes_in(history, path)
+// Compares every row, and the headline, with the model's.
+pub fn expect_loads(tab: BrowserTab, choices: Choices) {
+  (history, away, half_life) = (choices.history(), choices.away(), choices.half_life)
+  changes = model.changes_in(history, choices.path)
   var people = history.team.filter(person => not model.reviews_by(changes, person).is_empty())
-  people.sort_by(person => -model.points(model.reviews_by(changes, person)))
-  expect cells(tab, 1) == people.map(it => if model.first_away.has(it) { "{it} away" } else { it })
-  expect tab.count(css(".loads .expert")) == model.experts(history, path).size
+  expect tab.texts(css(".concentration")).first() == headline(changes, people)
 
-  scale = max(2000, model.points(model.reviews_by(changes, people[0])))
+  people.sort_by(person => -model.points(model.reviews_by(changes, person), half_life: half_life))
+  expect cells(tab, 1) == people.map(it => if away.has(it) { "{it} away" } else { it })
+
+  scores = people.map(it => model.points(model.reviews_by(changes, it), half_life: half_life))
+  needed = choices.bar * 1000
   for index, person in people {
     given = model.reviews_by(changes, person)
-    (points, load) = (model.points(given), model.workload(history, person))
+    (points, scale, load) = (scores[index], max(needed, scores[0]), model.workload(history, person))
     row = ".loads tbody tr:nth-child({index + 1})"
     expect tab.texts(css("{row} td"))[1..] == [
       "{points / 1000}.{points / 100 % 10}",
       "{given.size}",
       "{given.count(review => review.days_ago <= 29)}",
-      if load > 15 { "over {load}" } else { "{load}" },
+      if load > choices.limit { "over {load}" } else { "{load}" },
     ]
+    expect (tab.count(css("{row} .expert")) == 1) == (points >= needed)
     expect tab.attribute(css("{row} .fill"), "style") == "width: {100 * points / scale}%;"
-    expect tab.attribute(css("{row} .line"), "style") == "left: {200_000 / scale}%;"
+    expect tab.attribute(css("{row} .line"), "style") == "left: {100 * needed / scale}%;"
   }
+}
+
+fn headline(changes: [Change], people: [Text]) -> Text? {
+  counts = people.map(person => (person, model.reviews_by(changes, person).size))
+  (busiest, most) = try counts.max_by(it => it.1)
+  total = counts.sum(it => it.1)
+  "{100 * most / total}% of the year's {total.with_noun("review", "reviews")} came from {busiest}."
+}
+
+test "the loads are those of the folder that was clicked" {
+  path = each("", "server", "data/models", "mobile/ios")
+  tab = open_tab("/")
+  if path != "" { tab.click(css(".treemap [aria-label='{path}']")) }
+  expect_loads(tab, Choices { path })
 }
 
 test "someone who's exactly at the limit isn't marked as over it" {
@@ -54,9 +69,9 @@ test "the familiarities, and who reaches the line, follow the scoring" {
   tab.click("Scoring")
   tab.type("Half-life", "60")
   tab.type("Familiarity needed", "6")
-  changes = model.changes_in(model.sample(), "data/models")
-  scores = model.sample().team.map(it => model.points(model.reviews_by(changes, it), half_life: 60))
-  best = scores.max() else 0
-  expect cells(tab, 2)[0] == "{best / 1000}.{best / 100 % 10}"
-  expect tab.count(css(".loads .expert")) == scores.count(points => points >= 6000)
+  expect_loads(tab, Choices { path: "data/models", half_life: 60, bar: 6 })
+
+  // Nobody reaches the line here, so it's the line that sets the scale.
+  tab.click(css(".treemap [aria-label='mobile/ios']"))
+  expect_loads(tab, Choices { path: "mobile/ios", half_life: 60, bar: 6 })
 }
