@@ -72,6 +72,7 @@ test "the familiarities, and who reaches the line, follow the scoring" {
   expect_loads(tab, Choices { path: "data/models", half_life: 60, bar: 6 })
 
   // Nobody reaches the line here, so it's the line that sets the scale.
-  tab.click(css(".treemap [aria-label='mobile/ios']"))
+  tab.press("escape")
+  tab.click("mobile/ios")
   expect_loads(tab, Choices { path: "mobile/ios", half_life: 60, bar: 6 })
 }
