@@ -3,7 +3,7 @@ import ./plan
 import ./rules/coverage { Coverage, survey }
 import ./rules/folder { Folder, root }
 import ./rules/learners { Limits, find_gaps }
-import ./rules/reviews { Person }
+import ./rules/reviews { Person, workload }
 import ./sample/invent
 
 pub var selected = root
@@ -17,6 +17,15 @@ pub live away = plan.schedule.away_in(plan.week, @history.team)
 
 live limits = Limits { away: @away, max_workload: plan.max_workload }
 pub live gaps = find_gaps(@history, @folders, @limits, plan.scoring.half_life)
+
+// The proofs don't cover what `find_gaps` is given, so every page test checks this after each
+// event.
+tested claim every gap in @gaps {
+  if gap.learner is some(learner) {
+    not plan.schedule.is_away(learner, plan.week)
+      and workload(@history.changes, learner) <= plan.max_workload
+  }
+}
 
 // The map picks out the folders of the person whose name the pointer is on. If the team is replaced
 // meanwhile, that name never hears the pointer leave.

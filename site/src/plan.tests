@@ -26,6 +26,40 @@ test "Undo is withdrawn once someone is marked away, in this tab or another" {
   expect not tabs[0].is_visible("Undo") and absence_count(tabs[0]) == 1
 }
 
+test "Undo is offered for ten seconds" {
+  tab = open_tab("/")
+  tab.click("Clear all")
+  wait(9s)
+  expect tab.is_visible("Undo")
+  wait(2s)
+  expect not tab.is_visible("Undo") and absence_count(tab) == 0
+}
+
+test "a saved setting that's out of range gives way to the first plan" {
+  (good, bad) = each(
+    (`"half_life":90`, `"half_life":0`),
+    (`"bar":2`, `"bar":0`),
+    (`"max_workload":9`, `"max_workload":41`),
+  )
+  tab = open_tab("/")
+  tab.type("Workload limit", "9")
+  tab.store(:local, "plan", tab.stored(:local, "plan")?.replace(good, bad))
+  tab.reload()
+  expect tab.value("Workload limit") == "15"
+}
+
+test "two tabs that take turns without a pause keep each other's changes" {
+  tabs = [open_tab("/"), open_tab("/")]
+  tabs[0].click("Uma is away")
+  tabs[1].type("Workload limit", "9")
+  tabs[1].click("Idris is away")
+  tabs[0].click("Dalia is away")
+  wait(1s)
+  for tab in tabs {
+    expect absence_count(tab) == 24 and tab.value("Workload limit") == "9"
+  }
+}
+
 test "another team has its own people and vacations, and Undo goes back by one" {
   tab = open_tab("/")
   tab.click("Invent another team")
