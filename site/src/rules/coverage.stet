@@ -82,16 +82,7 @@ pub fn survey(history: History, scoring: Scoring) -> List<Coverage> {
   claim result.all_distinct(coverage => coverage.folder)
   claim every coverage in result { coverage == Coverage(history, coverage.folder, scoring) }
 
-  files = history.files()
-  folders = Set.of(files.map(file => file.folder)).into_list()
-  prove every folder in folders {
-    any file in files { file.folder == folder }
-  }
-
-  prove every file in files {
-    any change in history.changes { change.files.has(file) }
-  }
-
+  folders = Set.of(history.files().map(file => file.folder)).into_list()
   folders.map(folder => Coverage(history, folder, scoring))
 }
 

@@ -40,12 +40,7 @@ pub proof fn column_matches_load(history: History, folder: Folder, column: Size)
   claim grid(history, folder).sum(row => row.counts[column])
     == review_count(history.changes, history.team[column], folder)
 
-  reviewer = history.team[column]
-  authors_share_reviews(history.team, history.changes, reviewer, folder)
-  prove grid(history, folder).map(row => row.counts[column])
-    == history.team.map(author => pair_count(history.changes, author, reviewer, folder))
-  prove grid(history, folder).sum(row => row.counts[column])
-    == history.team.sum(author => pair_count(history.changes, author, reviewer, folder))
+  authors_share_reviews(history.team, history.changes, history.team[column], folder)
 }
 
 proof fn authors_share_reviews(

@@ -44,7 +44,6 @@ pub fn schedule(seed: Int) -> Schedule {
 fn invent_members(edit rng: Rng) -> List<Member> {
   claim result.all_distinct(member => member.name)
 
-  prove blueprint.first_names.all_distinct(name => name)
   names = rng.sample(blueprint.first_names, team_size)
   prove names.all_distinct(name => name)
   var members = List<Member>()
