@@ -39,3 +39,137 @@ views/reviewers.stet: the loads ignore the half-life
 views/tiles.stet: a tile is as high as it should be wide
 - style.height="{tile.frame.height}%"
 + style.height="{tile.frame.width}%"
+
+# What the page gives the rules.
+
+dashboard.stet: the learners come from the first team
+- find_gaps(@history,
++ find_gaps(invent.history(4),
+
+dashboard.stet: the map surveys the first team
+- survey(@history,
++ survey(invent.history(4),
+
+dashboard.stet: the selected folder's reviewers come from the first team
+- Coverage(@history,
++ Coverage(invent.history(4),
+
+dashboard.stet: only the first team's members can be away
+- plan.week, @history.team)
++ plan.week, invent.history(4).team)
+
+dashboard.stet: August's learners are picked with July's absences
+- away: @away,
++ away: plan.schedule.away_in(if plan.week.month == "Aug" { :jul_26 } else { plan.week }, @history.team),
+
+dashboard.stet: a learner may be one over the limit
+- max_workload: plan.max_workload
++ max_workload: plan.max_workload + 1
+
+plan.stet: another team keeps the old calendar
+- invent.schedule(@seed + 1)
++ copy @schedule
+
+plan.stet: Undo keeps the new team
+- set_schedule(earlier_seed,
++ set_schedule(max(earlier_seed, new_seed),
+
+plan.stet: Undo forgets the absences that were marked by hand
+- copy @schedule
++ invent.schedule(@seed)
+
+plan.stet: another team resets the workload limit
+- plan.seed = team_seed
++ if plan.seed != team_seed { plan.max_workload = 15 }; plan.seed = team_seed
+
+plan.stet: Undo outlasts another tab's edit
+- on.outside_change: start_over.stop(),
++ // Nothing happens.
+
+# What the panels draw.
+
+views/changes.stet: an author is named among their own reviewers
+- change.reviewers()
++ change.approvers
+
+views/finder.stet: a match ignores who's away
+- dashboard.away)
++ [])
+
+views/gaps.stet: a learner's bar ends at the first setting
+- max={plan.scoring.bar * fresh_points}
++ max={2 * fresh_points}
+
+views/gaps.stet: a learner is said to need the first setting
+- of {plan.scoring.bar}"
++ of 2"
+
+views/gaps.stet: a higher limit is said to allow someone who's away
+- folder, dashboard.away)
++ folder, dashboard.away.filter(_ => dashboard.away.size == 12))
+
+views/gaps.stet: the checklist has only the first folder
+- checklist(dashboard.gaps,
++ checklist(dashboard.gaps.first_items(1),
+
+views/gaps.stet: the limit's label doesn't follow its slider
+- {plan.max_workload.with_noun(
++ {15.with_noun(
+
+views/map.stet: the map's title doesn't follow the week
+- {plan.week.label()}
++ {plan.week.month} 26
+
+views/pair_grid.stet: a cell's tip swaps the author and the reviewer
+- {reviewer} reviewed {count} of {author}'s
++ {author} reviewed {count} of {reviewer}'s
+
+views/pair_grid.stet: an absent author's row is grayed, and not their column
+-       class.away={dashboard.away.has(reviewer)}
++       class.away={dashboard.away.has(author)}
+
+views/planner.stet: a square can't be unmarked
+- week, not is_away)
++ week, true)
+
+views/reviewers.stet: the line stays at the first setting
+- 100 * plan.scoring.bar *
++ 100 * 2 *
+
+views/reviewers.stet: the scale leaves the line out
+- else 0, plan.scoring.bar * fresh_points)
++ else 0, 2 * fresh_points)
+
+views/reviewers.stet: the headline names the most familiar, and not the busiest
+- max_by(load => load.reviews)
++ max_by(load => load.familiarity)
+
+views/reviewers.stet: "over" goes by this folder's reviews alone
+- if load.workload >
++ if load.recent >
+
+views/tiles.stet: a tile's tip ignores who's away
+- words.verdict(coverage, dashboard.away)
++ words.verdict(coverage, [])
+
+views/tiles.stet: every uncovered tile names the first learner
+- gap => gap.folder == coverage.folder
++ _ => coverage.level(dashboard.away) == :uncovered
+
+# The parts of the rules that have no claim.
+
+rules/familiarity.stet: familiarity is rounded up to the bar
+- tenths = total /
++ tenths = (total + 50) /
+
+rules/learners.stet: one learner is handed every folder
+- gap.learner == person))
++ gap.learner == person and gap.folder == folder))
+
+rules/learners.stet: a start on the folder counts for too little
+- head_start_bonus = 4
++ head_start_bonus = 3
+
+rules/reviews.stet: the folders are out of order
+- (file.folder.names[..], file.name[..])
++ (file.name[..], file.folder.names[..])
