@@ -70,3 +70,16 @@ test "another team has its own people and vacations, and Undo goes back by one" 
   expect tab.texts(css(".pairs thead th")) == invent.history(model.seed + 1).team
   expect absence_count(tab) == invent.schedule(model.seed + 1).absences.size
 }
+
+test "a double click on Invent another team doesn't lose the calendar" {
+  tab = open_tab("/")
+  tab.click("Uma is away")
+  tab.double_click("Invent another team")
+  for _ in 0..2 {
+    wait(1s)
+    tab.click("Undo")
+  }
+
+  expect tab.texts(css(".pairs thead th")) == model.sample().team
+  expect absence_count(tab) == 22 and tab.is_checked("Uma is away")
+}
