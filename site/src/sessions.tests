@@ -26,30 +26,30 @@ type Step =
   | set_limit(Int)
   | set_scoring(half_life: Int, bar: Int)
 
-// `earlier` has what the choices were, for as long as Undo is on offer.
-data Session { tab: BrowserTab, choices: Choices = Choices {}, earlier: Choices? = none }
+// `earlier` has the choices that Undo leads back through, with the newest last.
+data Session { tab: BrowserTab, choices: Choices = Choices {}, earlier: List<Choices> = [] }
 
 fn Session.perform(edit self, step: Step) {
   team = @choices.history().team
   match step {
     :invent_team => {
       @tab.click("Invent another team")
-      @earlier = @choices
+      @earlier.push(@choices)
       @choices.seed += 1
       @choices.absences = model.vacations(@choices.seed)
     }
     :clear_all => if not @choices.absences.is_empty() {
       @tab.click("Clear all")
-      @earlier = @choices
+      @earlier.push(@choices)
       @choices.absences = []
     }
-    :undo => if @earlier.take() is some(earlier) {
+    :undo => if @earlier.pop() is some(earlier) {
       @tab.click("Undo")
       @choices = Choices { ..@choices, seed: earlier.seed, absences: earlier.absences }
     }
     :reload => {
       @tab.reload()
-      @earlier = none
+      @earlier = []
       @choices.path = ""
     }
     :show(week) => {
@@ -62,7 +62,7 @@ fn Session.perform(edit self, step: Step) {
     }
     :click_square(index, week) => {
       @tab.click("{team[index]} is away in the week of {week.label()}")
-      @earlier = none
+      @earlier = []
       @choices.week = week
       @choices.toggle(team[index])
     }
@@ -84,7 +84,7 @@ fn Session.perform(edit self, step: Step) {
 
 fn Session.tick(edit self, person: Text) {
   @tab.click("{person} is away")
-  @earlier = none
+  @earlier = []
   @choices.toggle(person)
 }
 
@@ -98,7 +98,7 @@ fn Session.play(edit self, steps: [Step]) {
   for step in steps {
     @perform(step)
     wait(500ms)  // A toast takes a moment to leave.
-    expect @tab.is_visible("Undo") == (@earlier is not none)
+    expect @tab.is_visible("Undo") == not @earlier.is_empty()
     expect_learners_are_free(@tab, @choices)
   }
 
