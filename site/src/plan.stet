@@ -23,10 +23,16 @@ data Plan {
 
 Plan is Json
 
+// A team and its calendar as they were, and the message that said they'd been replaced.
+data Replaced { seed: Int, schedule: Schedule, message: Text }
+
+// What Undo leads back through, with the newest last.
+var replaced: List<Replaced> = []
+
 live saved = storage.slot(
   "plan",
   Plan { seed: first_seed, schedule: invent.schedule(first_seed) },
-  on.outside_change: start_over.stop(),
+  on.outside_change: withdraw_undo(),
 )
 
 pub live seed = @saved.value.seed
@@ -39,7 +45,7 @@ pub fn show_week(chosen: Week) { @saved.change(plan => plan.week = chosen) }
 
 // This also turns to that week, so that the map shows what the change did.
 pub fn mark(person: Person, during: Week, is_away: Bool) {
-  start_over.stop()
+  withdraw_undo()
   @saved.change(plan => {
     plan.schedule.mark(person, during, is_away)
     plan.week = during
@@ -58,14 +64,30 @@ pub fn invent_team() {
   start_over(@seed + 1, invent.schedule(@seed + 1), "Here's another team.")
 }
 
-// Replaces the schedule, and offers to put it back. The offer is withdrawn once the new schedule
-// has been edited, here or in another tab, since Undo would then erase that work.
-action start_over(new_seed: Int, new_schedule: Schedule, message: Text) {
+fn start_over(new_seed: Int, new_schedule: Schedule, message: Text) {
+  @replaced.push(Replaced { seed: @seed, schedule: @schedule, message })
+  set_schedule(new_seed, new_schedule)
+  offer_undo()
+}
+
+// Each Undo is followed by an offer of the one before, so that a double click loses nothing.
+action offer_undo() {
   restart if running
 
-  (earlier_seed, earlier_schedule) = (@seed, copy @schedule)
-  set_schedule(new_seed, new_schedule)
-  if await toasts.show_with_button(message, "Undo") { set_schedule(earlier_seed, earlier_schedule) }
+  while @replaced.last() is some(last) {
+    earlier = copy last
+    if not await toasts.show_with_button(earlier.message, "Undo") { break }
+    _ = @replaced.pop()
+    set_schedule(earlier.seed, earlier.schedule)
+  }
+
+  @replaced = []
+}
+
+// Once the new schedule has been edited, here or in another tab, Undo would erase that work.
+fn withdraw_undo() {
+  offer_undo.stop()
+  @replaced = []
 }
 
 fn set_schedule(team_seed: Int, absences: Schedule) {
