@@ -26,6 +26,40 @@ test "Undo is withdrawn once someone is marked away, in this tab or another" {
   expect not tabs[0].is_visible("Undo") and absence_count(tabs[0]) == 1
 }
 
+test "Undo outlasts a look at another week in another tab" {
+  (tab, other) = (open_tab("/"), open_tab("/"))
+  tab.click("Clear all")
+  other.click("Week of Jul 5")
+  wait(1s)
+  tab.click("Undo")
+  expect absence_count(tab) == 21
+}
+
+// A tab that the browser has frozen doesn't hear what the others save.
+fn miss_a_tick(tab: BrowserTab, person: Str) {
+  other = open_tab("/", browser: "other")
+  other.store(:local, "plan", tab.stored(:local, "plan"))
+  other.click("{person} is away")
+  tab.store(:local, "plan", other.stored(:local, "plan"), is_heard: false)
+}
+
+test "Clear all can be undone in a tab that missed an edit" {
+  tab = open_tab("/")
+  miss_a_tick(tab, "Uma")
+  tab.click("Clear all")
+  wait(1s)
+  tab.click("Undo")
+  expect absence_count(tab) == 22 and tab.is_checked("Uma is away")
+}
+
+test "Undo doesn't erase an edit that its tab missed" {
+  tab = open_tab("/")
+  tab.click("Clear all")
+  miss_a_tick(tab, "Uma")
+  tab.click("Undo")
+  expect absence_count(tab) == 1 and tab.is_checked("Uma is away")
+}
+
 test "Undo is offered for ten seconds" {
   tab = open_tab("/")
   tab.click("Clear all")
