@@ -1,49 +1,92 @@
-// Draws long runs of steps, and checks that Undo leads back through every calendar that was
-// replaced, until the newest is edited or the offer runs out.
+// Draws long runs of steps in two tabs, and checks that Undo leads back through every calendar that
+// was replaced, until the newest is edited or the offer runs out.
 import random { Rng }
 import test_tabs { BrowserTab, css, open_tab, wait }
 import ./model { Choices }
+import ./rules/season { Week }
 
 with test_tabs
 
-type Step = invent_team | clear_all | undo | tick | let_offer_run_out
-
-const odds = [3.0, 2.0, 5.0, 2.0, 0.5]
+table Step          | odds: F64 {
+  invent_team       | 2.0
+  clear_all         | 2.0
+  undo              | 4.0
+  tick              | 1.0
+  let_offer_run_out | 0.5
+  hear_other_tab    | 2.0
+  miss_other_tab    | 4.0
+}
 
 // `earlier` has all that Undo should lead back through, with the newest last.
-data Run { tab: BrowserTab, now: Choices = Choices {}, earlier: List<Choices> = [] }
+data Run { tab: BrowserTab, rng: Rng, now: Choices = Choices {}, earlier: List<Choices> = [] }
 
-fn Run.perform(edit self, step: Step, edit rng: Rng) {
+fn Run.perform(edit self, step: Step) {
   match step {
     :invent_team => {
       @tab.click("Invent another team")
       @earlier.push(@now)
-      @now = Choices { ..@now, seed: @now.seed + 1, absences: model.vacations(@now.seed + 1) }
+      @now = with_next_team(@now)
     }
-    :clear_all => if not @now.absences.is_empty() {
+    :clear_all => if @tab.is_enabled("Clear all") {
       @tab.click("Clear all")
       @earlier.push(@now)
       @now.absences = []
     }
-    :undo => if @earlier.pop() is some(earlier) {
+    :undo => if @tab.is_visible("Undo") {
       @tab.click("Undo")
+      earlier = @earlier.pop() else return
       @now = Choices { ..@now, seed: earlier.seed, absences: earlier.absences }
     }
     :tick => {
-      person = @now.history().team[rng.below(12)]
+      person = @toggle_anyone()
       @tab.click("{person} is away")
-      @earlier = []
-      @now.toggle(person)
     }
     :let_offer_run_out => {
       wait(11s)
       @earlier = []
     }
+    :hear_other_tab => @save_in_other_tab(is_heard: true)
+
+    // The page catches up when it next saves, so each of these has to work from the newest plan.
+    :miss_other_tab => {
+      var offered: List<Step> = [:invent_team]
+      if @tab.is_enabled("Clear all") { offered.push(:clear_all) }
+      if @tab.is_visible("Undo") { offered.extend([Step.undo, :undo]) }
+      @save_in_other_tab(is_heard: false)
+      @perform(offered[@rng.below(offered.size)])
+    }
   }
 }
 
-fn expect_calendar(tab: BrowserTab, choices: Choices) {
+fn with_next_team(choices: Choices) -> Choices {
+  Choices { ..choices, seed: choices.seed + 1, absences: model.vacations(choices.seed + 1) }
+}
+
+fn Run.toggle_anyone(edit self) -> Text {
+  person = @now.history().team[@rng.below(12)]
+  @now.toggle(person)
+  @earlier = []
+  person
+}
+
+fn Run.save_in_other_tab(edit self, is_heard: Bool) {
+  match @rng.below(4) {
+    0 => _ = @toggle_anyone()
+    1 => (@now, @earlier) = (with_next_team(@now), [])
+    2 => @now.week = Week.all[@rng.below(8)]
+    else => @now.limit = @rng.between(0, 40)
+  }
+
+  absences = @now.absences.map(it => "\{\"person\":\"{it.person}\",\"week\":\"{it.week.name}\"}")
+  text = "\{\"seed\":{@now.seed},\"schedule\":\{\"absences\":[{absences.join(",")}]},"
+    + "\"week\":\"{@now.week.name}\",\"max_workload\":{@now.limit}}"
+  @tab.store(:local, "plan", text, is_heard: is_heard)
+}
+
+fn expect_choices(tab: BrowserTab, choices: Choices) {
   expect tab.texts(css(".pairs thead th")) == choices.history().team
+  expect tab.is_visible("Coverage in the week of {choices.week.label()}")
+  expect tab.value("Workload limit") == "{choices.limit}"
   expect tab.count(css(".slot[aria-pressed=true]")) == choices.absences.size
   for absence in choices.absences {
     label = "{absence.person} is away in the week of {absence.week.label()}"
@@ -53,11 +96,12 @@ fn expect_calendar(tab: BrowserTab, choices: Choices) {
 
 test "Undo brings back every calendar that was replaced, and never erases an edit" {
   set_time_limit(120s)
-  var rng = random.new(each(1..=3)), run = Run { tab: open_tab("/") }
+  var run = Run { tab: open_tab("/"), rng: random.new(each(1..=4)) }
   for _ in 0..30 {
-    run.perform(Step.all[rng.weighted(odds) else panic("a step has to have a chance")], edit rng)
+    index = run.rng.weighted(Step.all.map(step => step.odds)) else panic("no step has a chance")
+    run.perform(Step.all[index])
     wait(500ms)  // A toast takes a moment to leave.
     expect run.tab.is_visible("Undo") == not run.earlier.is_empty()
-    expect_calendar(run.tab, run.now)
+    expect_choices(run.tab, run.now)
   }
 }
