@@ -68,23 +68,31 @@ dashboard.stet: a learner may be one over the limit
 
 plan.stet: another team keeps the old calendar
 - invent.schedule(@seed + 1)
-+ copy @schedule
++ @schedule
 
 plan.stet: Undo keeps the new team
-- set_schedule(earlier_seed,
-+ set_schedule(max(earlier_seed, new_seed),
+- @set_calendar(replacement.before)
++ @schedule = replacement.before.schedule
 
 plan.stet: Undo forgets the absences that were marked by hand
-- copy @schedule
-+ invent.schedule(@seed)
+- before = @calendar()
++ before = Calendar { seed: @seed, schedule: invent.schedule(@seed) }
 
 plan.stet: another team resets the workload limit
-- plan.seed = team_seed
-+ if plan.seed != team_seed { plan.max_workload = 15 }; plan.seed = team_seed
+- @seed = calendar.seed
++ if @seed != calendar.seed { @max_workload = 15 }; @seed = calendar.seed
 
-plan.stet: Undo outlasts another tab's edit
-- on.outside_change: start_over.stop(),
-+ // Nothing happens.
+plan.stet: Undo outlasts an edit
+- restart on @replacements, @seed, @schedule
++ restart on @replacements, @seed
+
+plan.stet: Undo erases an edit that its tab missed
+- @calendar() != replacement.after
++ @seed != replacement.after.seed
+
+plan.stet: Undo goes back only once
+- _ = @replacements.pop()
++ @replacements = []
 
 # What the panels draw.
 

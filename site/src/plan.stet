@@ -23,17 +23,45 @@ data Plan {
 
 Plan is Json
 
-// A team and its calendar as they were, and the message that said they'd been replaced.
-data Replaced { seed: Int, schedule: Schedule, message: Text }
+// The part of a plan that Clear all, Invent another team and Undo replace.
+data Calendar { seed: Int, schedule: Schedule }
+
+fn Plan.calendar(self) -> Calendar { Calendar { seed: @seed, schedule: @schedule } }
+
+fn Plan.set_calendar(edit self, calendar: Calendar) {
+  @seed = calendar.seed
+  @schedule = calendar.schedule
+}
+
+table FreshStart | message: Str {
+  cleared        | "The calendar is clear."
+  next_team      | "Here's another team."
+}
+
+data Replacement { kind: FreshStart, before: Calendar, after: Calendar }
+
+fn Plan.start_over(edit self, kind: FreshStart) -> Replacement {
+  before = @calendar()
+  after = match kind {
+    :cleared => Calendar { seed: @seed, schedule: Schedule {} }
+    :next_team => Calendar { seed: @seed + 1, schedule: invent.schedule(@seed + 1) }
+  }
+
+  @set_calendar(after)
+  Replacement { kind, before, after }
+}
+
+// Returns false if the new calendar has been edited, since going back would erase that work.
+fn Plan.undo(edit self, replacement: Replacement) -> Bool {
+  if @calendar() != replacement.after { return false }
+  @set_calendar(replacement.before)
+  true
+}
+
+live saved = storage.slot("plan", Plan { seed: first_seed, schedule: invent.schedule(first_seed) })
 
 // What Undo leads back through, with the newest last.
-var replaced: List<Replaced> = []
-
-live saved = storage.slot(
-  "plan",
-  Plan { seed: first_seed, schedule: invent.schedule(first_seed) },
-  on.outside_change: withdraw_undo(),
-)
+var replacements: List<Replacement> = []
 
 pub live seed = @saved.value.seed
 pub live schedule = @saved.value.schedule
@@ -45,7 +73,6 @@ pub fn show_week(chosen: Week) { @saved.change(plan => plan.week = chosen) }
 
 // This also turns to that week, so that the map shows what the change did.
 pub fn mark(person: Person, during: Week, is_away: Bool) {
-  withdraw_undo()
   @saved.change(plan => {
     plan.schedule.mark(person, during, is_away)
     plan.week = during
@@ -58,41 +85,30 @@ pub fn set_half_life(days: HalfLife) { @saved.change(plan => plan.scoring.half_l
 
 pub fn set_bar(bar: Bar) { @saved.change(plan => plan.scoring.bar = bar) }
 
-pub fn clear_schedule() { start_over(@seed, Schedule {}, "The calendar is clear.") }
+pub fn clear_schedule() { start_over(:cleared) }
 
-pub fn invent_team() {
-  start_over(@seed + 1, invent.schedule(@seed + 1), "Here's another team.")
+pub fn invent_team() { start_over(:next_team) }
+
+// This works from the plan that `change` gives, since another tab may have saved one that this tab
+// hasn't heard of.
+fn start_over(kind: FreshStart) {
+  replacement = @saved.change(plan => plan.start_over(kind))
+  @replacements.push(replacement)
 }
 
-fn start_over(new_seed: Int, new_schedule: Schedule, message: Text) {
-  @replaced.push(Replaced { seed: @seed, schedule: @schedule, message })
-  set_schedule(new_seed, new_schedule)
-  offer_undo()
-}
+// Undo is on offer while the calendar is as the newest replacement left it, whichever tab might
+// edit it. Each Undo is followed by an offer of the one before, so a double click loses nothing.
+task offer_undo {
+  restart on @replacements, @seed, @schedule
 
-// Each Undo is followed by an offer of the one before, so that a double click loses nothing.
-action offer_undo() {
-  restart if running
-
-  while @replaced.last() is some(last) {
-    earlier = copy last
-    if not await toasts.show_with_button(earlier.message, "Undo") { break }
-    _ = @replaced.pop()
-    set_schedule(earlier.seed, earlier.schedule)
+  newest = copy (@replacements.last() else return)
+  is_offered = @saved.value.calendar() == newest.after
+  if is_offered and await toasts.show_with_button(newest.kind.message, "Undo") {
+    _ = @replacements.pop()
+    if not @saved.change(plan => plan.undo(newest)) {
+      toasts.show("Nothing was undone, since another tab has changed the calendar.")
+    }
+  } else {
+    @replacements = []
   }
-
-  @replaced = []
-}
-
-// Once the new schedule has been edited, here or in another tab, Undo would erase that work.
-fn withdraw_undo() {
-  offer_undo.stop()
-  @replaced = []
-}
-
-fn set_schedule(team_seed: Int, absences: Schedule) {
-  @saved.change(plan => {
-    plan.seed = team_seed
-    plan.schedule = absences
-  })
 }

@@ -58,6 +58,7 @@ test "Undo doesn't erase an edit that its tab missed" {
   miss_a_tick(tab, "Uma")
   tab.click("Undo")
   expect absence_count(tab) == 1 and tab.is_checked("Uma is away")
+  expect tab.is_visible("Nothing was undone, since another tab has changed the calendar.")
 }
 
 test "Undo is offered for ten seconds" {
