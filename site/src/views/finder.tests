@@ -28,3 +28,10 @@ test "a search that finds nothing says so, and leaves the selection alone" {
   tab.press("enter")
   expect tab.texts(css(".selection button")) == ["lantern", "mobile", "ios"]
 }
+
+test "the file that the field suggests is found, even if no change touched it" {
+  tab = open_tab("/")
+  tab.store(:local, "plan", `{"seed":10,"schedule":{}}`)
+  tab.type("Find a file", "tax.go")
+  expect tab.texts(css(".match small")) == ["Nobody knows it well enough, even with everyone in."]
+}

@@ -116,3 +116,12 @@ test "as they're drawn, no tiles overlap, and twice the files take about twice t
   (billing, imports) = (boxes["server/api/billing"], boxes["server/jobs/imports"])
   expect 1.7 < billing.width * billing.height / (imports.width * imports.height) < 2.3
 }
+
+// In the first of these teams no change touched four of web/kit/theme's five files, and in the
+// second none touched a whole folder.
+test "a folder that has hardly changed is on the map, at a size that can be read" {
+  tab = open_tab("/")
+  tab.store(:local, "plan", "\{\"seed\":{each(6, 560)},\"schedule\":\{}}")
+  expect tab.count(css(".tile")) == 27
+  expect tab.bounding_boxes(css(".tile")).all(box => min(box.width, box.height) > 40.0)
+}
