@@ -1,4 +1,6 @@
 // The raw material for an invented repository.
+import ../rules/folder { Folder }
+import ../rules/reviews { File }
 
 pub const repository_name = "lantern"
 
@@ -39,6 +41,12 @@ pub const folders: List<(Text, Text, Text)> = [
   ("web/kit/i18n", "ts", "currency locales plurals rtl"),
   ("web/kit/theme", "css", "colors dark motion spacing type"),
 ]
+
+pub fn files() -> List<File> {
+  folders.flat_map(((path, ending, stems)) => {
+    stems.split(' ').list().map(stem => File { folder: Folder(path), name: "{stem}.{ending}" })
+  })
+}
 
 pub const small_edits: List<Text> = [
   "Fix a bug in", "Simplify", "Speed up", "Add tests for", "Rework", "Document", "Extend", "Harden",

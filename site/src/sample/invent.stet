@@ -20,6 +20,9 @@ data Area { folder: Folder, files: List<File>, pace: F64, regulars: List<Person>
 data Member { name: Person, home: Folder, energy: F64 }
 
 pub fn history(seed: Int) -> History {
+  // Chance may leave some code alone all year, and that's the code that nobody knows.
+  claim every file in blueprint.files() { result.files().has(file) }
+
   var rng = random.new(seed)
   members = invent_members(edit rng)
   areas = blueprint.folders.map(
