@@ -67,6 +67,10 @@ pub fn Coverage.level(self, away: [Person]) -> Level {
 // The coverage of each folder that has files of its own, in the order of their paths.
 pub fn survey(history: History, scoring: Scoring) -> List<Coverage> {
   // No folder is dropped, made up or given twice.
+  claim every file in history.checkout {
+    any coverage in result { coverage.folder == file.folder }
+  }
+
   claim every change in history.changes {
     every file in change.files {
       any coverage in result { coverage.folder == file.folder }
@@ -74,7 +78,7 @@ pub fn survey(history: History, scoring: Scoring) -> List<Coverage> {
   }
 
   claim every coverage in result {
-    any change in history.changes {
+    history.checkout.any(file => file.folder == coverage.folder) or any change in history.changes {
       any file in change.files { file.folder == coverage.folder }
     }
   }

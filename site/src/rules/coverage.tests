@@ -1,4 +1,5 @@
 import ./examples { change, words }
+import ./reviews { File }
 
 fn small_history() -> History {
   changes = [
@@ -43,4 +44,14 @@ test "each folder with files of its own is surveyed once, in order, even if nobo
   ]
   expect survey(History(words("Ana Ben"), changes), Scoring {}).map(it => it.folder.path())
     == ["api/auth", "web", "web/app", "web-old"]
+}
+
+test "a folder that no change has touched is surveyed, and nobody knows it" {
+  checkout = [
+    File { folder: Folder("web"), name: "a.ts" },
+    File { folder: Folder("api"), name: "b.go" },
+  ]
+  history = History(words("Ana Ben"), [change("Ana", "Ben", "web/a.ts")], checkout: checkout)
+  expect survey(history, Scoring { bar: 1 }).map(it => (it.folder.path(), it.experts))
+    == [("api", []), ("web", ["Ben"])]
 }

@@ -122,7 +122,8 @@ pub proof fn weeks_list_is_right(
 
   spec folders = survey(history, scoring)
   spec gaps = find_gaps(history, folders, limits, scoring.half_life)
-  spec has_files = history.changes.any(change => change.files.any(file => file.folder == folder))
+  spec has_files = history.checkout.any(file => file.folder == folder)
+    or history.changes.any(change => change.files.any(file => file.folder == folder))
   spec has_reviewer = any person in history.team {
     not schedule.is_away(person, week)
       and score(history.changes, person, folder, scoring.half_life) >= scoring.bar * fresh_points

@@ -20,31 +20,36 @@ pub data Change {
   files: List<File>,
 }
 
-pub type History { pub readonly team: List<Person>, pub changes: List<Change> }
+// `checkout` has the repository's files, which needn't have been touched by any of the changes.
+pub type History {
+  pub readonly team: List<Person>,
+  pub changes: List<Change>,
+  pub checkout: List<File>,
+}
   // Someone who was on the team twice would count as two reviewers.
   claim @team.all_distinct(person => person)
 
-pub fn History.new(take team: List<Person>, take changes: List<Change>) -> History {
+pub fn History.new(take team: List<Person>, take changes: List<Change>, take checkout: List<File> = []) -> History {
   proved require team.all_distinct(person => person)
-  claim result.team == team and result.changes == changes
+  claim result.team == team and result.changes == changes and result.checkout == checkout
 
-  History { team, changes }
+  History { team, changes, checkout }
 }
 
 pub fn File.path(self) -> Text { "{@folder.path()}/{@name}" }
 
-// Every file that a change has touched, once each, sorted by folder and then by name.
+// Every file that's in the checkout or in a change, once each, sorted by folder and then by name.
 pub fn History.files(self) -> List<File> {
   claim every file: File {
-    result.has(file) == any change in @changes { change.files.has(file) }
+    result.has(file) == (@checkout.has(file) or any change in @changes { change.files.has(file) })
   }
 
   claim result.all_distinct(file => file)
 
-  var found = Set<File>()
+  var found = Set.of(@checkout)
   for index, change in @changes {
     invariant every file: File {
-      found.has(file) == any done in @changes[..index] { done.files.has(file) }
+      found.has(file) == (@checkout.has(file) or any done in @changes[..index] { done.files.has(file) })
     }
 
     found.extend(change.files)

@@ -25,11 +25,11 @@ pub fn history(seed: Int) -> History {
 
   var rng = random.new(seed)
   members = invent_members(edit rng)
-  areas = blueprint.folders.map(
-    ((path, ending, stems)) => invent_area(edit rng, members, Folder(path), ending, stems)
-  )
+  checkout = blueprint.files()
+  areas =
+    blueprint.folders.map(((path, _, _)) => invent_area(edit rng, members, Folder(path), checkout))
   changes = List.filled_by(change_count, index => invent_change(edit rng, members, areas, index))
-  History(members.map(member => member.name).sorted(), changes)
+  History(members.map(member => member.name).sorted(), changes, checkout: checkout)
 }
 
 // The same team's vacations, of one or two weeks each, which bunch up in the middle of the season.
@@ -58,8 +58,8 @@ fn invent_members(edit rng: Rng) -> List<Member> {
   members
 }
 
-fn invent_area(edit rng: Rng, members: [Member], folder: Folder, ending: Str, stems: Str) -> Area {
-  files = stems.split(' ').list().map(stem => File { folder, name: "{stem}.{ending}" })
+fn invent_area(edit rng: Rng, members: [Member], folder: Folder, checkout: [File]) -> Area {
+  files = checkout.filter(file => file.folder == folder)
   wanted = pick_index(edit rng, regular_odds)
   var regulars = List<Person>()
   while regulars.size < wanted { regulars.push_unique(pick_near(edit rng, members, folder)) }
