@@ -1,4 +1,4 @@
-import test_tabs { BrowserTab, css, open_tab }
+import test_tabs { BrowserTab, css, open_tab, wait }
 import ../model { Choices }
 
 with test_tabs
@@ -124,4 +124,13 @@ test "a folder that has hardly changed is on the map, at a size that can be read
   tab.store(:local, "plan", "\{\"seed\":{each(6, 560)},\"schedule\":\{}}")
   expect tab.count(css(".tile")) == 27
   expect tab.bounding_boxes(css(".tile")).all(box => min(box.width, box.height) > 40.0)
+}
+
+test "a narrow tile shows its learner's whole name" {
+  tab = open_tab("/")
+  tab.resize(1100, 800)
+  wait(1s)
+  tile = tab.bounding_box(css(".tile[aria-label='mobile/sync']"))
+  learner = tab.bounding_box(css(".tile[aria-label='mobile/sync'] .suggested"))
+  expect learner.x + learner.width <= tile.x + tile.width
 }
