@@ -1,4 +1,4 @@
-import test_tabs { BrowserTab, css, open_tab, wait }
+import test_tabs { BoundingBox, BrowserTab, css, open_tab, wait }
 import ../model { Choices }
 
 with test_tabs
@@ -133,4 +133,39 @@ test "a narrow tile shows its learner's whole name" {
   tile = tab.bounding_box(css(".tile[aria-label='mobile/sync']"))
   learner = tab.bounding_box(css(".tile[aria-label='mobile/sync'] .suggested"))
   expect learner.x + learner.width <= tile.x + tile.width
+}
+
+fn is_within(inner: BoundingBox, outer: BoundingBox) -> Bool {
+  outer.x <= inner.x
+    and inner.x + inner.width <= outer.x + outer.width
+    and outer.y <= inner.y
+    and inner.y + inner.height <= outer.y + outer.height
+}
+
+// With one person in and the easiest scoring, many tiles have a learner, and all the names they
+// can.
+test "a crowded tile shows its folder and its learner in full, at any width" {
+  set_time_limit(120s)
+  (tab, only_one_in) = (open_tab("/"), each("Emeka", "Mateo", "Zofia"))
+  away = model.sample().team.filter(person => person != only_one_in)
+  absences = away.map(person => "\{\"person\":\"{person}\",\"week\":\"jul_26\"}").join(",")
+  scoring = `{"half_life":360,"bar":1}`
+  tab.store(
+    :local,
+    "plan",
+    "\{\"seed\":4,\"schedule\":\{\"absences\":[{absences}]},\"scoring\":{scoring}}",
+  )
+
+  // These include the narrowest and the widest of each layout.
+  for width in [320, 375, 700, 701, 768, 900, 1050, 1051, 1150, 1280, 1440, 1920] {
+    tab.resize(width, 800)
+    wait(1s)
+    tiles = tab.bounding_boxes(css(".tile:has(.suggested)"))
+    folders = tab.bounding_boxes(css(".tile:has(.suggested) b"))
+    expect tiles.size >= 10 and not tab.overflows_horizontally(css(".tile b"))
+    for index, learner in tab.bounding_boxes(css(".suggested")) {
+      expect is_within(learner, tiles[index]) and is_within(folders[index], tiles[index])
+      expect not learner.overlaps(folders[index])
+    }
+  }
 }
