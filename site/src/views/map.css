@@ -1,6 +1,15 @@
 .key { display: flex; flex-wrap: wrap; align-items: center; justify-content: space-between; gap: 0.5rem }
 .key .note { display: flex; gap: 1rem }
 
+/* This is drawn as on a tile, since a narrow tile leaves the cap out. */
+.key .note span {
+  padding-inline: 0.4rem;
+  border-radius: 1rem;
+  background: #fff;
+  box-shadow: 0 0 0 1px currentColor;
+  color: #8f1b30;
+}
+
 .legend {
   display: flex;
   flex-wrap: wrap;

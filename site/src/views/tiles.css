@@ -16,14 +16,17 @@
 .heading:hover { color: var(--primary-text) }
 .heading b::after { content: "/"; opacity: 0.5 }
 
+/* The learner goes beside the name if there's room, and else under it. The reviewers come last,
+   so only they can be cut off, and the tile's tip has them all. */
 .tile {
   container-type: size;
   display: flex;
   flex: 1;
-  flex-direction: column;
-  align-items: stretch;
-  justify-content: start;
-  gap: 0.125rem;
+  flex-wrap: wrap;
+  align-content: start;
+  align-items: center;
+  justify-content: space-between;
+  gap: 0.125rem 0.25rem;
   min-width: 0;
   min-height: 0;
   padding: 0.375rem 0.5rem;
@@ -37,21 +40,19 @@
 }
 
 .tile:hover { box-shadow: inset 0 0 0 1.5px currentColor }
-.tile b { flex: none; overflow: hidden; font-size: 0.875rem; text-overflow: ellipsis }
+.tile b { overflow: hidden; font-size: 0.875rem; text-overflow: ellipsis }
 
 /* The stripes mark an uncovered folder for people who can't tell the colors apart. */
 .tile.level-uncovered {
   background-image: repeating-linear-gradient(135deg, transparent 0 7px, #0002 7px 10px);
 }
 
-.experts { display: flex; flex-wrap: wrap; column-gap: 0.45em; font-size: 0.75rem }
+.experts { display: flex; flex-basis: 100%; flex-wrap: wrap; column-gap: 0.45em; font-size: 0.75rem }
 
 .suggested {
   display: flex;
   align-items: center;
-  align-self: start;
   gap: 0.25rem;
-  margin-top: auto;
   padding: 0.0625rem 0.4rem;
   border-radius: 1rem;
   background: #fff;
@@ -69,9 +70,10 @@
   .experts { font-size: 0.6875rem; line-height: 1.15 }
 }
 
-/* A short tile has its learner beside its name. */
-@container (width > 5.5rem) and (height < 3.5rem) {
-  .suggested { order: -1; align-self: end; margin: -0.125rem -0.125rem -1.0625rem 0 }
+/* A narrow tile has no room for the learner's cap. */
+@container (width < 4.5rem) {
+  .suggested { margin-inline: -0.25rem; padding-inline: 0.25rem; font-size: 0.6875rem }
+  .suggested :global(svg) { display: none }
 }
 
 @media (max-width: 700px) {

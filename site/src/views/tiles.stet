@@ -59,14 +59,14 @@ view Leaf(coverage: Coverage) {
     folder={coverage.folder}
     data-tip="{coverage.folder.path()}: {words.verdict(coverage, dashboard.away)}"
   >
+    if @learner is some(person) {
+      <span class="suggested"><Icon name={icons.graduation_cap}/>{person}</span>
+    }
     <span class="experts">
       for person in coverage.present(dashboard.away) { <span>{person}</span> }
       for person in coverage.experts if dashboard.away.has(person) { <s>{person}</s> }
       if coverage.experts.is_empty() { <i>"nobody"</i> }
     </span>
-    if @learner is some(person) {
-      <span class="suggested"><Icon name={icons.graduation_cap}/>{person}</span>
-    }
   </FolderButton>
 }
 
