@@ -169,3 +169,11 @@ test "a crowded tile shows its folder and its learner in full, at any width" {
     }
   }
 }
+
+test "tabbing to a name picks out that person's folders" {
+  tab = open_tab("/")
+  tab.press_in("Priya is away", "tab")
+  expect tab.is_focused("Rosa is away")
+  expect tab.count(css(".faded[aria-label='server/api/billing']")) == 1
+  expect tab.count(css(".faded[aria-label='server/api/auth']")) == 0
+}
