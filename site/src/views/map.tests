@@ -177,3 +177,64 @@ test "tabbing to a name picks out that person's folders" {
   expect tab.count(css(".faded[aria-label='server/api/billing']")) == 1
   expect tab.count(css(".faded[aria-label='server/api/auth']")) == 0
 }
+
+fn expect_picked_out(tab: BrowserTab, person: Str) {
+  folders = Choices {}.experts_of_each_folder()
+  for index, path in model.paths() {
+    expect (tab.count(css(".faded[aria-label='{path}']")) == 1) != folders[index].has(person)
+  }
+}
+
+test "the keyboard picks out just what the pointer does, for everyone, until it moves on" {
+  set_time_limit(120s)
+  tab = open_tab("/")
+  team = model.sample().team
+  for person in team {
+    tab.hover(css(".planner label", showing: person))
+    expect_picked_out(tab, person)
+  }
+
+  // The pointer is still on the last name.
+  tab.focus("Week of Aug 23")
+  for person in team {
+    tab.press("tab")
+    expect_picked_out(tab, person)
+  }
+
+  tab.press("shift+tab")
+  expect_picked_out(tab, team[10])
+  tab.hover(css(".planner label", showing: team[0]))
+  expect_picked_out(tab, team[0])
+  tab.hover(css("h1"))
+  tab.press("tab")
+  tab.press("tab")
+  expect tab.count(css(".faded")) == 0
+}
+
+test "a name that has gone picks nothing out, even when Undo brings it back" {
+  (tab, other) = (open_tab("/"), open_tab("/"))
+  if each(true, false) {
+    tab.press_in("Idris is away", "tab")
+  } else {
+    tab.hover(css(".planner label", showing: "Kenji"))
+  }
+
+  expect_picked_out(tab, "Kenji")
+  for label in ["Invent another team", "Undo"] {
+    other.click(label)
+    wait(1s)
+    expect tab.count(css(".faded")) == 0
+  }
+}
+
+test "ticking someone by click or by touch doesn't leave the map faded" {
+  tab = open_tab("/")
+  if each(true, false) {
+    tab.tap("Uma is away")
+  } else {
+    tab.click("Uma is away")
+    tab.hover(css("h1"))
+  }
+
+  expect tab.is_checked("Uma is away") and tab.count(css(".faded")) == 0
+}
