@@ -8,6 +8,7 @@ import ./sample/invent
 
 pub var selected = root
 var pointed_at: Person? = none
+var tabbed_to: Person? = none
 
 pub live history = invent.history(plan.seed)
 pub live files = @history.files()
@@ -27,11 +28,19 @@ tested claim every gap in @gaps {
   }
 }
 
-// The map picks out the folders of the person whose name the pointer is on. If the team is replaced
-// meanwhile, that name never hears the pointer leave.
-pub live spotlight = @history.team.first_where(person => @pointed_at == person)
+// The map picks out the folders of the person whose name the keyboard or the pointer came to last.
+pub live spotlight = @tabbed_to else @pointed_at
 
-pub fn point_at(person: Person?) { @pointed_at = person }
+pub fn point_at(person: Person?) { (@pointed_at, @tabbed_to) = (person, none) }
+
+pub fn tab_to(person: Person?) { @tabbed_to = person }
+
+// A name that goes with its team never hears the pointer or the focus leave.
+task forget_names {
+  restart on plan.seed
+
+  point_at(none)
+}
 
 pub fn select(folder: Folder) { @selected = folder }
 

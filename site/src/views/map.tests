@@ -223,6 +223,7 @@ test "a name that has gone picks nothing out, even when Undo brings it back" {
   for label in ["Invent another team", "Undo"] {
     other.click(label)
     wait(1s)
+    tab.hover(css("h1"))  // In a real browser, another name has come under the pointer.
     expect tab.count(css(".faded")) == 0
   }
 }

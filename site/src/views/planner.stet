@@ -40,7 +40,7 @@ pub view Planner() {
       </tbody>
     </table>
     <p class="note">
-      "A badge counts the folders with only that person left. Point at a name to see the folders that they know."
+      "A badge counts the folders with only that person left. Point at a name, or tab to it, to see the folders that they know."
     </p>
   </section>
 }
@@ -71,11 +71,14 @@ view PersonRow(person: Person) {
         on.pointerenter={dashboard.point_at(person)}
         on.pointerleave={dashboard.point_at(none)}
       >
+        // A tap gives this the focus too, and would leave the map faded, so it listens for a key.
         <input
           type="checkbox"
           aria-label="{person} is away"
           checked={dashboard.away.has(person)}
           on.change={plan.mark(person, plan.week, checked)}
+          on.keyup={dashboard.tab_to(person)}
+          on.blur={dashboard.tab_to(none)}
         />
         {person}
         if @held > 0 { <span class="held level-one">{@held}</span> }
