@@ -118,3 +118,12 @@ test "a double click on Invent another team doesn't lose the calendar" {
   expect tab.texts(css(".pairs thead th")) == model.sample().team
   expect absence_count(tab) == 22 and tab.is_checked("Uma is away")
 }
+
+test "there's another team after any saved seed" {
+  tab = open_tab("/")
+  saved_seed = each(Int.max_value(), -1)
+  tab.store(:local, "plan", "\{\"seed\":{saved_seed},\"schedule\":\{}}")
+  expect tab.texts(css(".pairs thead th")) == invent.history(saved_seed).team
+  tab.click("Invent another team")
+  expect tab.texts(css(".pairs thead th")) != invent.history(saved_seed).team
+}
