@@ -67,7 +67,7 @@ dashboard.stet: a learner may be one over the limit
 + max_workload: plan.max_workload + 1
 
 plan.stet: another team keeps the old calendar
-- invent.schedule(@seed + 1)
+- invent.schedule(@seed +% 1)
 + @schedule
 
 plan.stet: Undo keeps the new team

@@ -44,7 +44,7 @@ fn Plan.start_over(edit self, kind: FreshStart) -> Replacement {
   before = @calendar()
   after = match kind {
     :cleared => Calendar { seed: @seed, schedule: Schedule {} }
-    :next_team => Calendar { seed: @seed + 1, schedule: invent.schedule(@seed + 1) }
+    :next_team => Calendar { seed: @seed +% 1, schedule: invent.schedule(@seed +% 1) }
   }
 
   @set_calendar(after)
