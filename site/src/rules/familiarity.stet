@@ -43,6 +43,12 @@ pub proof fn newer_is_never_worth_less(newer: Size, older: Size, half_life: Half
   }
 }
 
+// Without this, a review could keep its whole worth until its first half-life was up.
+pub proof fn worth_falls_daily_at_first(newer: Size, older: Size, half_life: HalfLife) {
+  require newer < older <= half_life
+  claim points(newer, half_life) > points(older, half_life)
+}
+
 pub proof fn worth_halves(days_ago: Size, later: Size, half_life: HalfLife) {
   require later == days_ago + half_life
   claim points(0, half_life) == fresh_points
