@@ -181,3 +181,13 @@ rules/learners.stet: a start on the folder counts for too little
 rules/reviews.stet: the folders are out of order
 - (file.folder.names[..], file.name[..])
 + (file.name[..], file.folder.names[..])
+
+# The style sheet.
+
+../style.css: an uncovered folder is green in the dark
+- #cf2f4c
++ #1f7a4c
+
+../style.css: the names on an orange tile can't be read
+- #472102
++ #f0d0b0
