@@ -29,7 +29,11 @@ pub type History {
   // Someone who was on the team twice would count as two reviewers.
   claim @team.all_distinct(person => person)
 
-pub fn History.new(take team: List<Person>, take changes: List<Change>, take checkout: List<File> = []) -> History {
+pub fn History.new(
+  take team: List<Person>,
+  take changes: List<Change>,
+  take checkout: List<File> = [],
+) -> History {
   proved require team.all_distinct(person => person)
   claim result.team == team and result.changes == changes and result.checkout == checkout
 
@@ -49,7 +53,8 @@ pub fn History.files(self) -> List<File> {
   var found = Set.of(@checkout)
   for index, change in @changes {
     invariant every file: File {
-      found.has(file) == (@checkout.has(file) or any done in @changes[..index] { done.files.has(file) })
+      found.has(file)
+        == (@checkout.has(file) or any done in @changes[..index] { done.files.has(file) })
     }
 
     found.extend(change.files)
