@@ -61,6 +61,37 @@ test "a click selects a folder, and a second click or the trail goes back up" {
   expect tab.texts(css(".selection p")) == ["Uncovered inside: 6 of 27 folders."]
 }
 
+test "a parent names nobody who can review only some of it" {
+  tab = open_tab("/")
+  tab.click("server/api")
+  expect tab.texts(css(".selection p"))
+    == ["No one person can review all of it. Uncovered inside: 1 of 4 folders."]
+}
+
+test "a parent names nobody whose reviews only add up across its folders" {
+  tab = open_tab("/")
+  tab.click("Invent another team")
+  tab.click("web/app")
+  expect tab.texts(css(".selection p"))
+    == ["No one person can review all of it. Uncovered inside: 0 of 4 folders."]
+}
+
+test "a parent names those who can review all of it, and says which of them are away" {
+  tab = open_tab("/")
+  tab.click(css(".heading", text: "data"))
+  expect tab.texts(css(".selection p"))
+    == ["Nobody can review all of it. Kenji is away. Uncovered inside: 1 of 3 folders."]
+  tab.click("Scoring")
+  tab.type("Familiarity needed", "1")
+  tab.press("escape")
+  tab.click("Week of Aug 2")
+  expect tab.texts(css(".selection p"))
+    == ["Zofia can review all of it. Kenji is away. Uncovered inside: 0 of 3 folders."]
+  tab.click("Week of Aug 9")
+  expect tab.texts(css(".selection p"))
+    == ["Kenji and Zofia can review all of it. Uncovered inside: 0 of 3 folders."]
+}
+
 test "the map follows the scoring, which is kept after a reload" {
   tab = open_tab("/")
   tab.click("Scoring")
