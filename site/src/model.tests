@@ -44,6 +44,14 @@ pub fn Choices.toggle(edit self, person: Text) {
 
 pub fn paths() -> List<Text> { blueprint.folders.map(entry => entry.0) }
 
+// Every folder that has subfolders, apart from the whole repository.
+pub fn parent_paths() -> List<Text> {
+  above = paths().flat_map(path => [Text(path.cut('/').0), Text(path.cut_last('/').0)])
+  Set.of(above).into_list()
+}
+
+expect parent_paths().size == 10
+
 // The path of the whole repository is "".
 pub fn is_in(file: File, path: Str) -> Bool {
   path.is_empty() or file.path().starts_with("{path}/")
@@ -75,6 +83,13 @@ pub fn experts(history: History, path: Str, half_life: Int = 90, bar: Int = 2) -
 pub fn Choices.experts_of_each_folder(self) -> List<List<Text>> {
   history = @history()
   paths().map(path => experts(history, path, half_life: @half_life, bar: @bar))
+}
+
+// The experts of each folder of files below the selected one. It's empty unless that's a parent.
+pub fn Choices.experts_inside(self) -> List<List<Text>> {
+  history = @history()
+  below = paths().filter(path => @path.is_empty() or path.starts_with("{@path}/"))
+  below.map(path => experts(history, path, half_life: @half_life, bar: @bar))
 }
 
 pub fn level(experts: [Text], away: [Text]) -> Text {
@@ -114,5 +129,25 @@ pub fn verdict(experts: [Text], away: [Text]) -> Text {
     (0, _) => "Nobody can review it. {are_away(gone)}."
     (_, 0) => "{names(left)} can review it."
     else => "{names(left)} can review it. {are_away(gone)}."
+  }
+}
+
+// What's said of the selected folder.
+pub fn Choices.answer(self) -> Text {
+  (inside, away) = (@experts_inside(), @away())
+  familiar = experts(@history(), @path, half_life: @half_life, bar: @bar)
+  if inside.is_empty() { return verdict(familiar, away) }
+
+  uncovered = inside.count(it => level(it, away) == "uncovered")
+  tally = "Uncovered inside: {uncovered} of {inside.size} folders."
+  if @path.is_empty() { return tally }
+
+  able = familiar.filter(person => inside.all(it => it.has(person)))
+  (left, gone) = (able.filter(it => not away.has(it)), able.filter(it => away.has(it)))
+  match (left.size, gone.size) {
+    (0, 0) => "No one person can review all of it. {tally}"
+    (0, _) => "Nobody can review all of it. {are_away(gone)}. {tally}"
+    (_, 0) => "{names(left)} can review all of it. {tally}"
+    else => "{names(left)} can review all of it. {are_away(gone)}. {tally}"
   }
 }

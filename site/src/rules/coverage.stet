@@ -1,7 +1,7 @@
 // Who can review each folder, and how many of them are left when some people are away.
 import ./familiarity { HalfLife, fresh_points, score }
 import ./folder { Folder }
-import ./reviews { History, Person }
+import ./reviews { File, History, Person }
 
 // The familiarity that it takes to review a folder, as a number of fresh reviews.
 pub type Bar = Int where 1 <= it <= 8
@@ -125,6 +125,20 @@ pub proof fn color_never_overstates(
 pub proof fn absence_never_covers(coverage: Coverage, away: [Person], more_away: [Person]) {
   require every person in away { more_away.has(person) }
   claim if coverage.level(away) == :uncovered { coverage.level(more_away) == :uncovered }
+}
+
+// Nobody is sent a change that they can't judge: whoever is named for a folder can review every
+// file in it.
+pub proof fn named_can_review_every_file(
+  history: History,
+  scoring: Scoring,
+  folder: Folder,
+  person: Person,
+  file: File,
+) {
+  require history.files().has(file) and folder.holds(file.folder)
+  require Coverage(history, folder, scoring).experts.has(person)
+  claim score(history.changes, person, file.folder, scoring.half_life) >= scoring.bar * fresh_points
 }
 
 // However much of a folder someone wrote and approved, that alone doesn't let them cover it.

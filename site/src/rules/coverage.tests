@@ -1,5 +1,4 @@
 import ./examples { change, words }
-import ./reviews { File }
 
 fn small_history() -> History {
   changes = [

@@ -3,10 +3,11 @@ import ../model { Choices }
 
 with test_tabs
 
-// Compares every tile's color, names and tip, and the legend, with the model's.
+// Compares every tile's color, names and tip, the legend and the answer, with the model's.
 pub fn expect_map(tab: BrowserTab, choices: Choices) {
   (folders, away) = (choices.experts_of_each_folder(), choices.away())
   expect tab.is_visible("Coverage in the week of {choices.week.label()}")
+  expect tab.texts(css(".selection p")) == [choices.answer()]
 
   var levels = List<Text>()
   for index, path in model.paths() {
@@ -90,6 +91,23 @@ test "a parent names those who can review all of it, and says which of them are 
   tab.click("Week of Aug 9")
   expect tab.texts(css(".selection p"))
     == ["Kenji and Zofia can review all of it. Uncovered inside: 0 of 3 folders."]
+}
+
+// The easier scorings give many parents someone to name, and some of them several.
+test "every parent names just those who can review each folder inside it" {
+  set_time_limit(120s)
+  (seed, half_life, bar) = each((4, 90, 2), (4, 360, 1), (5, 180, 1), (6, 360, 3))
+  tab = open_tab("/")
+  for _ in model.seed..seed { tab.click("Invent another team") }
+  tab.click("Scoring")
+  tab.type("Half-life", "{half_life}")
+  tab.type("Familiarity needed", "{bar}")
+  tab.press("escape")
+  for path in model.parent_paths() {
+    tab.click(css(".treemap [aria-label='{path}']"))
+    choices = Choices { seed, absences: model.vacations(seed), half_life, bar, path }
+    expect tab.texts(css(".selection p")) == [choices.answer()]
+  }
 }
 
 test "the map follows the scoring, which is kept after a reload" {
