@@ -9,8 +9,8 @@ dashboard.stet: the learners are picked with the first half-life
 + @limits, 90)
 
 dashboard.stet: the selected folder's reviewers ignore the scoring
-- Coverage(@history, @selected, plan.scoring)
-+ Coverage(@history, @selected, coverage.Scoring {})
+- coverage_of(@history, @folders,
++ coverage_of(@history, survey(@history, coverage.Scoring {}),
 
 views/gaps.stet: a learner's familiarity ignores the half-life
 - folder, plan.scoring.half_life)
@@ -21,7 +21,7 @@ views/gaps.stet: a learner's bar shows their reviews nearby
 + value={@nearby}
 
 views/map.stet: "Uncovered inside" counts the folders outside too
-- count_at(@inside,
+- count_at(dashboard.inside,
 + count_at(dashboard.folders,
 
 views/pair_grid.stet: a cell's heat isn't scaled
@@ -51,8 +51,8 @@ dashboard.stet: the map surveys the first team
 + survey(invent.history(4),
 
 dashboard.stet: the selected folder's reviewers come from the first team
-- Coverage(@history,
-+ Coverage(invent.history(4),
+- coverage_of(@history,
++ coverage_of(invent.history(4),
 
 dashboard.stet: only the first team's members can be away
 - plan.week, @history.team)
@@ -141,12 +141,12 @@ views/planner.stet: a square can't be unmarked
 + week, true)
 
 views/reviewers.stet: the line stays at the first setting
-- 100 * plan.scoring.bar *
-+ 100 * 2 *
+- some(plan.scoring.bar *
++ some(2 *
 
 views/reviewers.stet: the scale leaves the line out
-- else 0, plan.scoring.bar * fresh_points)
-+ else 0, 2 * fresh_points)
+- @line else 1)
++ 1)
 
 views/reviewers.stet: the headline names the most familiar, and not the busiest
 - max_by(load => load.reviews)

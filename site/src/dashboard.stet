@@ -1,6 +1,6 @@
 // What's being looked at, and the figures that follow from it.
 import ./plan
-import ./rules/coverage { Coverage, survey }
+import ./rules/coverage { coverage_of, survey, within }
 import ./rules/folder { Folder, root }
 import ./rules/learners { Limits, find_gaps }
 import ./rules/reviews { Person, workload }
@@ -13,7 +13,9 @@ var tabbed_to: Person? = none
 pub live history = invent.history(plan.seed)
 pub live files = @history.files()
 pub live folders = survey(@history, plan.scoring)
-pub live selected_coverage = Coverage(@history, @selected, plan.scoring)
+pub live inside = within(@folders, @selected)
+pub live is_parent_selected = @inside.any(coverage => coverage.folder != @selected)
+pub live selected_coverage = coverage_of(@history, @folders, @selected, plan.scoring.half_life)
 pub live away = plan.schedule.away_in(plan.week, @history.team)
 
 live limits = Limits { away: @away, max_workload: plan.max_workload }

@@ -20,7 +20,9 @@ pub type Coverage { pub readonly key folder: Folder, pub readonly experts: List<
   // A second mention would color a folder that depends on one person as having two.
   claim @experts.all_distinct(person => person)
 
-pub fn Coverage.new(history: History, folder: Folder, scoring: Scoring) -> Coverage {
+// This is private because it only suits a folder of files. A parent's score adds up its
+// subfolders', and says nothing of any one of them.
+fn Coverage.new(history: History, folder: Folder, scoring: Scoring) -> Coverage {
   claim result.folder == folder
   claim every person in result.experts { history.team.has(person) }
   claim every person in history.team {
@@ -90,6 +92,37 @@ pub fn survey(history: History, scoring: Scoring) -> List<Coverage> {
   folders.map(folder => Coverage(history, folder, scoring))
 }
 
+// The surveyed folders that this one holds. A folder of files holds itself.
+pub fn within(folders: [Coverage], folder: Folder) -> List<Coverage> {
+  folders.filter(coverage => folder.holds(coverage.folder))
+}
+
+// Who can review all of a folder, whether or not it has subfolders. `folders` is the survey.
+pub fn coverage_of(
+  history: History,
+  folders: [Coverage],
+  folder: Folder,
+  half_life: HalfLife,
+) -> Coverage {
+  spec held = folders.filter(part => folder.holds(part.folder))
+  claim result.folder == folder
+  claim every person: Person {
+    result.experts.has(person)
+      == (history.team.has(person)
+        and not held.is_empty()
+        and every part in held { part.experts.has(person) })
+  }
+
+  claim result.experts.is_sorted_by(person => -score(history.changes, person, folder, half_life))
+
+  inside = within(folders, folder)
+  var experts = history.team.filter(
+    person => not inside.is_empty() and inside.all(part => part.experts.has(person))
+  )
+  experts.sort_by(person => -score(history.changes, person, folder, half_life))
+  Coverage { folder, experts }
+}
+
 pub fn count_at(folders: [Coverage], away: [Person], level: Level) -> Int {
   claim result == folders.filter(coverage => coverage.level(away) == level).size
 
@@ -137,8 +170,45 @@ pub proof fn named_can_review_every_file(
   file: File,
 ) {
   require history.files().has(file) and folder.holds(file.folder)
-  require Coverage(history, folder, scoring).experts.has(person)
+  require coverage_of(history, survey(history, scoring), folder, scoring.half_life).experts
+    .has(person)
   claim score(history.changes, person, file.folder, scoring.half_life) >= scoring.bar * fresh_points
+
+  spec folders = survey(history, scoring)
+  prove any part in folders { part.folder == file.folder }
+  prove every part in folders {
+    if folder.holds(part.folder) { part.experts.has(person) }
+  }
+
+  prove Coverage(history, file.folder, scoring).experts.has(person)
+}
+
+// Naming nobody would satisfy that, so this says that nobody is left out.
+pub proof fn whoever_can_review_every_file_is_named(
+  history: History,
+  scoring: Scoring,
+  folder: Folder,
+  person: Person,
+) {
+  require history.team.has(person) and history.files().any(file => folder.holds(file.folder))
+  require every file in history.files() {
+    if folder.holds(file.folder) {
+      score(history.changes, person, file.folder, scoring.half_life) >= scoring.bar * fresh_points
+    }
+  }
+
+  claim coverage_of(history, survey(history, scoring), folder, scoring.half_life).experts
+    .has(person)
+
+  spec folders = survey(history, scoring)
+  prove any part in folders { folder.holds(part.folder) }
+  prove every part in folders {
+    any file in history.files() { file.folder == part.folder }
+  }
+
+  prove every part in folders {
+    if folder.holds(part.folder) { part.experts.has(person) }
+  }
 }
 
 // However much of a folder someone wrote and approved, that alone doesn't let them cover it.

@@ -54,3 +54,23 @@ test "a folder that no change has touched is surveyed, and nobody knows it" {
   expect survey(history, Scoring { bar: 1 }).map(it => (it.folder.path(), it.experts))
     == [("api", []), ("web", ["Ben"])]
 }
+
+test "a parent's reviewers can review each folder at any depth, and go by the parent's score" {
+  changes = [
+    change("Dee", "Ana Ben Cy", "web/app/a.ts"),
+    change("Dee", "Ana Cy", "web/app/a.ts"),
+    change("Dee", "Ana Ben", "web/kit/forms/b.ts"),
+    change("Dee", "Ben Cy", "web/kit/theme/c.ts web-old/d.ts"),
+    change("Dee", "Ben", "web/kit/theme/c.ts"),
+    change("Dee", "Ana", "web/kit/theme/c.ts"),
+    change("Dee", "Ben", "web/kit/forms/b.ts"),
+  ]
+  history = History(words("Ana Ben Cy Dee"), changes)
+  folders = survey(history, Scoring { bar: 1 })
+  expect coverage_of(history, folders, Folder("web"), 90).experts == ["Ben", "Ana"]
+  expect coverage_of(history, folders, Folder(""), 90).experts == ["Ben"]
+  expect coverage_of(history, folders, Folder("docs"), 90).experts.is_empty()
+  for part in folders {
+    expect coverage_of(history, folders, part.folder, 90) == part
+  }
+}

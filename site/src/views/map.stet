@@ -41,7 +41,7 @@ view Legend() {
 }
 
 view Selection() {
-  live inside = dashboard.folders.filter(coverage => dashboard.selected.holds(coverage.folder))
+  live uncovered = count_at(dashboard.inside, dashboard.away, :uncovered)
 
   <div class="selection">
     <nav aria-label="Selected folder">
@@ -56,13 +56,13 @@ view Selection() {
       }
     </nav>
     <p role="status">
-      if dashboard.selected != root {
-        "{words.verdict(dashboard.selected_coverage, dashboard.away)} "
-      }
-
-      // Knowing a parent as a whole doesn't mean knowing each part of it.
-      if @inside.size > 1 {
-        "Uncovered inside: {count_at(@inside, dashboard.away, :uncovered)} of {@inside.size} folders."
+      if dashboard.is_parent_selected {
+        if dashboard.selected != root {
+          "{words.parent_verdict(dashboard.selected_coverage, dashboard.away)} "
+        }
+        "Uncovered inside: {@uncovered} of {dashboard.inside.size} folders."
+      } else {
+        {words.verdict(dashboard.selected_coverage, dashboard.away)}
       }
     </p>
   </div>

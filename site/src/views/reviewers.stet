@@ -18,8 +18,15 @@ const columns = [
 pub view Reviewers() {
   live rows = loads_in(dashboard.history, dashboard.selected, plan.scoring.half_life)
   live table = data_table.table(@rows, load => load.person, columns, default_sort: "-familiarity")
-  live scale =
-    max(@rows.map(load => load.familiarity).max() else 0, plan.scoring.bar * fresh_points)
+
+  // A parent has no line, since no score with it as a whole lets someone review it.
+  live line = if dashboard.is_parent_selected {
+    none
+  } else {
+    some(plan.scoring.bar * fresh_points)
+  }
+
+  live scale = max(@rows.map(load => load.familiarity).max() else 0, @line else 1)
 
   <section class="panel loads" aria-label="Reviewer loads">
     <hgroup>
@@ -36,14 +43,14 @@ pub view Reviewers() {
       view cell(load, field) {
         match field {
           "person" => <Name load={load}/>
-          "familiarity" => <Familiarity load={load} scale={@scale}/>
+          "familiarity" => <Familiarity load={load} line={@line} scale={@scale}/>
           "workload" => <Workload load={load}/>
           else => "{@table.cell_text(load, field)}"
         }
       }
     </data_table.Table>
     <p class="note">
-      "Whoever reaches the line can review here. "
+      if @line is not none { "Whoever reaches the line can review here. " }
       "Workload is {workload_days} days of reviews in all folders."
     </p>
   </section>
@@ -64,15 +71,17 @@ view Name(load: Load) {
   if dashboard.away.has(load.person) { " " <span class="badge">"away"</span> }
 }
 
-view Familiarity(load: Load, scale: Int) {
+view Familiarity(load: Load, line: Int?, scale: Int) {
   <span class="familiarity">
     <span class="track">
       <span
         class="fill"
-        class.expert={dashboard.selected_coverage.experts.has(load.person)}
+        class.expert={line is not none and dashboard.selected_coverage.experts.has(load.person)}
         style.width="{100 * load.familiarity / scale}%"
       ></span>
-      <span class="line" style.left="{100 * plan.scoring.bar * fresh_points / scale}%"></span>
+      if line is some(needed) {
+        <span class="line" style.left="{100 * needed / scale}%"></span>
+      }
     </span>
     {in_reviews(load.familiarity)}
   </span>

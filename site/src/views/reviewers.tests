@@ -20,9 +20,12 @@ pub fn expect_loads(tab: BrowserTab, choices: Choices) {
 
   scores = people.map(it => model.points(model.reviews_by(changes, it), half_life: half_life))
   needed = choices.bar * 1000
+  has_line = model.paths().has(choices.path)
+  expect tab.has_text(css(".loads .note"), "Whoever reaches the line") == has_line
   for index, person in people {
     given = model.reviews_by(changes, person)
-    (points, scale, load) = (scores[index], max(needed, scores[0]), model.workload(history, person))
+    (points, load) = (scores[index], model.workload(history, person))
+    scale = if has_line { max(needed, scores[0]) } else { scores[0] }
     row = ".loads tbody tr:nth-child({index + 1})"
     expect tab.texts(css("{row} td"))[1..] == [
       "{points / 1000}.{points / 100 % 10}",
@@ -30,9 +33,13 @@ pub fn expect_loads(tab: BrowserTab, choices: Choices) {
       "{given.count(review => review.days_ago <= 29)}",
       if load > choices.limit { "over {load}" } else { "{load}" },
     ]
-    expect (tab.count(css("{row} .expert")) == 1) == (points >= needed)
+    expect (tab.count(css("{row} .expert")) == 1) == (has_line and points >= needed)
     expect tab.attribute(css("{row} .fill"), "style") == "width: {100 * points / scale}%;"
-    expect tab.attribute(css("{row} .line"), "style") == "left: {100 * needed / scale}%;"
+    if has_line {
+      expect tab.attribute(css("{row} .line"), "style") == "left: {100 * needed / scale}%;"
+    } else {
+      expect tab.count(css("{row} .line")) == 0
+    }
   }
 }
 
@@ -44,7 +51,7 @@ fn headline(changes: [Change], people: [Text]) -> Text? {
 }
 
 test "the loads are those of the folder that was clicked" {
-  path = each("", "server", "data/models", "mobile/ios")
+  path = each("", "server", "data", "data/models", "mobile/ios")
   tab = open_tab("/")
   if path != "" { tab.click(css(".treemap [aria-label='{path}']")) }
   expect_loads(tab, Choices { path })
