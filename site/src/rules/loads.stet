@@ -1,14 +1,29 @@
 // How much reviewing each person does in a folder.
 import fields
+import ./coverage { Coverage, within }
 import ./familiarity { HalfLife, fresh_points, points, score }
 import ./folder { Folder }
 import ./reviews { Change, History, Person, recent_count, review_count, workload }
 
-// All but the workload are for the one folder.
-pub data Load { person: Person, familiarity: Int, reviews: Int, recent: Int, workload: Int }
+// All but the workload are for the one folder. `can_review` counts the folders of files in it.
+pub data Load {
+  person: Person,
+  familiarity: Int,
+  can_review: Int,
+  reviews: Int,
+  recent: Int,
+  workload: Int,
+}
+
 pub Load is fields.Fields
 
-fn Load.new(changes: [Change], person: Person, folder: Folder, half_life: HalfLife) -> Load {
+fn Load.new(
+  changes: [Change],
+  folders: [Coverage],
+  person: Person,
+  folder: Folder,
+  half_life: HalfLife,
+) -> Load {
   // Each figure takes each of this person's reviews once.
   claim result.person == person
   claim result.reviews == changes.count(it => it.counts_for(person, folder))
@@ -20,6 +35,8 @@ fn Load.new(changes: [Change], person: Person, folder: Folder, half_life: HalfLi
     0
   })
 
+  claim result.can_review == folders.count(it => folder.holds(it.folder) and it.experts.has(person))
+
   // Nobody seems to have reviewed more than the others wrote, or to know more than they reviewed.
   claim result.reviews <= changes.count(it => it.author != person and it.touches(folder))
   claim 0 <= result.familiarity <= result.reviews * fresh_points
@@ -28,20 +45,26 @@ fn Load.new(changes: [Change], person: Person, folder: Folder, half_life: HalfLi
   Load {
     person,
     familiarity: score(changes, person, folder, half_life),
+    can_review: within(folders, folder).count(coverage => coverage.experts.has(person)),
     reviews: review_count(changes, person, folder),
     recent: recent_count(changes, person, folder),
     workload: workload(changes, person),
   }
 }
 
-// Leaves out the people who have never reviewed the folder.
-pub fn loads_in(history: History, folder: Folder, half_life: HalfLife) -> List<Load> {
+// Leaves out the people who have never reviewed the folder. `folders` is the survey.
+pub fn loads_in(
+  history: History,
+  folders: [Coverage],
+  folder: Folder,
+  half_life: HalfLife,
+) -> List<Load> {
   claim result.map(load => load.person)
     == history.team.filter(person => history.changes.any(it => it.counts_for(person, folder)))
   claim every load in result {
-    load == Load(history.changes, load.person, folder, half_life)
+    load == Load(history.changes, folders, load.person, folder, half_life)
   }
 
-  everyone = history.team.map(person => Load(history.changes, person, folder, half_life))
+  everyone = history.team.map(person => Load(history.changes, folders, person, folder, half_life))
   everyone.filter(load => load.reviews > 0)
 }

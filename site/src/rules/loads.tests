@@ -1,3 +1,4 @@
+import ./coverage { Scoring, survey }
 import ./examples { change, words }
 
 test "a load counts a review once, however many files or approvals it has" {
@@ -7,7 +8,9 @@ test "a load counts a review once, however many files or approvals it has" {
     change("Ana", "Ben Cy", "api/auth/d.go", days_ago: 29),
   ]
   history = History(words("Ana Ben Cy"), changes)
-  expect loads_in(history, Folder("web"), 30)
-    == [Load { person: "Ben", familiarity: 1500, reviews: 2, recent: 1, workload: 2 }]
-  expect loads_in(history, Folder("docs"), 30).is_empty()
+  folders = survey(history, Scoring { half_life: 30, bar: 1 })
+  expect loads_in(history, folders, Folder("web"), 30) == [
+    Load { person: "Ben", familiarity: 1500, can_review: 2, reviews: 2, recent: 1, workload: 2 },
+  ]
+  expect loads_in(history, folders, Folder("docs"), 30).is_empty()
 }

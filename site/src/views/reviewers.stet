@@ -1,23 +1,30 @@
 // The table of reviewer loads for the selected folder.
-import extra/data_table { column }
+import extra/data_table { Column, column }
 import ../dashboard
 import ../plan
 import ../rules/familiarity { fresh_points, in_reviews }
+import ../rules/folder { root }
 import ../rules/loads { Load, loads_in }
 import ../rules/reviews { workload_days }
 import ./words
 
-const columns = [
-  column("person", "Reviewer"),
-  column("familiarity", "Familiarity"),
-  column("reviews", "Year"),
-  column("recent", "{workload_days} days"),
-  column("workload", "Workload"),
-]
+// A column is left out and not just hidden, since a hidden one would go on sorting the rows.
+fn columns_for(is_parent: Bool, is_root: Bool) -> List<Column> {
+  var columns: List<Column> = [column("person", "Reviewer"), column("familiarity", "Familiarity")]
+  if is_parent { columns.push(column("can_review", "Can review")) }
+  columns.push(column("reviews", "Year"))
+
+  // For the whole repository, this would only repeat the workload.
+  if not is_root { columns.push(column("recent", "{workload_days} days")) }
+  columns.push(column("workload", "Workload"))
+  columns
+}
 
 pub view Reviewers() {
-  live rows = loads_in(dashboard.history, dashboard.selected, plan.scoring.half_life)
-  live table = data_table.table(@rows, load => load.person, columns, default_sort: "-familiarity")
+  live rows =
+    loads_in(dashboard.history, dashboard.folders, dashboard.selected, plan.scoring.half_life)
+  live columns = columns_for(dashboard.is_parent_selected, dashboard.selected == root)
+  live table = data_table.table(@rows, load => load.person, @columns, default_sort: "-familiarity")
 
   // A parent has no line, since no score with it as a whole lets someone review it.
   live line = if dashboard.is_parent_selected {
@@ -44,13 +51,18 @@ pub view Reviewers() {
         match field {
           "person" => <Name load={load}/>
           "familiarity" => <Familiarity load={load} line={@line} scale={@scale}/>
+          "can_review" => "{load.can_review} of {dashboard.inside.size}"
           "workload" => <Workload load={load}/>
           else => "{@table.cell_text(load, field)}"
         }
       }
     </data_table.Table>
     <p class="note">
-      if @line is not none { "Whoever reaches the line can review here. " }
+      if dashboard.is_parent_selected {
+        "“Can review” counts the folders inside. "
+      } else {
+        "Whoever reaches the line can review here. "
+      }
       "Workload is {workload_days} days of reviews in all folders."
     </p>
   </section>

@@ -8,6 +8,8 @@ fn cells(tab: BrowserTab, column_number: Int) -> List<Text> {
   tab.texts(css(".loads tbody td:nth-child({column_number})"))
 }
 
+fn headings(tab: BrowserTab) -> List<Text> { tab.texts(css(".loads th")) }
+
 // Compares every row, and the headline, with the model's.
 pub fn expect_loads(tab: BrowserTab, choices: Choices) {
   (history, away, half_life) = (choices.history(), choices.away(), choices.half_life)
@@ -20,19 +22,34 @@ pub fn expect_loads(tab: BrowserTab, choices: Choices) {
 
   scores = people.map(it => model.points(model.reviews_by(changes, it), half_life: half_life))
   needed = choices.bar * 1000
-  has_line = model.paths().has(choices.path)
+  (has_line, inside) = (model.paths().has(choices.path), choices.experts_inside())
+  expect headings(tab)
+    == if has_line {
+      ["Reviewer", "Familiarity", "Year", "30 days", "Workload"]
+    } else if choices.path.is_empty() {
+      ["Reviewer", "Familiarity", "Can review", "Year", "Workload"]
+    } else {
+      ["Reviewer", "Familiarity", "Can review", "Year", "30 days", "Workload"]
+    }
+
   expect tab.has_text(css(".loads .note"), "Whoever reaches the line") == has_line
   for index, person in people {
     given = model.reviews_by(changes, person)
     (points, load) = (scores[index], model.workload(history, person))
     scale = if has_line { max(needed, scores[0]) } else { scores[0] }
     row = ".loads tbody tr:nth-child({index + 1})"
-    expect tab.texts(css("{row} td"))[1..] == [
-      "{points / 1000}.{points / 100 % 10}",
-      "{given.size}",
-      "{given.count(review => review.days_ago <= 29)}",
-      if load > choices.limit { "over {load}" } else { "{load}" },
-    ]
+    var figures: List<Text> = ["{points / 1000}.{points / 100 % 10}"]
+    if not has_line {
+      figures.push("{inside.count(it => it.has(person))} of {inside.size}")
+    }
+
+    figures.push("{given.size}")
+    if choices.path != "" {
+      figures.push("{given.count(review => review.days_ago <= 29)}")
+    }
+
+    figures.push(if load > choices.limit { "over {load}" } else { "{load}" })
+    expect tab.texts(css("{row} td"))[1..] == figures
     expect (tab.count(css("{row} .expert")) == 1) == (has_line and points >= needed)
     expect tab.attribute(css("{row} .fill"), "style") == "width: {100 * points / scale}%;"
     if has_line {
@@ -82,4 +99,43 @@ test "the familiarities, and who reaches the line, follow the scoring" {
   tab.press("escape")
   tab.click("mobile/ios")
   expect_loads(tab, Choices { path: "mobile/ios", half_life: 60, bar: 6 })
+}
+
+test "a parent's rows count the folders that each person can review, in or away" {
+  tab = open_tab("/")
+  tab.click("server/api")
+  expect cells(tab, 1) == ["Rosa away", "Emeka", "Idris", "Priya away", "Uma", "Mateo"]
+  expect cells(tab, 3) == ["2 of 4", "1 of 4", "3 of 4", "1 of 4", "0 of 4", "0 of 4"]
+  expect tab.count(css(".loads :is(.line, .expert)")) == 0
+}
+
+test "enough familiarity with a parent doesn't count as reviewing any folder in it" {
+  tab = open_tab("/")
+  tab.click("Invent another team")
+  tab.click("web/app")
+  vera = cells(tab, 1).find("Vera away") else panic("Vera has a row")
+  expect (cells(tab, 2)[vera], cells(tab, 3)[vera]) == ("2.4", "0 of 4")
+}
+
+test "the whole repository has no 30 days, and a folder of files counts no folders" {
+  tab = open_tab("/")
+  expect headings(tab) == ["Reviewer", "Familiarity", "Can review", "Year", "Workload"]
+  expect tab.texts(css(".loads tbody tr:first-child td"))
+    == ["Kenji away", "103.0", "10 of 27", "293", "over 20"]
+  tab.click("server/api/billing")
+  expect tab.texts(css(".selection p")) == ["Idris can review it."]
+  expect_loads(tab, Choices { path: "server/api/billing" })
+}
+
+test "the rows go back to familiarity while the column that they were sorted by is gone" {
+  (heading, path) = each(("Can review", "server/api/orders"), ("30 days", ""))
+  tab = open_tab("/")
+  tab.click("server/api")
+  tab.click(css(".loads th button", text: heading))
+  figures = cells(tab, if heading == "Can review" { 3 } else { 5 })
+  expect figures.is_sorted_by(
+    text => text.cut(' ').0.to_int() else panic("it starts with a number")
+  )
+  tab.click(if path == "" { "lantern" } else { path })
+  expect_loads(tab, Choices { path })
 }
