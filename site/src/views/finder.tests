@@ -1,4 +1,4 @@
-import test_tabs { css, open_tab }
+import test_tabs { BrowserTab, css, open_tab, wait }
 
 with test_tabs
 
@@ -34,4 +34,35 @@ test "the file that the field suggests is found, even if no change touched it" {
   tab.store(:local, "plan", `{"seed":10,"schedule":{}}`)
   tab.type("Find a file", "tax.go")
   expect tab.texts(css(".match small")) == ["Nobody knows it well enough, even with everyone in."]
+}
+
+fn offered(tab: BrowserTab) -> List<Text> {
+  tab.texts(css(".match")).map(text => Text(text.cut(' ').0))
+}
+
+test "every match is offered, and a file's own name comes before its folder's" {
+  tab = open_tab("/")
+  tab.type("Find a file", "orders")
+  stems = ["cart", "history", "pricing", "returns", "shipping", "status", "stock"]
+  expect offered(tab)
+    == ["server/store/schema/orders.sql", "web/app/profile/orders.tsx"]
+      + stems.map(stem => "server/api/orders/{stem}.go")
+}
+
+test "the arrow keys reach the last of a long list, and bring it into sight" {
+  set_time_limit(120s)
+  (tab, (width, height)) = (open_tab("/"), each((1280, 720), (390, 800)))
+  tab.resize(width, height)
+  tab.type("Find a file", ".go")
+  expect offered(tab).size == 49
+  for _ in 0..48 { tab.press("down") }
+  wait(1s)
+
+  active = css("[role=option][aria-selected=true]")
+  expect tab.has_text(active, "server/store/db/transactions.go")
+  (option, list) = (tab.bounding_box(active), tab.bounding_box(css(".floating-panel")))
+  expect 0.0 <= list.y <= option.y
+    and option.y + option.height <= list.y + list.height <= F64(height)
+  tab.press("enter")
+  expect tab.texts(css(".selection button")) == ["lantern", "server", "store", "db"]
 }
