@@ -57,6 +57,15 @@ pub fn is_in(file: File, path: Str) -> Bool {
   path.is_empty() or file.path().starts_with("{path}/")
 }
 
+// The paths that a search offers. The blueprint is all in lower case.
+pub fn search(typed: Str) -> List<Text> {
+  text = typed.trim().lower_ascii()
+  every_path = blueprint.files().map(file => file.path()).sorted()
+  found = every_path.filter(path => path.contains(text))
+  named = found.filter(path => (path.cut_last('/').1 else "").contains(text))
+  named + found.filter(path => not named.has(path))
+}
+
 pub fn changes_in(history: History, path: Str) -> List<Change> {
   history.changes.filter(change => change.files.any(file => is_in(file, path)))
 }

@@ -1,4 +1,6 @@
+import random
 import test_tabs { BrowserTab, css, open_tab, wait }
+import ../model
 
 with test_tabs
 
@@ -65,4 +67,21 @@ test "the arrow keys reach the last of a long list, and bring it into sight" {
     and option.y + option.height <= list.y + list.height <= F64(height)
   tab.press("enter")
   expect tab.texts(css(".selection button")) == ["lantern", "server", "store", "db"]
+}
+
+// The short pieces match dozens of files, and some of the long ones run from a folder into a name.
+test "any piece of a path offers just the files that have it, in the model's order" {
+  set_time_limit(120s)
+  (tab, paths) = (open_tab("/"), model.search(""))
+  var rng = random.new(1), searches: List<Text> = [" ", "/", ".", "Sessions", "profile", "orders/s"]
+  for _ in 0..30 {
+    (path, size) = (paths[rng.below(paths.size)], rng.between(1, 8))
+    start = rng.between(0, path.size - size)
+    searches.push(path[start..start + size])
+  }
+
+  for typed in searches {
+    tab.type("Find a file", typed)
+    expect offered(tab) == model.search(typed)
+  }
 }
