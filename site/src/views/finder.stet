@@ -5,11 +5,15 @@ import ../dashboard
 import ../rules/reviews { File }
 import ./words
 
-const max_matches = 8
+// Those whose own name has the text come first. The sort is stable, so each group keeps its order.
+fn search(files: [File], text: Str) -> List<File> {
+  found = files.filter(file => text_search.contains(file.path(), text))
+  found.sorted_by(file => not text_search.contains(file.name, text))
+}
 
 pub view FileFinder() {
   var typed = ""
-  live matches = dashboard.files.filter(file => text_search.contains(file.path(), @typed.trim()))
+  live matches = search(dashboard.files, @typed.trim())
 
   fn pick(file: File) {
     dashboard.select(file.folder)
@@ -23,7 +27,7 @@ pub view FileFinder() {
       mode={:auto_highlight}
       no_options="No file has that in its path."
       text={@typed}
-      options={@matches.first_items(max_matches)}
+      options={@matches}
       on.input={@typed = value}
       on.pick={pick(value)}
     >

@@ -42,6 +42,12 @@ fn offered(tab: BrowserTab) -> List<Text> {
   tab.texts(css(".match")).map(text => Text(text.cut(' ').0))
 }
 
+fn is_in_sight(tab: BrowserTab, path: Str, window_height: Int) -> Bool {
+  found = tab.bounding_box(css(".match", showing: path))
+  list = tab.bounding_box(css("[role=listbox]"))
+  0.0 <= list.y <= found.y and found.y + found.height <= list.y + list.height <= F64(window_height)
+}
+
 test "every match is offered, and a file's own name comes before its folder's" {
   tab = open_tab("/")
   tab.type("Find a file", "orders")
@@ -60,11 +66,9 @@ test "the arrow keys reach the last of a long list, and bring it into sight" {
   for _ in 0..48 { tab.press("down") }
   wait(1s)
 
-  active = css("[role=option][aria-selected=true]")
-  expect tab.has_text(active, "server/store/db/transactions.go")
-  (option, list) = (tab.bounding_box(active), tab.bounding_box(css(".floating-panel")))
-  expect 0.0 <= list.y <= option.y
-    and option.y + option.height <= list.y + list.height <= F64(height)
+  last = "server/store/db/transactions.go"
+  expect tab.has_text(css("[role=option][aria-selected=true]"), last)
+  expect is_in_sight(tab, last, height)
   tab.press("enter")
   expect tab.texts(css(".selection button")) == ["lantern", "server", "store", "db"]
 }
@@ -84,4 +88,16 @@ test "any piece of a path offers just the files that have it, in the model's ord
     tab.type("Find a file", typed)
     expect offered(tab) == model.search(typed)
   }
+}
+
+test "the wheel scrolls the list, and typing more goes back to its first match" {
+  tab = open_tab("/")
+  tab.resize(1280, 720)
+  tab.type("Find a file", ".g")
+  tab.scroll_by(css("[role=listbox]"), 0.0, 5000.0)
+  wait(1s)
+  expect is_in_sight(tab, "server/store/db/transactions.go", 720)
+  tab.press("o")
+  wait(1s)
+  expect is_in_sight(tab, "server/api/auth/oauth.go", 720)
 }
