@@ -1,5 +1,6 @@
 // What has to be in sight, as Chromium lays the page out.
 import test_tabs { BrowserTab, css, open_tab, wait }
+import ./sample/invent
 
 with test_tabs
 
@@ -8,6 +9,26 @@ fn click_on_map(tab: BrowserTab, path: Str) { tab.click(css(".treemap [aria-labe
 fn resize(tab: BrowserTab, width: Int, height: Int) {
   tab.resize(width, height)
   wait(100ms)
+}
+
+// Both ends of each layout: the phone's, the cards', one column or two, and the loads alone or
+// beside the grid.
+const edge_widths = [320, 700, 701, 768, 769, 863, 864, 1050, 1051, 1271, 1272, 1920]
+
+// Opens a team with the easiest scoring and a limit of 0, which give the longest sentences and
+// figures, and mark everyone as over. All but `present` people are away.
+fn open_crowded(seed: Int, present: Int) -> BrowserTab {
+  away = invent.history(seed).team[present..]
+  absences = away.map(person => "\{\"person\":\"{person}\",\"week\":\"jul_26\"}").join(",")
+  settings = `"scoring":{"half_life":360,"bar":1},"max_workload":0`
+  tab = open_tab("/")
+  tab.store(
+    :local,
+    "plan",
+    "\{\"seed\":{seed},\"schedule\":\{\"absences\":[{absences}]},{settings}}",
+  )
+  expect tab.count(css(".planner input:checked")) == away.size
+  tab
 }
 
 // Nothing in the panel scrolls sideways, and no cell is too narrow for what it holds.
@@ -24,6 +45,44 @@ test "neither table scrolls sideways or cuts off a figure, on a phone or a small
     for width in [320, 390, 1060, 1080, 1280] {
       resize(tab, width, 800)
       expect_table_fits(tab, panel)
+    }
+  }
+}
+
+test "the fullest tables fit at every width from 320 to 1920" {
+  set_time_limit(120s)
+  (seed, path) = each((4, ""), (5, "server"), (6, "web/app/catalog"))
+  tab = open_crowded(seed, 0)
+  if path != "" { click_on_map(tab, path) }
+  tab.type("Rows per page", "100")
+  for width in edge_widths + List.filled_by(40, step => 340 + 40 * step) {
+    resize(tab, width, 800)
+    for panel in [".loads", ".changes"] { expect_table_fits(tab, panel) }
+    expect not tab.overflows_horizontally(css("html"))
+  }
+}
+
+// A sorted column's heading has an arrow, and the pages' buttons are widest in mid-list.
+test "the tables fit whichever column they're sorted by, and on a later page" {
+  set_time_limit(120s)
+  tab = open_crowded(4, 0)
+  click_on_map(tab, "server")
+  for _ in 0..5 { tab.click("Next page") }
+  for width in edge_widths {
+    resize(tab, width, 800)
+    expect_table_fits(tab, ".changes")
+  }
+
+  for (panel, count, widths) in [
+    (".loads", 6, [320, 864, 1272]),
+    (".changes", 5, [769, 1051, 1272]),
+  ] {
+    for width in widths {
+      resize(tab, width, 800)
+      for number in 1..=count {
+        tab.click(css("{panel} th:nth-child({number}) button"))
+        expect_table_fits(tab, panel)
+      }
     }
   }
 }
