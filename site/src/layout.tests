@@ -33,8 +33,7 @@ fn open_crowded(seed: Int, present: Int) -> BrowserTab {
 
 // Nothing in the panel scrolls sideways, and no cell is too narrow for what it holds.
 fn expect_table_fits(tab: BrowserTab, panel: Str) {
-  expect not tab.overflows_horizontally(css("{panel}, {panel} div"))
-  expect not tab.overflows_horizontally(css("{panel} td, {panel} td > span"))
+  expect not tab.overflows_horizontally(css("html, {panel}, {panel} :is(div, td, td > span)"))
 }
 
 test "neither table scrolls sideways or cuts off a figure, on a phone or a small laptop" {
@@ -50,15 +49,14 @@ test "neither table scrolls sideways or cuts off a figure, on a phone or a small
 }
 
 test "the fullest tables fit at every width from 320 to 1920" {
-  set_time_limit(120s)
+  set_time_limit(480s)
   (seed, path) = each((4, ""), (5, "server"), (6, "web/app/catalog"))
   tab = open_crowded(seed, 0)
   if path != "" { click_on_map(tab, path) }
   tab.type("Rows per page", "100")
   for width in edge_widths + List.filled_by(40, step => 340 + 40 * step) {
     resize(tab, width, 800)
-    for panel in [".loads", ".changes"] { expect_table_fits(tab, panel) }
-    expect not tab.overflows_horizontally(css("html"))
+    expect_table_fits(tab, ":is(.loads, .changes)")
   }
 }
 

@@ -20,9 +20,9 @@ data Row {
 pub Row is fields.Fields
 
 const columns = [
-  column("title", "Change"),
+  column("title", "Change", cell_class: "wrap"),
   column("author", "Author"),
-  column("reviewers", "Reviewed by"),
+  column("reviewers", "Reviewed by", cell_class: "wrap"),
   column("file_count", "Files here"),
   column("days_ago", "Days ago"),
 ]
