@@ -1,6 +1,7 @@
 // What has to be in sight, as Chromium lays the page out.
-import test_tabs { BrowserTab, css, open_tab, wait }
+import test_tabs { BoundingBox, BrowserTab, css, open_tab, wait }
 import ./sample/invent
+import ./views/map { is_within }
 
 with test_tabs
 
@@ -82,5 +83,31 @@ test "the tables fit whichever column they're sorted by, and on a later page" {
         expect_table_fits(tab, panel)
       }
     }
+  }
+}
+
+// Clicks a folder where it is, without the scrolling that `click` may do first.
+fn expect_click_is_answered(tab: BrowserTab, path: Str, width: Int, height: Int) {
+  tile = css(".treemap [aria-label='{path}']")
+  tab.hover(tile)
+  before = tab.bounding_box(tile)
+  tab.pointer_down()
+  tab.pointer_up()
+  wait(500ms)
+  expect tab.bounding_box(tile) == before
+  expect tab.texts(css(".selection button")).join("/") == "lantern/{path}"
+
+  window = BoundingBox { x: 0.0, y: 0.0, width: F64(width), height: F64(height) }
+  for part in tab.bounding_boxes(css(".selection :is(button, p)")) {
+    expect is_within(part, window)
+  }
+}
+
+test "a click's answer is in the window, and the tile stays where it was" {
+  (tab, (width, height)) = (open_tab("/"), each((1280, 720), (390, 800)))
+  resize(tab, width, height)
+  for path in ["server/api/billing", "infra/alerts"] {
+    expect_click_is_answered(tab, path, width, height)
+    expect tab.texts(css(".selection p")) == ["Idris can review it."]
   }
 }

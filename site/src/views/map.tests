@@ -184,7 +184,7 @@ test "a narrow tile shows its learner's whole name" {
   expect learner.x + learner.width <= tile.x + tile.width
 }
 
-fn is_within(inner: BoundingBox, outer: BoundingBox) -> Bool {
+pub fn is_within(inner: BoundingBox, outer: BoundingBox) -> Bool {
   outer.x <= inner.x
     and inner.x + inner.width <= outer.x + outer.width
     and outer.y <= inner.y
