@@ -1,5 +1,6 @@
 // What has to be in sight, as Chromium lays the page out.
 import test_tabs { BoundingBox, BrowserTab, css, open_tab, wait }
+import ./model
 import ./sample/invent
 import ./views/map { is_within }
 
@@ -98,9 +99,19 @@ fn expect_click_is_answered(tab: BrowserTab, path: Str, width: Int, height: Int)
   expect tab.texts(css(".selection button")).join("/") == "lantern/{path}"
 
   window = BoundingBox { x: 0.0, y: 0.0, width: F64(width), height: F64(height) }
-  for part in tab.bounding_boxes(css(".selection :is(button, p)")) {
-    expect is_within(part, window)
+  any_popup = css(".toast, [role=tooltip]")
+  popups: List<BoundingBox> = if tab.is_visible(any_popup) {
+    tab.bounding_boxes(any_popup)
+  } else {
+    []
   }
+
+  for part in tab.bounding_boxes(css(".selection :is(button, p)")) {
+    expect is_within(part, window) and not popups.any(popup => popup.overlaps(part))
+  }
+
+  // This step fails if a tile is drawn over the sentence.
+  tab.point_at(css(".selection p"), 5.0, 5.0)
 }
 
 test "a click's answer is in the window, and the tile stays where it was" {
@@ -109,5 +120,41 @@ test "a click's answer is in the window, and the tile stays where it was" {
   for path in ["server/api/billing", "infra/alerts"] {
     expect_click_is_answered(tab, path, width, height)
     expect tab.texts(css(".selection p")) == ["Idris can review it."]
+  }
+}
+
+// The page is scrolled to one end before each click, so the folder comes in at the window's edge.
+// In the tall window, a folder with few changes could shorten the page and pull the map down.
+test "every folder's answer is in sight and the map stays still, however long the answer is" {
+  set_time_limit(480s)
+  (width, height) = each((320, 568), (800, 390), (1051, 720), (1920, 1400))
+  tab = open_crowded(4, 6)
+  resize(tab, width, height)
+  for index, path in model.parent_paths() + model.paths() {
+    tab.scroll_by(css(".masthead h1"), 0.0, if index % 2 == 0 { 10_000.0 } else { -10_000.0 })
+    expect_click_is_answered(tab, path, width, height)
+  }
+}
+
+test "the offer of Undo doesn't cover a click's answer" {
+  (tab, (width, height)) = (open_tab("/"), each((1280, 720), (390, 800)))
+  resize(tab, width, height)
+  tab.click("Clear all")
+  for path in ["server/api", "web/kit/theme", "infra/alerts"] {
+    expect_click_is_answered(tab, path, width, height)
+  }
+
+  expect tab.is_visible("Undo")
+}
+
+test "the answer doesn't hide a folder that the keyboard comes to" {
+  set_time_limit(120s)
+  (tab, (width, height)) = (open_tab("/"), each((1280, 720), (390, 800)))
+  resize(tab, width, height)
+  tab.focus("Find a file")
+  for _ in 0..37 {
+    tab.press("tab")
+    expect not tab.bounding_box(css(".treemap :focus > b"))
+      .overlaps(tab.bounding_box(css(".selection")))
   }
 }
