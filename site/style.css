@@ -5,6 +5,8 @@
 
 :root {
   --font-heading: "Iowan Old Style", Charter, Georgia, serif;
+  --panel-padding: 1rem;
+  --selection-height: 3.125rem;
   --paper: light-dark(#f6f3ed, #151413);
 }
 
@@ -29,7 +31,10 @@ html, body { background: var(--paper) }
 .masthead h1 { font-size: 1.75rem; line-height: 1.1 }
 
 .band { display: grid; grid-template-columns: 24.5rem minmax(0, 1fr); gap: 1rem }
-.band.lower { align-items: start }
+
+/* If a folder with few changes could shorten the page by much, the map would slide down. */
+.band.lower { min-height: 100vh; align-content: start; align-items: start }
+
 .details { display: flex; flex-wrap: wrap; gap: 1rem }
 .details > * { flex: 1 1 25rem }
 
@@ -38,7 +43,7 @@ html, body { background: var(--paper) }
   flex-direction: column;
   gap: 0.75rem;
   min-width: 0;
-  padding: 1rem;
+  padding: var(--panel-padding);
   border: 1px solid var(--border);
   border-radius: 0.75rem;
   background: var(--card);
@@ -59,6 +64,9 @@ html, body { background: var(--paper) }
 
 .panel hgroup p b { color: var(--primary-text) }
 
+/* At the foot of the window, a toast would cover the selected folder's answer. */
+.toasts { --toasts-inset: 0.5rem auto auto 0.5rem }
+
 .slider { gap: 0.25rem; font-size: 0.8125rem; font-weight: 400 }
 .slider input { width: 100%; height: 1.25rem; min-height: 0 }
 
@@ -67,6 +75,6 @@ html, body { background: var(--paper) }
 }
 
 @media (max-width: 700px) {
+  :root { --panel-padding: 0.75rem; --selection-height: 4.375rem }
   .dashboard { padding: 1rem 0.5rem }
-  .panel { padding: 0.75rem }
 }

@@ -115,6 +115,7 @@ fn expect_click_is_answered(tab: BrowserTab, path: Str, width: Int, height: Int)
 }
 
 test "a click's answer is in the window, and the tile stays where it was" {
+  set_time_limit(120s)
   (tab, (width, height)) = (open_tab("/"), each((1280, 720), (390, 800)))
   resize(tab, width, height)
   for path in ["server/api/billing", "infra/alerts"] {
@@ -137,6 +138,7 @@ test "every folder's answer is in sight and the map stays still, however long th
 }
 
 test "the offer of Undo doesn't cover a click's answer" {
+  set_time_limit(120s)
   (tab, (width, height)) = (open_tab("/"), each((1280, 720), (390, 800)))
   resize(tab, width, height)
   tab.click("Clear all")

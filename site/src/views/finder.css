@@ -1,4 +1,5 @@
 .finder { display: grid; flex: 0 1 19rem }
+.finder :global(input) { scroll-margin-bottom: var(--selection-height) }
 .match { display: grid; padding-block: 0.25rem }
 
 @media (max-width: 700px) {

@@ -30,7 +30,25 @@
   text-align: center;
 }
 
-.selection { display: flex; flex-wrap: wrap; align-items: baseline; gap: 0.25rem 1rem }
+/* This stays at the window's edge until the map's end is in sight. It has room for the usual
+   answers, so that it seldom grows over the folder that was clicked. */
+.selection {
+  position: sticky;
+  bottom: 0;
+  z-index: 2;
+  display: flex;
+  flex-wrap: wrap;
+  align-content: center;
+  align-items: baseline;
+  gap: 0 1rem;
+  min-height: var(--selection-height);
+  margin: 0 calc(-1 * var(--panel-padding)) calc(-1 * var(--panel-padding));
+  padding: 0.25rem var(--panel-padding);
+  border-top: 1px solid var(--border);
+  border-radius: 0 0 0.75rem 0.75rem;
+  background: var(--card);
+}
+
 nav { display: flex; align-items: baseline; font-family: var(--font-mono) }
 nav [aria-current] { color: var(--foreground); font-weight: 700; text-decoration: none }
 

@@ -1,4 +1,6 @@
-.treemap { display: flex; flex: 1; min-height: 34rem; margin: -2px }
+/* The height is fixed, so that a longer answer under the map can't squeeze it. */
+.treemap { display: flex; height: 34rem; margin: -2px }
+.treemap button { scroll-margin-bottom: var(--selection-height) }
 .tiles { position: relative; flex: 1 }
 .frame { position: absolute; display: flex; padding: 2px }
 
@@ -77,6 +79,6 @@
 }
 
 @media (max-width: 700px) {
-  .treemap { min-height: 68rem }
+  .treemap { height: 68rem }
   .tile { padding: 0.25rem 0.375rem }
 }
