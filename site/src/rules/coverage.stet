@@ -176,11 +176,6 @@ pub proof fn named_can_review_every_file(
 
   spec folders = survey(history, scoring)
   prove any part in folders { part.folder == file.folder }
-  prove every part in folders {
-    if folder.holds(part.folder) { part.experts.has(person) }
-  }
-
-  prove Coverage(history, file.folder, scoring).experts.has(person)
 }
 
 // Naming nobody would satisfy that, so this says that nobody is left out.

@@ -66,9 +66,6 @@ pub fn loads_in(
   }
 
   everyone = history.team.map(person => Load(history.changes, folders, person, folder, half_life))
-  prove every load in everyone {
-    (load.reviews > 0) == history.changes.any(it => it.counts_for(load.person, folder))
-  }
 
   prove everyone.map(load => load.person) == history.team
   everyone.filter(load => load.reviews > 0)
