@@ -104,6 +104,14 @@ views/finder.stet: a match ignores who's away
 - dashboard.away)
 + [])
 
+views/finder.stet: a file's own name comes last
+- file => not text_search
++ file => text_search
+
+views/finder.stet: the search stops at a hundred matches
+- options={@matches}
++ options={@matches.first_items(100)}
+
 views/gaps.stet: a learner's bar ends at the first setting
 - max={plan.scoring.bar * fresh_points}
 + max={2 * fresh_points}
@@ -128,6 +136,10 @@ views/map.stet: the map's title doesn't follow the week
 - {plan.week.label()}
 + {plan.week.month} 26
 
+views/map.stet: a parent's sentence ignores who's away
+- parent_verdict(dashboard.selected_coverage, dashboard.away)
++ parent_verdict(dashboard.selected_coverage, [])
+
 views/pair_grid.stet: a cell's tip swaps the author and the reviewer
 - {reviewer} reviewed {count} of {author}'s
 + {author} reviewed {count} of {reviewer}'s
@@ -147,6 +159,14 @@ views/reviewers.stet: the line stays at the first setting
 views/reviewers.stet: the scale leaves the line out
 - @line else 1)
 + 1)
+
+views/reviewers.stet: a parent's bars mark those who can review all of it
+- line is not none and dashboard
++ dashboard
+
+views/reviewers.stet: a parent's count is out of the whole repository
+- of {dashboard.inside.size}
++ of {dashboard.folders.size}
 
 views/reviewers.stet: the headline names the most familiar, and not the busiest
 - max_by(load => load.reviews)
