@@ -15,6 +15,9 @@ pub table Week | month: Str | day: Int {
 
 pub fn Week.label(self) -> Text { "{@month} {@day}" }
 
+// The season's last week has none.
+pub fn Week.next(self) -> Week? { Week.all.get(Int(self) + 1) }
+
 pub data Absence { person: Person, week: Week }
 
 pub data Schedule { absences: List<Absence> = [] }

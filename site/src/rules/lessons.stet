@@ -1,0 +1,91 @@
+// Works out the learning plan: each entry's lessons, or the reason why it's on hold.
+import ./coverage { Coverage, Scoring }
+import ./familiarity { fresh_points, score }
+import ./folder { Folder }
+import ./reviews { History, Person, workload }
+import ./season { Schedule, Week }
+
+// One person learning one folder of files.
+pub data Entry { person: Person, folder: Folder }
+
+// With no teacher, they learn alone.
+pub data Lesson { week: Week, teacher: Person? }
+
+pub type Hold = can_review | too_late | over_limit
+pub type Outcome = booked(lessons: List<Lesson>, ready: Week) | on_hold(Hold)
+
+// An entry, as it works out today.
+pub data Course { key entry: Entry, outcome: Outcome }
+
+// All that the entries are worked out from. `folders` is the survey, which has no learners in it.
+pub data Facts {
+  history: History,
+  folders: List<Coverage>,
+  scoring: Scoring,
+  schedule: Schedule,
+  max_workload: Int,
+}
+
+pub fn Course.lesson_count(self) -> Size {
+  match @outcome {
+    :booked(lessons, _) => lessons.size
+    :on_hold(_) => 0
+  }
+}
+
+pub fn Course.is_ready(self, week: Week) -> Bool {
+  @outcome is :booked(_, ready) and Int(ready) <= Int(week)
+}
+
+pub fn lessons_taken(courses: [Course], person: Person) -> Int {
+  courses.sum(course => if course.entry.person == person { course.lesson_count() } else { 0 })
+}
+
+pub fn Facts.planned_workload(self, courses: [Course], person: Person) -> Int {
+  workload(@history.changes, person) + lessons_taken(courses, person)
+}
+
+fn Facts.lessons_needed(self, entry: Entry) -> Int {
+  familiarity = score(@history.changes, entry.person, entry.folder, @scoring.half_life)
+  max(0, @scoring.bar - familiarity / fresh_points)
+}
+
+fn Facts.can_study(self, coverage: Coverage, person: Person, week: Week) -> Bool {
+  not @schedule.is_away(person, week)
+    and (coverage.experts.is_empty() or @teacher(coverage, week) is not none)
+}
+
+// A coverage has the most familiar first.
+fn Facts.teacher(self, coverage: Coverage, week: Week) -> Person? {
+  coverage.experts.first_where(person => not @schedule.is_away(person, week))
+}
+
+// How an entry would work out, if it came after the `earlier` ones.
+pub fn Facts.course(self, earlier: [Course], coverage: Coverage, person: Person) -> Course {
+  entry = Entry { person, folder: coverage.folder }
+  needed = @lessons_needed(entry)
+  if needed == 0 { return Course { entry, outcome: :on_hold(:can_review) } }
+
+  free = Week.all.filter(week => @can_study(coverage, person, week))
+  ready = free.get(needed - 1)?.next() else return Course { entry, outcome: :on_hold(:too_late) }
+  if @planned_workload(earlier, person) + needed > @max_workload {
+    return Course { entry, outcome: :on_hold(:over_limit) }
+  }
+
+  lessons = free[..needed].map(week => Lesson { week, teacher: @teacher(coverage, week) })
+  Course { entry, outcome: :booked(lessons, ready) }
+}
+
+// `entries` has the oldest first. A save that was edited by hand may repeat an entry, or name a
+// stranger or a folder that isn't there, and those are left out.
+pub fn Facts.work_out(self, entries: [Entry]) -> List<Course> {
+  var courses = List<Course>()
+  for entry in entries {
+    coverage = @folders.first_where(it => it.folder == entry.folder) else continue
+    if @history.team.has(entry.person) and not courses.any(course => course.entry == entry) {
+      courses.push(@course(courses, coverage, entry.person))
+    }
+  }
+
+  courses
+}
