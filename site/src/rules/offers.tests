@@ -1,0 +1,59 @@
+import ./examples { entries, small_team }
+
+// Nobody who knows api/auth is in on Jul 12 or Aug 2.
+const gaps: List<(Text, Week)> = [
+  ("Ana", :jul_12), ("Ben", :jul_12), ("Ana", :aug_2), ("Ben", :aug_2),
+]
+
+fn agenda_of(facts: Facts, plan: Str, path: Str) -> Agenda {
+  listed = agendas(facts, facts.work_out(entries(plan)))
+  listed.first_where(agenda => agenda.folder.path() == path) else panic("it isn't listed")
+}
+
+fn offered(facts: Facts, plan: Str, path: Str) -> List<Text> {
+  agenda_of(facts, plan, path).offers.map(offer => offer.person)
+}
+
+test "the folders with open weeks or entries are listed, even if an entry is on hold" {
+  facts = small_team()
+  expect agendas(facts, []).map(it => it.folder.path()) == ["api/billing"]
+  expect agendas(facts, facts.work_out(entries("Eli:web/app"))).map(it => it.folder.path())
+    == ["api/billing", "web/app"]
+}
+
+test "an offer has the open weeks for which its learner would be ready and in" {
+  expect agenda_of(small_team(away: gaps), "", "api/auth").offers == [
+    Offer { person: "Cy", weeks: [:jul_12, :aug_2], lessons: 1, workload: 2 },
+    Offer { person: "Dee", weeks: [:aug_2], lessons: 2, workload: 3 },
+  ]
+}
+
+test "a learner closes only the weeks when they're ready and in" {
+  facts = small_team(away: gaps + [("Cy", :aug_2)])
+  expect agenda_of(facts, "Dee:api/auth", "api/auth").open == [:jul_12]
+  expect agenda_of(facts, "Cy:api/auth", "api/auth").open == [:aug_2]
+  expect agenda_of(facts, "Cy:api/billing", "api/auth").open == [:jul_12, :aug_2]
+}
+
+test "offers go by weeks, then lessons, then planned workload, then name" {
+  expect offered(small_team(), "", "api/billing") == ["Cy", "Dee", "Ana", "Ben"]
+  expect offered(small_team(), "Cy:api/auth", "api/billing") == ["Dee", "Ana", "Cy", "Ben"]
+  expect offered(small_team(away: [("Cy", :aug_9)]), "", "api/billing")
+    == ["Dee", "Ana", "Ben", "Cy"]
+  expect offered(small_team(away: gaps[2..]), "Cy:web/app", "api/auth") == ["Cy", "Dee"]
+}
+
+test "an offer may reach the limit, but not pass it" {
+  expect offered(small_team(limit: 4), "", "api/billing") == ["Cy", "Dee", "Ana"]
+  expect offered(small_team(limit: 4), "Cy:web/app", "api/billing") == ["Dee", "Ana"]
+  expect offered(small_team(limit: 2), "", "api/billing").is_empty()
+}
+
+test "Fill keeps the entries that were there, and adds to a folder until it has no offer" {
+  facts = small_team(away: gaps + [("Cy", :aug_2)])
+  var plan = entries("Eli:web/app")
+  for _ in 0..2 {
+    fill(facts, edit plan)
+    expect plan == entries("Eli:web/app Cy:api/auth Dee:api/auth Dee:api/billing")
+  }
+}
