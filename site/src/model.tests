@@ -1,5 +1,6 @@
 // A slow, plain version of the rules, which the page tests compare the page with. It shares only
 // the types and the invented history with the real code, so keep it from calling the rules.
+import random
 import ./rules/reviews { Change, File, History }
 import ./rules/season { Absence, Week }
 import ./sample/blueprint
@@ -20,7 +21,10 @@ pub data Choices {
   half_life: Int = 90,
   bar: Int = 2,
   path: Text = "",
+  entries: List<Entry> = [],
 }
+
+pub data Entry { person: Text, path: Text }
 
 pub fn vacations(team_seed: Int) -> List<Absence> { invent.schedule(team_seed).absences }
 
@@ -123,7 +127,7 @@ pub fn learner(history: History, path: Str, free: [Text], asked: [Text], half_li
   best
 }
 
-fn names(people: [Text]) -> Text {
+pub fn names(people: [Text]) -> Text {
   if people.size <= 2 { people.join(" and ") } else { "{people[0]}, {names(people[1..])}" }
 }
 
@@ -159,4 +163,128 @@ pub fn Choices.answer(self) -> Text {
     (_, 0) => "{names(left)} can review all of it. {tally}"
     else => "{names(left)} can review all of it. {are_away(gone)}. {tally}"
   }
+}
+
+// An entry, as it works out. Weeks go by their numbers, and one that's on hold is never ready.
+pub data Study { person: Text, path: Text, text: Text, lessons: Int = 0, ready: Int = 99 }
+
+pub data Offer { person: Text, weeks: List<Text>, lessons: Int, workload: Int }
+
+// A folder in the learning plan's panel.
+pub data Listed { path: Text, open: List<Text>, entries: List<Text>, offers: List<Offer> }
+
+fn label(week: Int) -> Text { Week.all[week].label() }
+
+fn Choices.is_in(self, person: Text, week: Int) -> Bool {
+  not @absences.any(it => it.person == person and it.week == Week.all[week])
+}
+
+fn planned_workload(history: History, studies: [Study], person: Text) -> Int {
+  workload(history, person) + studies.filter(it => it.person == person).sum(it => it.lessons)
+}
+
+// `here` has the changes in the entry's folder.
+fn Choices.study(self, history: History, here: [Change], earlier: [Study], entry: Entry) -> Study {
+  (person, path) = (entry.person, entry.path)
+  scores = history.team.map(it => (it, points(reviews_by(here, it), half_life: @half_life)))
+  reviewers = scores.filter(it => it.1 >= @bar * 1000)
+  var missing = @bar * 1000 - points(reviews_by(here, person), half_life: @half_life)
+  if missing <= 0 { return Study { person, path, text: "{person}: Can already review it." } }
+
+  var lessons = List<Text>(), week = 0
+  while missing > 0 and week < 7 {
+    teachers = reviewers.filter(it => @is_in(it.0, week)).sorted_by(it => -it.1)
+    if @is_in(person, week) and (reviewers.is_empty() or not teachers.is_empty()) {
+      company = if reviewers.is_empty() { "alone" } else { "with {teachers[0].0}" }
+      lessons.push("{label(week)} {company}")
+      missing -= 1000
+    }
+
+    week += 1
+  }
+
+  if missing > 0 { return Study { person, path, text: "{person}: Can't be ready by Aug 23." } }
+  if planned_workload(history, earlier, person) + lessons.size > @limit {
+    return Study { person, path, text: "{person}: Over the workload limit." }
+  }
+
+  text = "{person}: {lessons.join(", ")}. Ready {label(week)}."
+  Study { person, path, text, lessons: lessons.size, ready: week }
+}
+
+pub fn Choices.studies(self, history: History) -> List<Study> {
+  var done = List<Study>()
+  for entry in @entries { done.push(@study(history, changes_in(history, entry.path), done, entry)) }
+  done
+}
+
+fn Choices.listed(self, history: History, studies: [Study], path: Text) -> Listed {
+  reviewers = experts(history, path, half_life: @half_life, bar: @bar)
+  own = studies.filter(it => it.path == path)
+  open = [0, 1, 2, 3, 4, 5, 6, 7].filter(week => {
+    able = reviewers + own.filter(it => it.ready <= week).map(it => it.person)
+    not able.any(person => @is_in(person, week))
+  })
+
+  var offers = List<Offer>()
+  if not open.is_empty() {
+    (here, around) = (changes_in(history, path), changes_in(history, path.cut_last('/').0))
+    for person in history.team {
+      if reviews_by(around, person).is_empty() or own.any(it => it.person == person) { continue }
+      study = @study(history, here, studies, Entry { person, path: copy path })
+      weeks = open.filter(week => study.ready <= week and @is_in(person, week)).map(label)
+      load = planned_workload(history, studies, person) + study.lessons
+      if weeks.size > 0 { offers.push(Offer { person, weeks, lessons: study.lessons, workload: load }) }
+    }
+  }
+
+  offers.sort_by(it => it.person[..])
+  offers.sort_by(it => it.workload)
+  offers.sort_by(it => it.lessons)
+  offers.sort_by(it => -it.weeks.size)
+  Listed { path, open: open.map(label), entries: own.map(it => it.text), offers }
+}
+
+pub fn Choices.learning_plan(self) -> List<Listed> {
+  history = @history()
+  studies = @studies(history)
+  paths().map(path => @listed(history, studies, path)).filter(it => it.open.size + it.entries.size > 0)
+}
+
+pub fn Choices.fill(edit self) {
+  history = @history()
+  var studies = @studies(history)
+  for path in paths() {
+    while @listed(history, studies, path).offers.first() is some(offer) {
+      entry = Entry { person: offer.person, path: copy path }
+      studies.push(@study(history, changes_in(history, path), studies, entry))
+      @entries.push(entry)
+    }
+  }
+}
+
+// Any team, calendar and settings, with entries for a few folders, of which many are on hold.
+pub fn drawn_choices(draw: Int) -> Choices {
+  var rng = random.new(draw)
+  var choices = Choices {
+    seed: rng.below(1000),
+    absences: [],
+    week: Week.all[rng.below(8)],
+    limit: rng.between(4, 24),
+    half_life: 30 * rng.between(1, 12),
+    bar: rng.between(1, 5),
+  }
+
+  (team, odds) = (choices.history().team, 0.1 + 0.4 * rng.float())
+  for person in team {
+    for week in Week.all {
+      if rng.chance(odds) { choices.absences.push(Absence { person: copy person, week }) }
+    }
+  }
+
+  for _ in 0..rng.below(30) {
+    choices.entries.push_unique(Entry { person: team[rng.below(12)], path: paths()[3 + rng.below(9)] })
+  }
+
+  choices
 }

@@ -1,4 +1,8 @@
+import ../model { Choices }
+import ../views/words
+import ./coverage { Scoring, survey }
 import ./examples { entries, small_team }
+import ./season { Schedule }
 
 // Nobody who knows api/auth is in on Jul 12 or Aug 2.
 const gaps: List<(Text, Week)> = [
@@ -56,4 +60,50 @@ test "Fill keeps the entries that were there, and adds to a folder until it has 
     fill(facts, edit plan)
     expect plan == entries("Eli:web/app Cy:api/auth Dee:api/auth Dee:api/billing")
   }
+}
+
+fn facts_for(choices: Choices) -> Facts {
+  history = choices.history()
+  scoring = Scoring { half_life: choices.half_life, bar: choices.bar }
+  schedule = Schedule { absences: choices.absences }
+  Facts {
+    history,
+    folders: survey(history, scoring),
+    scoring,
+    schedule,
+    max_workload: choices.limit,
+  }
+}
+
+fn entries_of(choices: Choices) -> List<Entry> {
+  choices.entries.map(it => Entry { person: it.person, folder: Folder(it.path) })
+}
+
+fn as_listed(agenda: Agenda) -> model.Listed {
+  offers = agenda.offers.map(offer => model.Offer {
+    person: offer.person,
+    weeks: offer.weeks.map(week => week.label()),
+    lessons: offer.lessons,
+    workload: offer.workload,
+  })
+
+  model.Listed {
+    path: agenda.folder.path(),
+    open: agenda.open.map(week => week.label()),
+    entries: agenda.courses.map(words.entry),
+    offers,
+  }
+}
+
+test "entries, open weeks, offers and Fill agree with the model, for any team and calendar" {
+  set_time_limit(120s)
+  var choices = model.drawn_choices(each(1..=40))
+  facts = facts_for(choices)
+  var plan = entries_of(choices)
+  expect agendas(facts, facts.work_out(plan)).map(as_listed) == choices.learning_plan()
+
+  fill(facts, edit plan)
+  choices.fill()
+  expect plan == entries_of(choices)
+  expect agendas(facts, facts.work_out(plan)).all(agenda => agenda.offers.is_empty())
 }

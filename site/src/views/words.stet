@@ -2,6 +2,7 @@
 import ../rules/coverage { Coverage }
 import ../rules/folder { Folder, root }
 import ../rules/learners { Gap }
+import ../rules/lessons { Course, Lesson }
 import ../rules/reviews { Person }
 import ../rules/season { Week }
 
@@ -48,4 +49,23 @@ pub fn checklist(gaps: [Gap], week: Week) -> Text {
     gap => "- [ ] `{gap.folder.path()}`: {cause(gap)}. Learner: {gap.learner else "none free"}."
   )
   "Uncovered in the week of {week.label()}:\n{lines.join("\n")}"
+}
+
+// An entry of the learning plan.
+pub fn entry(course: Course) -> Text {
+  status = match course.outcome {
+    :booked(lessons, ready) => "{lessons.map(lesson).join(", ")}. Ready {ready.label()}."
+    :on_hold(:can_review) => "Can already review it."
+    :on_hold(:too_late) => "Can't be ready by {Week.aug_23.label()}."
+    :on_hold(:over_limit) => "Over the workload limit."
+  }
+
+  "{course.entry.person}: {status}"
+}
+
+fn lesson(given: Lesson) -> Text {
+  match given.teacher {
+    some(teacher) => "{given.week.label()} with {teacher}"
+    none => "{given.week.label()} alone"
+  }
 }
