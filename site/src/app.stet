@@ -5,6 +5,7 @@ import ./dashboard
 import ./plan
 import ./views/changes { Changes }
 import ./views/gaps { Gaps }
+import ./views/learning_plan { LearningPlan }
 import ./views/map { FolderMap }
 import ./views/pair_grid { PairGrid }
 import ./views/planner { Planner }
@@ -20,6 +21,9 @@ view Page() {
         <p>"Find where review knowledge is thin, before everyone goes on vacation."</p>
       </hgroup>
       <div class="row">
+        <a class="button" href="#learning-plan">
+          <Icon name={icons.book_open_check}/>"Plan the learning"
+        </a>
         <ScoringButton/>
         <button on.click={plan.invent_team()}>
           <Icon name={icons.dices}/>"Invent another team"
@@ -40,6 +44,7 @@ view Page() {
         <Changes key={dashboard.selected.path()} folder={dashboard.selected}/>
       </div>
     </div>
+    <LearningPlan/>
     <p class="note">
       "The people, the repository and the reviews are all invented. Your choices stay in this browser."
     </p>

@@ -3,6 +3,7 @@ import ./plan
 import ./rules/coverage { coverage_of, survey, within }
 import ./rules/folder { Folder, root }
 import ./rules/learners { Limits, find_gaps }
+import ./rules/lessons { Facts }
 import ./rules/reviews { Person, workload }
 import ./sample/invent
 
@@ -13,6 +14,17 @@ var tabbed_to: Person? = none
 pub live history = invent.history(plan.seed)
 pub live files = @history.files()
 pub live folders = survey(@history, plan.scoring)
+
+pub live facts = Facts {
+  history: @history,
+  folders: @folders,
+  scoring: plan.scoring,
+  schedule: plan.schedule,
+  max_workload: plan.max_workload,
+}
+
+pub live courses = @facts.work_out(plan.entries)
+
 pub live inside = within(@folders, @selected)
 pub live is_parent_selected = @inside.any(coverage => coverage.folder != @selected)
 pub live selected_coverage = coverage_of(@history, @folders, @selected, plan.scoring.half_life)

@@ -189,7 +189,9 @@ fn Choices.study(self, history: History, here: [Change], earlier: [Study], entry
   scores = history.team.map(it => (it, points(reviews_by(here, it), half_life: @half_life)))
   reviewers = scores.filter(it => it.1 >= @bar * 1000)
   var missing = @bar * 1000 - points(reviews_by(here, person), half_life: @half_life)
-  if missing <= 0 { return Study { person, path, text: "{person}: Can already review it." } }
+  if missing <= 0 {
+    return Study { person, path, text: "{person}: Can already review it." }
+  }
 
   var lessons = List<Text>(), week = 0
   while missing > 0 and week < 7 {
@@ -203,7 +205,10 @@ fn Choices.study(self, history: History, here: [Change], earlier: [Study], entry
     week += 1
   }
 
-  if missing > 0 { return Study { person, path, text: "{person}: Can't be ready by Aug 23." } }
+  if missing > 0 {
+    return Study { person, path, text: "{person}: Can't be ready by Aug 23." }
+  }
+
   if planned_workload(history, earlier, person) + lessons.size > @limit {
     return Study { person, path, text: "{person}: Over the workload limit." }
   }
@@ -214,7 +219,10 @@ fn Choices.study(self, history: History, here: [Change], earlier: [Study], entry
 
 pub fn Choices.studies(self, history: History) -> List<Study> {
   var done = List<Study>()
-  for entry in @entries { done.push(@study(history, changes_in(history, entry.path), done, entry)) }
+  for entry in @entries {
+    done.push(@study(history, changes_in(history, entry.path), done, entry))
+  }
+
   done
 }
 
@@ -234,7 +242,9 @@ fn Choices.listed(self, history: History, studies: [Study], path: Text) -> Liste
       study = @study(history, here, studies, Entry { person, path: copy path })
       weeks = open.filter(week => study.ready <= week and @is_in(person, week)).map(label)
       load = planned_workload(history, studies, person) + study.lessons
-      if weeks.size > 0 { offers.push(Offer { person, weeks, lessons: study.lessons, workload: load }) }
+      if weeks.size > 0 {
+        offers.push(Offer { person, weeks, lessons: study.lessons, workload: load })
+      }
     }
   }
 
@@ -248,7 +258,9 @@ fn Choices.listed(self, history: History, studies: [Study], path: Text) -> Liste
 pub fn Choices.learning_plan(self) -> List<Listed> {
   history = @history()
   studies = @studies(history)
-  paths().map(path => @listed(history, studies, path)).filter(it => it.open.size + it.entries.size > 0)
+  paths()
+    .map(path => @listed(history, studies, path))
+    .filter(it => it.open.size + it.entries.size > 0)
 }
 
 pub fn Choices.fill(edit self) {
@@ -261,6 +273,18 @@ pub fn Choices.fill(edit self) {
       @entries.push(entry)
     }
   }
+}
+
+// As the page would save them.
+pub fn Choices.saved(self) -> Text {
+  absences = @absences.map(it => "\{\"person\":\"{it.person}\",\"week\":\"{it.week.name}\"}")
+  entries = @entries.map(it => {
+    folder = it.path.replace("/", `","`)
+    "\{\"person\":\"{it.person}\",\"folder\":\{\"names\":[\"{folder}\"]}}"
+  })
+  "\{\"seed\":{@seed},\"schedule\":\{\"absences\":[{absences.join(",")}]},"
+    + "\"scoring\":\{\"half_life\":{@half_life},\"bar\":{@bar}},"
+    + "\"week\":\"{@week.name}\",\"max_workload\":{@limit},\"entries\":[{entries.join(",")}]}"
 }
 
 // Any team, calendar and settings, with entries for a few folders, of which many are on hold.
@@ -283,7 +307,10 @@ pub fn drawn_choices(draw: Int) -> Choices {
   }
 
   for _ in 0..rng.below(30) {
-    choices.entries.push_unique(Entry { person: team[rng.below(12)], path: paths()[3 + rng.below(9)] })
+    choices.entries.push_unique(Entry {
+      person: team[rng.below(12)],
+      path: paths()[3 + rng.below(9)],
+    })
   }
 
   choices

@@ -4,6 +4,7 @@ import storage
 import widgets/toasts
 import ./rules/coverage { Bar, Scoring }
 import ./rules/familiarity { HalfLife }
+import ./rules/lessons { Entry }
 import ./rules/reviews { Person }
 import ./rules/season { Schedule, Week }
 import ./sample/invent
@@ -19,18 +20,22 @@ data Plan {
   week: Week = :jul_26,
   scoring: Scoring = Scoring {},
   max_workload: WorkloadLimit = 15,
+  entries: List<Entry> = [],  // The learning plan, with the oldest first.
 }
 
 Plan is Json
 
 // The part of a plan that Clear all, Invent another team and Undo replace.
-data Calendar { seed: Int, schedule: Schedule }
+data Calendar { seed: Int, schedule: Schedule, entries: List<Entry> }
 
-fn Plan.calendar(self) -> Calendar { Calendar { seed: @seed, schedule: @schedule } }
+fn Plan.calendar(self) -> Calendar {
+  Calendar { seed: @seed, schedule: @schedule, entries: @entries }
+}
 
 fn Plan.set_calendar(edit self, calendar: Calendar) {
   @seed = calendar.seed
   @schedule = calendar.schedule
+  @entries = calendar.entries
 }
 
 table FreshStart | message: Str {
@@ -43,8 +48,8 @@ data Replacement { kind: FreshStart, before: Calendar, after: Calendar }
 fn Plan.start_over(edit self, kind: FreshStart) -> Replacement {
   before = @calendar()
   after = match kind {
-    :cleared => Calendar { seed: @seed, schedule: Schedule {} }
-    :next_team => Calendar { seed: @seed +% 1, schedule: invent.schedule(@seed +% 1) }
+    :cleared => Calendar { ..before, schedule: Schedule {} }
+    :next_team => Calendar { seed: @seed +% 1, schedule: invent.schedule(@seed +% 1), entries: [] }
   }
 
   @set_calendar(after)
@@ -68,6 +73,7 @@ pub live schedule = @saved.value.schedule
 pub live week = @saved.value.week
 pub live scoring = @saved.value.scoring
 pub live max_workload = @saved.value.max_workload
+pub live entries = @saved.value.entries
 
 pub fn show_week(chosen: Week) { @saved.change(plan => plan.week = chosen) }
 
@@ -85,6 +91,19 @@ pub fn set_half_life(days: HalfLife) { @saved.change(plan => plan.scoring.half_l
 
 pub fn set_bar(bar: Bar) { @saved.change(plan => plan.scoring.bar = bar) }
 
+// Another tab may have invented a team that this tab hasn't heard of, and the entry isn't for that.
+pub fn set_entry(entry: Entry, is_planned: Bool) {
+  shown_seed = @seed
+  @saved.change(plan => {
+    if plan.seed != shown_seed { return }
+    if is_planned {
+      plan.entries.push_unique(entry)
+    } else {
+      plan.entries.retain(it => it != entry)
+    }
+  })
+}
+
 pub fn clear_schedule() { start_over(:cleared) }
 
 pub fn invent_team() { start_over(:next_team) }
@@ -99,14 +118,15 @@ fn start_over(kind: FreshStart) {
 // Undo is on offer while the calendar is as the newest replacement left it, whichever tab might
 // edit it. Each Undo is followed by an offer of the one before, so a double click loses nothing.
 task offer_undo {
-  restart on @replacements, @seed, @schedule
+  restart on @replacements, @seed, @schedule, @entries
 
   newest = copy (@replacements.last() else return)
   is_offered = @saved.value.calendar() == newest.after
   if is_offered and await toasts.show_with_button(newest.kind.message, "Undo") {
     _ = @replacements.pop()
     if not @saved.change(plan => plan.undo(newest)) {
-      toasts.show("Nothing was undone, since another tab has changed the calendar.")
+      changed = if @entries == newest.after.entries { "calendar" } else { "learning plan" }
+      toasts.show("Nothing was undone, since another tab has changed the {changed}.")
     }
   } else {
     @replacements = []

@@ -36,16 +36,16 @@ test "Undo outlasts a look at another week in another tab" {
 }
 
 // A tab that the browser has frozen doesn't hear what the others save.
-fn miss_a_tick(tab: BrowserTab, person: Str) {
+fn miss_a_click(tab: BrowserTab, label: Str) {
   other = open_tab("/", browser: "other")
   other.store(:local, "plan", tab.stored(:local, "plan"))
-  other.click("{person} is away")
+  other.click(label)
   tab.store(:local, "plan", other.stored(:local, "plan"), is_heard: false)
 }
 
 test "Clear all can be undone in a tab that missed an edit" {
   tab = open_tab("/")
-  miss_a_tick(tab, "Uma")
+  miss_a_click(tab, "Uma is away")
   tab.click("Clear all")
   wait(1s)
   tab.click("Undo")
@@ -55,7 +55,7 @@ test "Clear all can be undone in a tab that missed an edit" {
 test "Undo doesn't erase an edit that its tab missed" {
   tab = open_tab("/")
   tab.click("Clear all")
-  miss_a_tick(tab, "Uma")
+  miss_a_click(tab, "Uma is away")
   tab.click("Undo")
   expect absence_count(tab) == 1 and tab.is_checked("Uma is away")
   expect tab.is_visible("Nothing was undone, since another tab has changed the calendar.")
@@ -126,4 +126,54 @@ test "there's another team after any saved seed" {
   expect tab.texts(css(".pairs thead th")) == invent.history(saved_seed).team
   tab.click("Invent another team")
   expect tab.texts(css(".pairs thead th")) != invent.history(saved_seed).team
+}
+
+fn entry_count(tab: BrowserTab) -> Int { tab.count(css(".entry")) }
+
+test "a save from before the learning plan loads with its choices, and no entries" {
+  tab = open_tab("/")
+  tab.click("Add Wren to mobile/android")
+  calendar = `"schedule":{"absences":[{"person":"Uma","week":"aug_2"}]}`
+  settings = `"week":"aug_2","scoring":{"half_life":90,"bar":2},"max_workload":9`
+  tab.store(:local, "plan", "\{\"seed\":4,{calendar},{settings}}")
+  tab.reload()
+  expect absence_count(tab) == 1 and tab.is_checked("Uma is away")
+  expect tab.value("Workload limit") == "9" and entry_count(tab) == 0
+}
+
+test "adding or removing an entry ends an offer of Undo, in this tab or another" {
+  tabs = [open_tab("/"), open_tab("/")]
+  tabs[0].click("Add Wren to mobile/android")
+  tabs[0].click("Clear all")
+  wait(1s)
+  expect tabs[0].is_visible("Undo") and entry_count(tabs[0]) == 1
+  tabs[each(0, 1)].click(each("Add Oskar to mobile/ios", "Remove Wren from mobile/android"))
+  wait(1s)
+  expect not tabs[0].is_visible("Undo")
+}
+
+test "Undo doesn't erase an entry that its tab missed" {
+  tab = open_tab("/")
+  tab.click("Clear all")
+  miss_a_click(tab, "Add Oskar to mobile/ios")
+  tab.click("Undo")
+  expect absence_count(tab) == 0 and entry_count(tab) == 1
+  expect tab.is_visible("Nothing was undone, since another tab has changed the learning plan.")
+}
+
+test "two tabs that add an entry at once keep both, or one if it's the same" {
+  (label, count) = each(("Add Oskar to mobile/ios", 2), ("Add Wren to mobile/android", 1))
+  tab = open_tab("/")
+  miss_a_click(tab, label)
+  tab.click("Add Wren to mobile/android")
+  expect entry_count(tab) == count
+  expect tab.stored(:local, "plan")?.split_text("android").list().size == 2
+}
+
+test "an entry isn't added to a team that its tab missed" {
+  tab = open_tab("/")
+  miss_a_click(tab, "Invent another team")
+  tab.click("Add Wren to mobile/android")
+  expect tab.texts(css(".pairs thead th")) == invent.history(model.seed + 1).team
+  expect tab.stored(:local, "plan")?.contains(`"entries":[]`) == true
 }

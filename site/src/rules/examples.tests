@@ -22,8 +22,8 @@ fn file_at(path: Str) -> File {
   File { folder: Folder(folder), name: name else panic("a file needs a folder") }
 }
 
-// Ben knows api/auth best, and Ana knows it too. Cy has given one review there, and Dee one that has
-// faded to just under 1. Nobody knows api/billing, and Eli only reviews far away. The workloads
+// Ben knows api/auth best, and Ana knows it too. Cy has given one review there, and Dee one that
+// has faded to just under 1. Nobody knows api/billing, and Eli only reviews far away. The workloads
 // are 2 for Ana, 3 for Ben, 1 for Cy and Dee, and 2 for Eli.
 pub fn small_team(away: [(Text, Week)] = [], limit: Int = 10, bar: Bar = 2) -> Facts {
   changes = [

@@ -1,0 +1,99 @@
+import test_tabs { BrowserTab, css, open_tab, wait }
+import ../model { Choices }
+
+with test_tabs
+
+const no_offer = "Nobody else can cover it in time and within the limit."
+
+fn row_texts(tab: BrowserTab, path: Str, part: Str) -> List<Text> {
+  tab.texts(css("[aria-label='Plan for {path}'] {part}"))
+}
+
+fn entries_in(tab: BrowserTab, path: Str) -> List<Text> { row_texts(tab, path, ".entry p") }
+
+fn offered(tab: BrowserTab, path: Str) -> List<Text> { row_texts(tab, path, ".offer b") }
+
+// Compares every row of the panel, and its tally, with the model's.
+pub fn expect_learning_plan(tab: BrowserTab, choices: Choices) {
+  listed = choices.learning_plan()
+  expect tab.texts(css(".agendas h3")) == listed.map(row => row.path)
+  for row in listed {
+    weeks = if row.open.is_empty() { "No open week" } else { "Open {model.names(row.open)}" }
+    expect row_texts(tab, row.path, ".open") == [weeks]
+    expect entries_in(tab, row.path) == row.entries
+    expect row_texts(tab, row.path, ".on-hold:has(.badge) p")
+      == row.entries.filter(text => not text.contains(". Ready "))
+    expect offered(tab, row.path) == row.offers.map(it => it.person)
+    expect row_texts(tab, row.path, ".offer p")
+      == row.offers.map(it => "Covers {model.names(it.weeks)}")
+    expect row_texts(tab, row.path, ".offer small") == row.offers.map(
+      it => "{it.lessons.with_noun("lesson", "lessons")}, planned workload {it.workload}"
+    )
+    expect row_texts(tab, row.path, ".no-offer").has(no_offer)
+      == (row.offers.is_empty() and not row.open.is_empty())
+  }
+
+  held = listed.sum(row => row.entries.count(text => not text.contains(". Ready ")))
+  open = listed.count(row => not row.open.is_empty())
+  var tally = choices.entries.size.with_noun("entry", "entries")
+  if held > 0 { tally.add(", {held} on hold") }
+  tally.add(match open {
+    0 => ". Every folder has a reviewer all season."
+    1 => ". 1 folder has open weeks."
+    else => ". {open} folders have open weeks."
+  })
+
+  expect tab.texts(css(".tally")) == [tally]
+}
+
+test "a first visit lists the folders with open weeks, and their offers, whichever week is showing" {
+  tab = open_tab("/")
+  tab.click(each("Week of Jul 26", "Week of Aug 23"))
+  paths = tab.texts(css(".agendas h3"))
+  expect paths.size == 14 and paths[0] == "data/reports" and paths[13] == "web/app/catalog"
+  expect row_texts(tab, "mobile/android", ".open") == ["Open Jul 26 and Aug 2"]
+  expect offered(tab, "mobile/android") == ["Wren", "Zofia", "Mateo", "Uma", "Oskar"]
+  expect row_texts(tab, "mobile/android", ".offer p")
+    == ["Jul 26 and Aug 2", "Aug 2", "Jul 26", "Jul 26", "Jul 26"].map(weeks => "Covers {weeks}")
+  expect row_texts(tab, "mobile/android", ".offer small")[0] == "2 lessons, planned workload 11"
+  expect offered(tab, "server/api/billing") == ["Priya", "Emeka", "Mateo", "Uma"]
+  expect row_texts(tab, "server/api/billing", ".offer small")[0].starts_with("1 lesson,")
+  expect row_texts(tab, "server/store/cache", "p") == ["Open Jul 12", no_offer]
+}
+
+test "entries name their teachers, or are learned alone, until they aren't needed" {
+  tab = open_tab("/")
+  tab.click("Add Emeka to data/reports")
+  expect entries_in(tab, "data/reports")
+    == ["Emeka: Jul 5 with Rosa, Jul 19 with Kenji. Ready Jul 26."]
+  tab.click("Add Oskar to mobile/ios")
+  expect entries_in(tab, "mobile/ios") == ["Oskar: Jul 5 alone. Ready Jul 12."]
+  expect row_texts(tab, "mobile/ios", ".open") == ["Open Jul 5, Aug 2 and Aug 9"]
+  expect offered(tab, "mobile/ios") == ["Zofia", "Wren", "Goran"]
+  tab.click("Scoring")
+  tab.type("Familiarity needed", "1")
+  expect entries_in(tab, "mobile/ios") == ["Oskar: Can already review it."]
+}
+
+test "the panel agrees with the model, for any team, calendar and entries" {
+  set_time_limit(120s)
+  (tab, choices) = (open_tab("/"), model.drawn_choices(each(1..=4)))
+  tab.store(:local, "plan", choices.saved())
+  expect_learning_plan(tab, choices)
+}
+
+test "with nothing open and no entries, the panel says so" {
+  (tab, choices) = (open_tab("/"), Choices { absences: [], bar: 1 })
+  tab.store(:local, "plan", choices.saved())
+  expect tab.texts(css(".tally")) == ["0 entries. Every folder has a reviewer all season."]
+  expect_learning_plan(tab, choices)
+}
+
+test "the keyboard keeps its place when its button goes" {
+  tab = open_tab("/")
+  for label in ["Add Wren to mobile/android", "Remove Wren from mobile/android"] {
+    tab.press_in(label, "enter")
+    expect not tab.is_visible(label)
+    expect tab.is_focused(css("[aria-label='Plan for mobile/android']"))
+  }
+}
