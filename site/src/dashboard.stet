@@ -3,6 +3,7 @@ import ./plan
 import ./rules/coverage { coverage_of, survey, within }
 import ./rules/folder { Folder, root }
 import ./rules/learners { Limits, find_gaps }
+import ./rules/ledger { Ledger }
 import ./rules/lessons { Facts }
 import ./rules/reviews { Person, workload }
 import ./sample/invent
@@ -15,10 +16,11 @@ pub live history = invent.history(plan.seed)
 pub live files = @history.files()
 pub live folders = survey(@history, plan.scoring)
 
+live ledger = Ledger(@history, @folders, plan.scoring.half_life)
+
 pub live facts = Facts {
-  history: @history,
-  folders: @folders,
-  scoring: plan.scoring,
+  ledger: @ledger,
+  bar: plan.scoring.bar,
   schedule: plan.schedule,
   max_workload: plan.max_workload,
 }

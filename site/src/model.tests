@@ -282,6 +282,7 @@ pub fn Choices.saved(self) -> Text {
     folder = it.path.replace("/", `","`)
     "\{\"person\":\"{it.person}\",\"folder\":\{\"names\":[\"{folder}\"]}}"
   })
+
   "\{\"seed\":{@seed},\"schedule\":\{\"absences\":[{absences.join(",")}]},"
     + "\"scoring\":\{\"half_life\":{@half_life},\"bar\":{@bar}},"
     + "\"week\":\"{@week.name}\",\"max_workload\":{@limit},\"entries\":[{entries.join(",")}]}"

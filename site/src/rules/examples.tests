@@ -1,6 +1,7 @@
 // Helpers for writing small histories by hand.
 import ./coverage { Bar, Scoring, survey }
 import ./folder { Folder }
+import ./ledger { Ledger }
 import ./lessons { Entry, Facts }
 import ./reviews { Change, File, History }
 import ./season { Absence, Schedule, Week }
@@ -37,7 +38,8 @@ pub fn small_team(away: [(Text, Week)] = [], limit: Int = 10, bar: Bar = 2) -> F
   ]
   (history, scoring) = (History(words("Ana Ben Cy Dee Eli"), changes), Scoring { bar })
   schedule = Schedule { absences: away.map(((person, week)) => Absence { person, week }) }
-  Facts { history, folders: survey(history, scoring), scoring, schedule, max_workload: limit }
+  ledger = Ledger(history, survey(history, scoring), scoring.half_life)
+  Facts { ledger, bar, schedule, max_workload: limit }
 }
 
 // Reads entries such as "Cy:api/auth Dee:web/app".

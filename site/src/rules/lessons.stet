@@ -1,8 +1,9 @@
 // Works out the learning plan: each entry's lessons, or the reason why it's on hold.
-import ./coverage { Coverage, Scoring }
-import ./familiarity { fresh_points, score }
+import ./coverage { Bar }
+import ./familiarity { fresh_points }
 import ./folder { Folder }
-import ./reviews { History, Person, workload }
+import ./ledger { Ledger, Standing, Subject }
+import ./reviews { Person }
 import ./season { Schedule, Week }
 
 // One person learning one folder of files.
@@ -17,14 +18,8 @@ pub type Outcome = booked(lessons: List<Lesson>, ready: Week) | on_hold(Hold)
 // An entry, as it works out today.
 pub data Course { key entry: Entry, outcome: Outcome }
 
-// All that the entries are worked out from. `folders` is the survey, which has no learners in it.
-pub data Facts {
-  history: History,
-  folders: List<Coverage>,
-  scoring: Scoring,
-  schedule: Schedule,
-  max_workload: Int,
-}
+// All that the entries are worked out from.
+pub data Facts { ledger: Ledger, bar: Bar, schedule: Schedule, max_workload: Int }
 
 pub fn Course.lesson_count(self) -> Size {
   match @outcome {
@@ -42,37 +37,34 @@ pub fn lessons_taken(courses: [Course], person: Person) -> Int {
 }
 
 pub fn Facts.planned_workload(self, courses: [Course], person: Person) -> Int {
-  workload(@history.changes, person) + lessons_taken(courses, person)
+  @ledger.workloads[person] + lessons_taken(courses, person)
 }
 
-fn Facts.lessons_needed(self, entry: Entry) -> Int {
-  familiarity = score(@history.changes, entry.person, entry.folder, @scoring.half_life)
-  max(0, @scoring.bar - familiarity / fresh_points)
-}
+fn lessons_needed(familiarity: Int, bar: Bar) -> Int { max(0, bar - familiarity / fresh_points) }
 
-fn Facts.can_study(self, coverage: Coverage, person: Person, week: Week) -> Bool {
+fn Facts.can_study(self, subject: Subject, person: Person, week: Week) -> Bool {
   not @schedule.is_away(person, week)
-    and (coverage.experts.is_empty() or @teacher(coverage, week) is not none)
+    and (subject.experts.is_empty() or @teacher(subject, week) is not none)
 }
 
-// A coverage has the most familiar first.
-fn Facts.teacher(self, coverage: Coverage, week: Week) -> Person? {
-  coverage.experts.first_where(person => not @schedule.is_away(person, week))
+// The survey has the most familiar first.
+fn Facts.teacher(self, subject: Subject, week: Week) -> Person? {
+  subject.experts.first_where(person => not @schedule.is_away(person, week))
 }
 
 // How an entry would work out, if it came after the `earlier` ones.
-pub fn Facts.course(self, earlier: [Course], coverage: Coverage, person: Person) -> Course {
-  entry = Entry { person, folder: coverage.folder }
-  needed = @lessons_needed(entry)
+pub fn Facts.course(self, earlier: [Course], subject: Subject, learner: Standing) -> Course {
+  entry = Entry { person: learner.person, folder: subject.folder }
+  needed = lessons_needed(learner.familiarity, @bar)
   if needed == 0 { return Course { entry, outcome: :on_hold(:can_review) } }
 
-  free = Week.all.filter(week => @can_study(coverage, person, week))
+  free = Week.all.filter(week => @can_study(subject, learner.person, week))
   ready = free.get(needed - 1)?.next() else return Course { entry, outcome: :on_hold(:too_late) }
-  if @planned_workload(earlier, person) + needed > @max_workload {
+  if @planned_workload(earlier, learner.person) + needed > @max_workload {
     return Course { entry, outcome: :on_hold(:over_limit) }
   }
 
-  lessons = free[..needed].map(week => Lesson { week, teacher: @teacher(coverage, week) })
+  lessons = free[..needed].map(week => Lesson { week, teacher: @teacher(subject, week) })
   Course { entry, outcome: :booked(lessons, ready) }
 }
 
@@ -81,10 +73,10 @@ pub fn Facts.course(self, earlier: [Course], coverage: Coverage, person: Person)
 pub fn Facts.work_out(self, entries: [Entry]) -> List<Course> {
   var courses = List<Course>()
   for entry in entries {
-    coverage = @folders.first_where(it => it.folder == entry.folder) else continue
-    if @history.team.has(entry.person) and not courses.any(course => course.entry == entry) {
-      courses.push(@course(courses, coverage, entry.person))
-    }
+    if courses.any(course => course.entry == entry) { continue }
+    subject = @ledger.subjects.first_where(it => it.folder == entry.folder) else continue
+    learner = subject.standings.first_where(it => it.person == entry.person) else continue
+    courses.push(@course(courses, subject, learner))
   }
 
   courses

@@ -2,6 +2,7 @@ import ../model { Choices }
 import ../views/words
 import ./coverage { Scoring, survey }
 import ./examples { entries, small_team }
+import ./ledger { Ledger }
 import ./season { Schedule }
 
 // Nobody who knows api/auth is in on Jul 12 or Aug 2.
@@ -66,13 +67,8 @@ fn facts_for(choices: Choices) -> Facts {
   history = choices.history()
   scoring = Scoring { half_life: choices.half_life, bar: choices.bar }
   schedule = Schedule { absences: choices.absences }
-  Facts {
-    history,
-    folders: survey(history, scoring),
-    scoring,
-    schedule,
-    max_workload: choices.limit,
-  }
+  ledger = Ledger(history, survey(history, scoring), scoring.half_life)
+  Facts { ledger, bar: scoring.bar, schedule, max_workload: choices.limit }
 }
 
 fn entries_of(choices: Choices) -> List<Entry> {
