@@ -2,9 +2,11 @@
 import json { Json }
 import storage
 import widgets/toasts
-import ./rules/coverage { Bar, Scoring }
+import ./rules/coverage { Bar, Scoring, survey }
 import ./rules/familiarity { HalfLife }
-import ./rules/lessons { Entry }
+import ./rules/ledger { Ledger }
+import ./rules/lessons { Entry, Facts }
+import ./rules/offers
 import ./rules/reviews { Person }
 import ./rules/season { Schedule, Week }
 import ./sample/invent
@@ -25,7 +27,7 @@ data Plan {
 
 Plan is Json
 
-// The part of a plan that Clear all, Invent another team and Undo replace.
+// The part of a plan that Clear all, Invent another team, Empty and Undo replace.
 data Calendar { seed: Int, schedule: Schedule, entries: List<Entry> }
 
 fn Plan.calendar(self) -> Calendar {
@@ -41,6 +43,7 @@ fn Plan.set_calendar(edit self, calendar: Calendar) {
 table FreshStart | message: Str {
   cleared        | "The calendar is clear."
   next_team      | "Here's another team."
+  emptied        | "The learning plan is empty."
 }
 
 data Replacement { kind: FreshStart, before: Calendar, after: Calendar }
@@ -50,6 +53,7 @@ fn Plan.start_over(edit self, kind: FreshStart) -> Replacement {
   after = match kind {
     :cleared => Calendar { ..before, schedule: Schedule {} }
     :next_team => Calendar { seed: @seed +% 1, schedule: invent.schedule(@seed +% 1), entries: [] }
+    :emptied => Calendar { ..before, entries: [] }
   }
 
   @set_calendar(after)
@@ -61,6 +65,14 @@ fn Plan.undo(edit self, replacement: Replacement) -> Bool {
   if @calendar() != replacement.after { return false }
   @set_calendar(replacement.before)
   true
+}
+
+// Another tab may have changed anything, so this doesn't use the figures that are on the page.
+fn Plan.fill(edit self) {
+  history = invent.history(@seed)
+  ledger = Ledger(history, survey(history, @scoring), @scoring.half_life)
+  facts = Facts { ledger, bar: @scoring.bar, schedule: @schedule, max_workload: @max_workload }
+  offers.fill(facts, edit @entries)
 }
 
 live saved = storage.slot("plan", Plan { seed: first_seed, schedule: invent.schedule(first_seed) })
@@ -103,6 +115,10 @@ pub fn set_entry(entry: Entry, is_planned: Bool) {
     }
   })
 }
+
+pub fn fill_entries() { @saved.change(plan => plan.fill()) }
+
+pub fn empty_entries() { start_over(:emptied) }
 
 pub fn clear_schedule() { start_over(:cleared) }
 

@@ -177,3 +177,25 @@ test "an entry isn't added to a team that its tab missed" {
   expect tab.texts(css(".pairs thead th")) == invent.history(model.seed + 1).team
   expect tab.stored(:local, "plan")?.contains(`"entries":[]`) == true
 }
+
+test "Fill works from an edit that its tab missed" {
+  tab = open_tab("/")
+  miss_a_click(tab, "Clear all")
+  tab.click("Fill")
+  expect tab.texts(css(".entry p")) == ["Oskar: Jul 5 alone. Ready Jul 12."]
+}
+
+test "Undo goes back through Empty and Clear all, and only a Fill that adds something ends it" {
+  set_time_limit(120s)
+  tab = open_tab("/")
+  for label in ["Fill", "Clear all", "Fill", "Empty", "Undo", "Undo", "Empty"] {
+    tab.click(label)
+    wait(1s)
+  }
+
+  expect absence_count(tab) == 21 and entry_count(tab) == 0
+  expect tab.is_visible("The learning plan is empty.") and tab.is_visible("Undo")
+  tab.click("Fill")
+  wait(1s)
+  expect entry_count(tab) == 14 and not tab.is_visible("Undo")
+}

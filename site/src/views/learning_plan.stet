@@ -1,5 +1,6 @@
 // The season's learning plan: each folder's open weeks, its entries, and who could be added.
 import icons { Icon }
+import widgets/toasts
 import ../dashboard
 import ../plan
 import ../rules/folder { Folder }
@@ -7,6 +8,16 @@ import ../rules/lessons { Course, Entry }
 import ../rules/offers { Agenda, Offer, agendas }
 import ../rules/season { Week }
 import ./words
+
+action copy_plan() {
+  skip if running
+
+  if await Clipboard.write(words.plan_checklist(dashboard.courses)) {
+    toasts.show("Copied as a checklist.", kind: :success)
+  } else {
+    toasts.show("This browser wouldn't copy the plan.", kind: :error)
+  }
+}
 
 pub view LearningPlan() {
   live listed = agendas(dashboard.facts, dashboard.courses)
@@ -19,6 +30,21 @@ pub view LearningPlan() {
           "Who could learn each folder in time for its open weeks, when nobody who knows it is in."
         </p>
       </hgroup>
+      <div class="row">
+        <button
+          class="small primary"
+          data-tip="Adds each folder's first offer, until it has none"
+          on.click={plan.fill_entries()}
+        >
+          "Fill"
+        </button>
+        <button class="small" disabled={plan.entries.is_empty()} on.click={plan.empty_entries()}>
+          "Empty"
+        </button>
+        <button class="small" disabled={dashboard.courses.is_empty()} on.click={copy_plan()}>
+          "Copy plan"
+        </button>
+      </div>
     </header>
     <Tally listed={@listed}/>
     <ul class="agendas">

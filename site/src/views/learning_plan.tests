@@ -97,3 +97,38 @@ test "the keyboard keeps its place when its button goes" {
     expect tab.is_focused(css("[aria-label='Plan for mobile/android']"))
   }
 }
+
+fn copied_lines(tab: BrowserTab) -> List<Text> {
+  tab.click("Copy plan")
+  (tab.copied() else panic("nothing was copied")).split('\n').list().map(line => Text(line))
+}
+
+test "Fill takes each folder's first offers, a second adds nothing, and the plan can be copied" {
+  tab = open_tab("/")
+  expect tab.is_disabled("Empty") and tab.is_disabled("Copy plan")
+  for _ in 0..2 {
+    tab.click("Fill")
+    expect tab.count(css(".entry")) == 14 and tab.count(css(".offer")) == 0
+  }
+
+  expect entries_in(tab, "mobile/ios").map(text => Text(text.cut(':').0)) == ["Oskar", "Zofia"]
+  expect entries_in(tab, "server/store/cache").is_empty()
+  lines = copied_lines(tab)
+  expect lines.size == 14
+  expect lines[0] == "- [ ] `data/reports`: Uma: Jul 5 with Rosa, Jul 12 with Rosa. Ready Jul 19."
+  expect lines[13]
+    == "- [ ] `web/app/catalog`: Dalia: Jul 5 with Mateo, Jul 26 with Mateo. Ready Aug 2."
+}
+
+test "Fill keeps the entries that were there, and the copy has the oldest first, held or not" {
+  set_time_limit(120s)
+  var choices = model.drawn_choices(each(5, 6))
+  tab = open_tab("/")
+  tab.store(:local, "plan", choices.saved())
+  expect tab.count(css(".on-hold")) > 0
+  tab.click("Fill")
+  choices.fill()
+  expect_learning_plan(tab, choices)
+  expect copied_lines(tab)
+    == choices.studies(choices.history()).map(it => "- [ ] `{it.path}`: {it.text}")
+}

@@ -63,6 +63,10 @@ pub fn entry(course: Course) -> Text {
   "{course.entry.person}: {status}"
 }
 
+pub fn plan_checklist(courses: [Course]) -> Text {
+  courses.map(course => "- [ ] `{course.entry.folder.path()}`: {entry(course)}").join("\n")
+}
+
 fn lesson(given: Lesson) -> Text {
   match given.teacher {
     some(teacher) => "{given.week.label()} with {teacher}"
