@@ -4,7 +4,7 @@ import ./rules/coverage { coverage_of, survey, within }
 import ./rules/folder { Folder, root }
 import ./rules/learners { Limits, find_gaps }
 import ./rules/ledger { Ledger }
-import ./rules/lessons { Facts }
+import ./rules/lessons { Course, Facts, with_learners }
 import ./rules/reviews { Person, workload }
 import ./sample/invent
 
@@ -14,9 +14,9 @@ var tabbed_to: Person? = none
 
 pub live history = invent.history(plan.seed)
 pub live files = @history.files()
-pub live folders = survey(@history, plan.scoring)
+pub live surveyed = survey(@history, plan.scoring)
 
-live ledger = Ledger(@history, @folders, plan.scoring.half_life)
+live ledger = Ledger(@history, @surveyed, plan.scoring.half_life)
 
 pub live facts = Facts {
   ledger: @ledger,
@@ -26,7 +26,10 @@ pub live facts = Facts {
 }
 
 pub live courses = @facts.work_out(plan.entries)
+pub live counted: List<Course> = if plan.counts_entries { @courses } else { [] }
 
+// Unlike `surveyed`, this has the learners who count in the week that's showing.
+pub live folders = with_learners(@surveyed, @counted, plan.week)
 pub live inside = within(@folders, @selected)
 pub live is_parent_selected = @inside.any(coverage => coverage.folder != @selected)
 pub live selected_coverage = coverage_of(@history, @folders, @selected, plan.scoring.half_life)

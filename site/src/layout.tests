@@ -153,7 +153,7 @@ test "the answer doesn't hide a folder that the keyboard comes to" {
   set_time_limit(120s)
   (tab, (width, height)) = (open_tab("/"), each((1280, 720), (390, 800)))
   resize(tab, width, height)
-  tab.focus("Find a file")
+  tab.focus("Count the plan")
   for _ in 0..37 {
     tab.press("tab")
     expect not tab.bounding_box(css(".treemap :focus > b"))

@@ -22,6 +22,7 @@ pub data Choices {
   bar: Int = 2,
   path: Text = "",
   entries: List<Entry> = [],
+  counts_entries: Bool = true,
 }
 
 pub data Entry { person: Text, path: Text }
@@ -92,17 +93,33 @@ pub fn experts(history: History, path: Str, half_life: Int = 90, bar: Int = 2) -
   scores.filter(it => it.1 >= bar * 1000).sorted_by(it => -it.1).map(it => it.0)
 }
 
-// In the order of `paths`.
+// Each folder's experts and the learners who count in the chosen week, in the order of `paths`.
 pub fn Choices.experts_of_each_folder(self) -> List<List<Text>> {
   history = @history()
-  paths().map(path => experts(history, path, half_life: @half_life, bar: @bar))
+  ready = @studies(history).filter(it => @counts_entries and it.ready <= Int(@week))
+  paths().map(path => {
+    known = experts(history, path, half_life: @half_life, bar: @bar)
+    learners = ready.filter(it => it.path == path).map(it => it.person)
+    if learners.is_empty() { return known }
+    @by_familiarity(history, path).filter(person => known.has(person) or learners.has(person))
+  })
 }
+
+// The whole team.
+fn Choices.by_familiarity(self, history: History, path: Str) -> List<Text> {
+  experts(history, path, half_life: @half_life, bar: 0)
+}
+
+pub fn Choices.without_plan(self) -> Choices { Choices { ..self, entries: [] } }
 
 // The experts of each folder of files below the selected one. It's empty unless that's a parent.
 pub fn Choices.experts_inside(self) -> List<List<Text>> {
-  history = @history()
-  below = paths().filter(path => @path.is_empty() or path.starts_with("{@path}/"))
-  below.map(path => experts(history, path, half_life: @half_life, bar: @bar))
+  var inside = List<List<Text>>()
+  for index, people in @experts_of_each_folder() {
+    if @path.is_empty() or paths()[index].starts_with("{@path}/") { inside.push(people) }
+  }
+
+  inside
 }
 
 pub fn level(experts: [Text], away: [Text]) -> Text {
@@ -147,15 +164,15 @@ pub fn verdict(experts: [Text], away: [Text]) -> Text {
 
 // What's said of the selected folder.
 pub fn Choices.answer(self) -> Text {
-  (inside, away) = (@experts_inside(), @away())
-  familiar = experts(@history(), @path, half_life: @half_life, bar: @bar)
-  if inside.is_empty() { return verdict(familiar, away) }
+  away = @away()
+  if paths().find(@path) is some(index) { return verdict(@experts_of_each_folder()[index], away) }
 
+  inside = @experts_inside()
   uncovered = inside.count(it => level(it, away) == "uncovered")
   tally = "Uncovered inside: {uncovered} of {inside.size} folders."
   if @path.is_empty() { return tally }
 
-  able = familiar.filter(person => inside.all(it => it.has(person)))
+  able = @by_familiarity(@history(), @path).filter(person => inside.all(it => it.has(person)))
   (left, gone) = (able.filter(it => not away.has(it)), able.filter(it => away.has(it)))
   match (left.size, gone.size) {
     (0, 0) => "No one person can review all of it. {tally}"
@@ -285,6 +302,7 @@ pub fn Choices.saved(self) -> Text {
 
   "\{\"seed\":{@seed},\"schedule\":\{\"absences\":[{absences.join(",")}]},"
     + "\"scoring\":\{\"half_life\":{@half_life},\"bar\":{@bar}},"
+    + "\"counts_entries\":{@counts_entries},"
     + "\"week\":\"{@week.name}\",\"max_workload\":{@limit},\"entries\":[{entries.join(",")}]}"
 }
 

@@ -23,6 +23,7 @@ data Plan {
   scoring: Scoring = Scoring {},
   max_workload: WorkloadLimit = 15,
   entries: List<Entry> = [],  // The learning plan, with the oldest first.
+  counts_entries: Bool = true,
 }
 
 Plan is Json
@@ -86,6 +87,7 @@ pub live week = @saved.value.week
 pub live scoring = @saved.value.scoring
 pub live max_workload = @saved.value.max_workload
 pub live entries = @saved.value.entries
+pub live counts_entries = @saved.value.counts_entries
 
 pub fn show_week(chosen: Week) { @saved.change(plan => plan.week = chosen) }
 
@@ -115,6 +117,8 @@ pub fn set_entry(entry: Entry, is_planned: Bool) {
     }
   })
 }
+
+pub fn count_entries(is_on: Bool) { @saved.change(plan => plan.counts_entries = is_on) }
 
 pub fn fill_entries() { @saved.change(plan => plan.fill()) }
 

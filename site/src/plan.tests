@@ -139,6 +139,7 @@ test "a save from before the learning plan loads with its choices, and no entrie
   tab.reload()
   expect absence_count(tab) == 1 and tab.is_checked("Uma is away")
   expect tab.value("Workload limit") == "9" and entry_count(tab) == 0
+  expect tab.is_checked("Count the plan")
 }
 
 test "adding or removing an entry ends an offer of Undo, in this tab or another" {

@@ -43,6 +43,13 @@ fn is_expert(history: History, person: Str, folder: Folder, scoring: Scoring) ->
   score(history.changes, person, folder, scoring.half_life) >= scoring.bar * fresh_points
 }
 
+// Learners know the folder less well than those who could already review it, so they come last.
+pub fn Coverage.joined_by(self, learners: [Person]) -> Coverage {
+  var experts = @experts
+  for person in learners { experts.push_unique(person) }
+  Coverage { folder: @folder, experts }
+}
+
 pub fn Coverage.present(self, away: [Person]) -> List<Person> {
   claim every person: Person {
     result.has(person) == (@experts.has(person) and not away.has(person))

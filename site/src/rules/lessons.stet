@@ -1,5 +1,5 @@
 // Works out the learning plan: each entry's lessons, or the reason why it's on hold.
-import ./coverage { Bar }
+import ./coverage { Bar, Coverage }
 import ./familiarity { fresh_points }
 import ./folder { Folder }
 import ./ledger { Ledger, Standing, Subject }
@@ -16,7 +16,7 @@ pub type Hold = can_review | too_late | over_limit
 pub type Outcome = booked(lessons: List<Lesson>, ready: Week) | on_hold(Hold)
 
 // An entry, as it works out today.
-pub data Course { key entry: Entry, outcome: Outcome }
+pub data Course { key entry: Entry, familiarity: Int, outcome: Outcome }
 
 // All that the entries are worked out from.
 pub data Facts { ledger: Ledger, bar: Bar, schedule: Schedule, max_workload: Int }
@@ -54,18 +54,25 @@ fn Facts.teacher(self, subject: Subject, week: Week) -> Person? {
 
 // How an entry would work out, if it came after the `earlier` ones.
 pub fn Facts.course(self, earlier: [Course], subject: Subject, learner: Standing) -> Course {
-  entry = Entry { person: learner.person, folder: subject.folder }
+  Course {
+    entry: Entry { person: learner.person, folder: subject.folder },
+    familiarity: learner.familiarity,
+    outcome: @outcome(earlier, subject, learner),
+  }
+}
+
+fn Facts.outcome(self, earlier: [Course], subject: Subject, learner: Standing) -> Outcome {
   needed = lessons_needed(learner.familiarity, @bar)
-  if needed == 0 { return Course { entry, outcome: :on_hold(:can_review) } }
+  if needed == 0 { return :on_hold(:can_review) }
 
   free = Week.all.filter(week => @can_study(subject, learner.person, week))
-  ready = free.get(needed - 1)?.next() else return Course { entry, outcome: :on_hold(:too_late) }
+  ready = free.get(needed - 1)?.next() else return :on_hold(:too_late)
   if @planned_workload(earlier, learner.person) + needed > @max_workload {
-    return Course { entry, outcome: :on_hold(:over_limit) }
+    return :on_hold(:over_limit)
   }
 
   lessons = free[..needed].map(week => Lesson { week, teacher: @teacher(subject, week) })
-  Course { entry, outcome: :booked(lessons, ready) }
+  :booked(lessons, ready)
 }
 
 // `entries` has the oldest first. A save that was edited by hand may repeat an entry, or name a
@@ -80,4 +87,15 @@ pub fn Facts.work_out(self, entries: [Entry]) -> List<Course> {
   }
 
   courses
+}
+
+// The most familiar comes first.
+pub fn ready_learners(courses: [Course], folder: Folder, week: Week) -> List<Person> {
+  ready = courses.filter(course => course.is_ready(week) and course.entry.folder == folder)
+  ready.sorted_by(it => (-it.familiarity, it.entry.person[..])).map(it => it.entry.person)
+}
+
+// The survey, with each folder's ready learners among its reviewers.
+pub fn with_learners(folders: [Coverage], courses: [Course], week: Week) -> List<Coverage> {
+  folders.map(coverage => coverage.joined_by(ready_learners(courses, coverage.folder, week)))
 }

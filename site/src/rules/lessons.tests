@@ -66,3 +66,10 @@ test "a repeat, a stranger, a parent and a missing folder are left out" {
   expect outcomes(small_team(), "Zed:api/auth Cy:api Cy:docs Cy:api/auth Cy:api/auth")
     == ["Jul 5 Ben > Jul 12"]
 }
+
+test "learners count from the week when they're ready, with the most familiar first" {
+  courses = small_team().work_out(entries("Dee:api/auth Cy:api/auth Ana:api/auth Cy:web/app"))
+  expect [Week.jul_5, :jul_12, :jul_19].map(
+    week => ready_learners(courses, Folder("api/auth"), week)
+  ) == [[], ["Cy"], ["Cy", "Dee"]]
+}

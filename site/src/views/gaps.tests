@@ -14,10 +14,9 @@ pub fn expect_gaps(tab: BrowserTab, choices: Choices) {
   expect tab.texts(css("{panel} .slider b"))
     == ["{choices.limit.with_noun("review", "reviews")} in 30 days"]
 
-  uncovered = model.paths()
-    .map(
-      path => (path, model.experts(history, path, half_life: choices.half_life, bar: choices.bar))
-    )
+  (paths, folders) = (model.paths(), choices.experts_of_each_folder())
+  uncovered = List
+    .filled_by(paths.size, index => (paths[index], folders[index]))
     .filter(((_, experts)) => experts.all(it => away.has(it)))
   expect tab.texts(css(".gaps .link")) == uncovered.map(((path, _)) => path)
 

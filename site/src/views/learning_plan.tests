@@ -13,6 +13,16 @@ fn entries_in(tab: BrowserTab, path: Str) -> List<Text> { row_texts(tab, path, "
 
 fn offered(tab: BrowserTab, path: Str) -> List<Text> { row_texts(tab, path, ".offer b") }
 
+fn bars(tab: BrowserTab) -> Text { tab.texts(css(".week b")).join(" ") }
+
+fn answer(tab: BrowserTab) -> Text { tab.texts(css(".selection p")).join("") }
+
+fn wrens_load(tab: BrowserTab) -> List<Text> {
+  names = tab.texts(css(".loads tbody .name"))
+  row = 1 + (names.find("Wren") else panic("Wren has a row"))
+  tab.texts(css(".loads tbody tr:nth-child({row}) td"))
+}
+
 // Compares every row of the panel, and its tally, with the model's.
 pub fn expect_learning_plan(tab: BrowserTab, choices: Choices) {
   listed = choices.learning_plan()
@@ -113,6 +123,7 @@ test "Fill takes each folder's first offers, a second adds nothing, and the plan
 
   expect entries_in(tab, "mobile/ios").map(text => Text(text.cut(':').0)) == ["Oskar", "Zofia"]
   expect entries_in(tab, "server/store/cache").is_empty()
+  expect bars(tab) == "1 1 0 0 0 0 0 0" and tab.texts(css(".legend b")) == ["0", "13", "9", "5"]
   lines = copied_lines(tab)
   expect lines.size == 14
   expect lines[0] == "- [ ] `data/reports`: Uma: Jul 5 with Rosa, Jul 12 with Rosa. Ready Jul 19."
@@ -131,4 +142,109 @@ test "Fill keeps the entries that were there, and the copy has the oldest first,
   expect_learning_plan(tab, choices)
   expect copied_lines(tab)
     == choices.studies(choices.history()).map(it => "- [ ] `{it.path}`: {it.text}")
+}
+
+const first_bars = "1 2 2 6 6 6 4 1"
+const wrens_entry = "Wren: Jul 5 with Kenji, Jul 12 with Kenji. Ready Jul 19."
+
+test "a learner counts on the map from the week when they're ready, while the switch is on" {
+  set_time_limit(120s)
+  tab = open_tab("/")
+  expect bars(tab) == first_bars
+  tab.click("Add Wren to mobile/android")
+  expect entries_in(tab, "mobile/android") == [wrens_entry] and bars(tab) == "1 2 2 5 5 6 4 1"
+  tab.click("mobile/android")
+  expect answer(tab) == "Wren can review it. Kenji is away."
+  expect tab.texts(css(".tile .ready")) == ["Wren"]
+  for (week, expected) in [
+    ("Jul 12", "Kenji can review it."),
+    ("Jul 19", "Kenji and Wren can review it."),
+    ("Aug 9", "Kenji can review it. Wren is away."),
+  ] {
+    tab.click("Week of {week}")
+    expect answer(tab) == expected
+    tab.type("Find a file", "widgets.kt")
+    expect tab.texts(css(".match small")) == [expected]
+    tab.press("enter")
+  }
+
+  expect wrens_load(tab)[1] == "0.9" and wrens_load(tab)[4] == "9"
+  expect tab.count(css(".loads .expert")) == 1
+
+  tab.click("Count the plan")
+  expect bars(tab) == first_bars and answer(tab) == "Kenji can review it."
+  tab.reload()
+  expect bars(tab) == first_bars and not tab.is_checked("Count the plan")
+  expect row_texts(tab, "mobile/android", "p") == ["No open week", wrens_entry]
+}
+
+test "an entry follows the calendar, goes on hold, and comes back" {
+  tab = open_tab("/")
+  tab.click("Add Wren to mobile/android")
+  tab.click("Kenji is away in the week of Jul 12")
+  expect entries_in(tab, "mobile/android")
+    == ["Wren: Jul 5 with Kenji, Jul 19 with Kenji. Ready Jul 26."]
+  expect not tab.is_visible("On hold")
+  tab.click("Kenji is away in the week of Jul 19")
+  expect entries_in(tab, "mobile/android") == ["Wren: Can't be ready by Aug 23."]
+  expect tab.is_visible("On hold") and bars(tab) == "1 5 6 6 6 6 4 1"
+  for week in ["Jul 12", "Jul 19"] { tab.click("Kenji is away in the week of {week}") }
+  expect entries_in(tab, "mobile/android") == [wrens_entry]
+}
+
+test "a lower limit holds the newer entry, until the older one is removed" {
+  tab = open_tab("/")
+  for path in ["mobile/android", "mobile/sync"] { tab.click("Add Wren to {path}") }
+  tab.type("Workload limit", "13")
+  expect bars(tab) == "1 2 2 4 4 6 4 1" and offered(tab, "data/reports") == ["Uma", "Emeka"]
+  tab.type("Workload limit", "12")
+  expect entries_in(tab, "mobile/sync") == ["Wren: Over the workload limit."]
+  expect bars(tab) == "1 2 2 5 5 6 4 1"
+  tab.click("Remove Wren from mobile/android")
+  expect entries_in(tab, "mobile/sync") == [wrens_entry]
+}
+
+test "a learner of every folder in a parent is named for it, but not counted in its loads" {
+  tab = open_tab("/")
+  for name in ["android", "sync", "ios"] { tab.click("Add Wren to mobile/{name}") }
+  tab.click(css(".heading", text: "mobile"))
+  expect answer(tab) == "Wren can review all of it. Uncovered inside: 0 of 3 folders."
+  expect wrens_load(tab)[2] == "0 of 3"
+  tab.click("Week of Jul 12")
+  expect answer(tab) == "No one person can review all of it. Uncovered inside: 1 of 3 folders."
+}
+
+test "pointing at a learner picks out the folders that they're ready for" {
+  tab = open_tab("/")
+  tab.click("Add Wren to mobile/android")
+  for (week, faded) in [("Jul 12", 1), ("Jul 19", 0)] {
+    tab.click("Week of {week}")
+    tab.hover(css(".planner label", showing: "Wren"))
+    expect tab.count(css(".faded[aria-label='mobile/android']")) == faded
+  }
+}
+
+test "the plan outlasts a reload and Clear all, and Undo brings it back" {
+  set_time_limit(120s)
+  tab = open_tab("/")
+  tab.click("Fill")
+  tab.reload()
+  expect tab.count(css(".entry")) == 14
+  for (label, count, expected) in [
+    ("Invent another team", 0, "2 3 3 8 6 2 2 2"),
+    ("Undo", 14, "1 1 0 0 0 0 0 0"),
+    ("Clear all", 14, "1 0 0 0 0 0 0 0"),
+    ("Empty", 0, "1 1 1 1 1 1 1 1"),
+    ("Undo", 14, "1 0 0 0 0 0 0 0"),
+    ("Empty", 0, "1 1 1 1 1 1 1 1"),
+  ] {
+    tab.click(label)
+    wait(1s)
+    expect tab.count(css(".entry")) == count and bars(tab) == expected
+  }
+
+  expect tab.is_visible("Undo")
+  tab.click("Add Oskar to mobile/ios")
+  wait(1s)
+  expect not tab.is_visible("Undo")
 }

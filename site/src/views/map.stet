@@ -21,8 +21,19 @@ pub view FolderMap() {
     <div class="key">
       <Legend/>
       <p class="note">
-        <s>"Away"</s><span><Icon name={icons.graduation_cap}/>" Suggested learner"</span>
+        <s>"Away"</s>
+        <i>"Ready learner"</i>
+        <span><Icon name={icons.graduation_cap}/>" Suggested learner"</span>
       </p>
+      <label class="count-plan">
+        <input
+          type="checkbox"
+          role="switch"
+          checked={plan.counts_entries}
+          on.change={plan.count_entries(checked)}
+        />
+        "Count the plan"
+      </label>
     </div>
     <Treemap/>
     <Selection/>

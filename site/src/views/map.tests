@@ -8,7 +8,9 @@ pub fn expect_map(tab: BrowserTab, choices: Choices) {
   (folders, away) = (choices.experts_of_each_folder(), choices.away())
   expect tab.is_visible("Coverage in the week of {choices.week.label()}")
   expect tab.texts(css(".selection p")) == [choices.answer()]
+  expect tab.is_checked("Count the plan") == choices.counts_entries
 
+  known = choices.without_plan().experts_of_each_folder()
   var levels = List<Text>()
   for index, path in model.paths() {
     experts = folders[index]
@@ -17,6 +19,8 @@ pub fn expect_map(tab: BrowserTab, choices: Choices) {
     expect tab.count(css("{tile}.level-{level}")) == 1
     expect tab.texts(css("{tile} .experts span")) == experts.filter(it => not away.has(it))
     expect tab.texts(css("{tile} s")) == experts.filter(it => away.has(it))
+    expect tab.texts(css("{tile} .ready")).sorted()
+      == experts.filter(it => not known[index].has(it)).sorted()
     expect tab.attribute(css(tile), "data-tip") == "{path}: {model.verdict(experts, away)}"
     levels.push(level)
   }

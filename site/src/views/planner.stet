@@ -2,12 +2,14 @@
 import ../dashboard
 import ../plan
 import ../rules/coverage { count_at, count_held_by }
+import ../rules/lessons { with_learners }
 import ../rules/reviews { Person }
 import ../rules/season { Week }
 
 pub view Planner() {
   live uncovered = Week.all.map(week => {
-    count_at(dashboard.folders, plan.schedule.away_in(week, dashboard.history.team), :uncovered)
+    folders = with_learners(dashboard.surveyed, dashboard.counted, week)
+    count_at(folders, plan.schedule.away_in(week, dashboard.history.team), :uncovered)
   })
 
   live worst = max(1, @uncovered.max() else 0)

@@ -11,9 +11,12 @@ fn ticked(tab: BrowserTab) -> List<Text> {
 // Compares every square, and each week's count and bar, with the model's.
 pub fn expect_calendar(tab: BrowserTab, choices: Choices) {
   history = choices.history()
-  folders = choices.experts_of_each_folder()
   absent = Week.all.map(week => Choices { ..choices, week }.away())
-  uncovered = absent.map(away => folders.count(it => model.level(it, away) == "uncovered"))
+  uncovered = Week.all.map(week => {
+    folders = Choices { ..choices, week }.experts_of_each_folder()
+    folders.count(it => model.level(it, absent[Int(week)]) == "uncovered")
+  })
+
   expect tab.texts(css(".week b")) == uncovered.map(count => "{count}")
   expect tab.attribute(css(".week[aria-pressed=true]"), "aria-label")
     == "Week of {choices.week.label()}"

@@ -22,7 +22,7 @@ fn columns_for(is_parent: Bool, is_root: Bool) -> List<Column> {
 
 pub view Reviewers() {
   live rows =
-    loads_in(dashboard.history, dashboard.folders, dashboard.selected, plan.scoring.half_life)
+    loads_in(dashboard.history, dashboard.surveyed, dashboard.selected, plan.scoring.half_life)
   live columns = columns_for(dashboard.is_parent_selected, dashboard.selected == root)
   live table = data_table.table(@rows, load => load.person, @columns, default_sort: "-familiarity")
 
@@ -88,7 +88,7 @@ view Familiarity(load: Load, line: Int?, scale: Int) {
     <span class="track">
       <span
         class="fill"
-        class.expert={line is not none and dashboard.selected_coverage.experts.has(load.person)}
+        class.expert={line is not none and load.can_review > 0}
         style.width="{100 * load.familiarity / scale}%"
       ></span>
       if line is some(needed) {

@@ -22,7 +22,7 @@ pub fn expect_loads(tab: BrowserTab, choices: Choices) {
 
   scores = people.map(it => model.points(model.reviews_by(changes, it), half_life: half_life))
   needed = choices.bar * 1000
-  (has_line, inside) = (model.paths().has(choices.path), choices.experts_inside())
+  (has_line, inside) = (model.paths().has(choices.path), choices.without_plan().experts_inside())
   expect headings(tab)
     == if has_line {
       ["Reviewer", "Familiarity", "Year", "30 days", "Workload"]

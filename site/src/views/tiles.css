@@ -51,6 +51,9 @@
 
 .experts { display: flex; flex-basis: 100%; flex-wrap: wrap; column-gap: 0.45em; font-size: 0.75rem }
 
+/* The map's key in map.css draws a ready learner the same way. */
+.ready { padding-inline: 0.25em; border: 1px dashed; border-radius: 0.25rem; font-style: italic }
+
 .suggested {
   display: flex;
   align-items: center;

@@ -1,8 +1,10 @@
 // The treemap. Its tiles are buttons, so they work by keyboard and their text wraps.
 import icons { Icon }
 import ../dashboard
+import ../plan
 import ../rules/coverage { Coverage }
 import ../rules/folder { Folder, root }
+import ../rules/lessons { ready_learners }
 import ../rules/treemap { Tile }
 import ./words
 
@@ -52,6 +54,7 @@ view Tiles(tiles: [Tile]) {
 
 view Leaf(coverage: Coverage) {
   live learner = dashboard.gaps.first_where(gap => gap.folder == coverage.folder)?.learner
+  live ready = ready_learners(dashboard.counted, coverage.folder, plan.week)
 
   <FolderButton
     class="tile level-{coverage.level(dashboard.away).name}"
@@ -63,8 +66,12 @@ view Leaf(coverage: Coverage) {
       <span class="suggested"><Icon name={icons.graduation_cap}/>{person}</span>
     }
     <span class="experts">
-      for person in coverage.present(dashboard.away) { <span>{person}</span> }
-      for person in coverage.experts if dashboard.away.has(person) { <s>{person}</s> }
+      for person in coverage.present(dashboard.away) {
+        <span class.ready={@ready.has(person)}>{person}</span>
+      }
+      for person in coverage.experts if dashboard.away.has(person) {
+        <s class.ready={@ready.has(person)}>{person}</s>
+      }
       if coverage.experts.is_empty() { <i>"nobody"</i> }
     </span>
   </FolderButton>
