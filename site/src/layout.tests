@@ -160,3 +160,46 @@ test "the answer doesn't hide a folder that the keyboard comes to" {
       .overlaps(tab.bounding_box(css(".selection")))
   }
 }
+
+// Here six lessons are usual, so entries are long, and an offer may be for several weeks.
+test "the learning plan fits at every layout's ends, with long entries, holds and offers" {
+  set_time_limit(240s)
+  var choices = model.Choices { bar: 6, limit: 40 }
+  choices.fill()
+  choices.entries.retain(entry => not entry.path.starts_with("mobile"))
+  choices.limit = 18
+  tab = open_tab("/")
+  tab.store(:local, "plan", choices.saved())
+  expect tab.count(css(".on-hold")) > 0 and tab.count(css(".offer")) > 0
+  for width in edge_widths {
+    resize(tab, width, 800)
+    expect not tab.overflows_horizontally(css("html, #learning-plan :is(li, div, p, h3, small)"))
+  }
+}
+
+// Each entry also shortens Left uncovered, which is further up the page.
+test "the link leads to the learning plan, where a folder stays put as it's edited" {
+  set_time_limit(120s)
+  (tab, (width, height)) = (open_tab("/"), each((1280, 720), (390, 800)))
+  resize(tab, width, height)
+  tab.click("Plan the learning")
+  wait(1s)
+  window = BoundingBox { x: 0.0, y: 0.0, width: F64(width), height: F64(height) }
+  heading = css("[aria-label='Plan for data/reports'] h3")
+  before = tab.bounding_box(heading)
+  expect is_within(before, window)
+  for label in ["Add Uma to data/reports", "Remove Uma from data/reports"] {
+    tab.click(label)
+    wait(500ms)
+    expect (tab.bounding_box(heading).y - before.y).abs() < 1.0
+  }
+}
+
+test "a double click on Remove takes out just one entry" {
+  set_time_limit(120s)
+  tab = open_tab("/")
+  resize(tab, 1280, 720)
+  tab.click("Fill")
+  tab.double_click("Remove Oskar from mobile/ios")
+  expect tab.count(css(".entry")) == 13
+}
