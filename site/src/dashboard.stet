@@ -4,7 +4,7 @@ import ./rules/coverage { coverage_of, survey, within }
 import ./rules/folder { Folder, root }
 import ./rules/learners { Limits, find_gaps }
 import ./rules/ledger { Ledger }
-import ./rules/lessons { Course, Facts, with_learners }
+import ./rules/lessons { Course, Facts, lessons_taken, with_learners }
 import ./rules/reviews { Person, workload }
 import ./sample/invent
 
@@ -44,6 +44,18 @@ tested claim every gap in @gaps {
   if gap.learner is some(learner) {
     not plan.schedule.is_away(learner, plan.week)
       and workload(@history.changes, learner) <= plan.max_workload
+  }
+}
+
+// Nor do they cover what the plan is worked out from.
+tested claim every course in @courses {
+  if course.outcome is :booked(lessons, _) {
+    person = course.entry.person
+    workload(@history.changes, person) + lessons_taken(@courses, person) <= plan.max_workload
+      and every lesson in lessons {
+        not plan.schedule.is_away(person, lesson.week)
+          and if lesson.teacher is some(teacher) { not plan.schedule.is_away(teacher, lesson.week) }
+      }
   }
 }
 

@@ -5,6 +5,7 @@ import ./model { Choices }
 import ./rules/season { Week }
 import ./views/changes { expect_changes }
 import ./views/gaps { expect_gaps }
+import ./views/learning_plan { expect_learning_plan }
 import ./views/map { expect_learners_as_listed, expect_map }
 import ./views/pair_grid { expect_grid }
 import ./views/planner { expect_calendar, expect_ticks_and_badges }
@@ -25,6 +26,11 @@ type Step =
   | click_parent(folder: Int)
   | set_limit(Int)
   | set_scoring(half_life: Int, bar: Int)
+  | add_offer(number: Int)
+  | remove_oldest_entry
+  | fill
+  | empty
+  | flip_switch
 
 // `earlier` has the choices that Undo leads back through, with the newest last.
 data Session { tab: BrowserTab, choices: Choices = Choices {}, earlier: List<Choices> = [] }
@@ -37,6 +43,7 @@ fn Session.perform(edit self, step: Step) {
       @earlier.push(@choices)
       @choices.seed += 1
       @choices.absences = model.vacations(@choices.seed)
+      @choices.entries = []
     }
     :clear_all => if not @choices.absences.is_empty() {
       @tab.click("Clear all")
@@ -46,6 +53,7 @@ fn Session.perform(edit self, step: Step) {
     :undo => if @earlier.pop() is some(earlier) {
       @tab.click("Undo")
       @choices = Choices { ..@choices, seed: earlier.seed, absences: earlier.absences }
+      @choices.entries = earlier.entries
     }
     :reload => {
       @tab.reload()
@@ -78,6 +86,38 @@ fn Session.perform(edit self, step: Step) {
       @tab.type("Familiarity needed", "{bar}")
       @tab.press("escape")
       @choices = Choices { ..@choices, half_life, bar }
+    }
+    :add_offer(number) => {
+      offered = @choices.learning_plan().flat_map(row => row.offers.map(offer => model.Entry {
+        person: offer.person,
+        path: row.path,
+      }))
+
+      if offered.is_empty() { return }
+      entry = offered[number % offered.size]
+      @tab.click("Add {entry.person} to {entry.path}")
+      @choices.entries.push(entry)
+      @earlier = []
+    }
+    :remove_oldest_entry => if not @choices.entries.is_empty() {
+      entry = @choices.entries.remove(0)
+      @tab.click("Remove {entry.person} from {entry.path}")
+      @earlier = []
+    }
+    :fill => {
+      @tab.click("Fill")
+      count = @choices.entries.size
+      @choices.fill()
+      if @choices.entries.size > count { @earlier = [] }
+    }
+    :empty => if not @choices.entries.is_empty() {
+      @tab.click("Empty")
+      @earlier.push(@choices)
+      @choices.entries = []
+    }
+    :flip_switch => {
+      @tab.click("Count the plan")
+      @choices.counts_entries = not @choices.counts_entries
     }
   }
 }
@@ -114,6 +154,7 @@ fn expect_page(tab: BrowserTab, choices: Choices) {
   expect_loads(tab, choices)
   expect_grid(tab, choices)
   expect_changes(tab, choices)
+  expect_learning_plan(tab, choices)
 }
 
 // This doesn't ask the model who should be picked, so it can't share a mistake in that.
@@ -142,13 +183,24 @@ test "after Undo, the learners follow the old team's absences and the latest lim
 }
 
 test "a second tab follows another team, and its Undo" {
-  set_time_limit(120s)
+  set_time_limit(480s)
   var session = Session { tab: open_tab("/") }
   other = open_tab("/")
   session.play([:invent_team, :set_scoring(60, 4)])
   expect_page(other, session.choices)
   session.play([:undo])
   expect_page(other, session.choices)
+}
+
+test "with a full plan, each panel counts it or not as it should, and with the switch off none does" {
+  set_time_limit(240s)
+  (draw, click) = each((7, Step.click_parent(6)), (8, Step.click_folder(6)))
+  var session = Session { tab: open_tab("/"), choices: model.drawn_choices(draw) }
+  session.tab.store(:local, "plan", session.choices.saved())
+  session.play([:fill, :show(:aug_9), :set_limit(13), click])
+  expect session.tab.count(css(".tile .ready")) > 0 and session.tab.count(css(".on-hold")) > 0
+  session.play([:flip_switch])
+  expect session.tab.count(css(".tile .ready")) == 0
 }
 
 // One step of every kind, in any order. Stet would generate 200 sessions, which take minutes.
@@ -167,13 +219,18 @@ fn shuffled_steps(seed: Int) -> List<Step> {
     :click_parent(rng.below(27)),
     :set_limit(rng.between(0, 40)),
     :set_scoring(30 * rng.between(1, 12), rng.between(1, 8)),
+    :add_offer(rng.below(100)),
+    :remove_oldest_entry,
+    :fill,
+    :empty,
+    :flip_switch,
   ]
   rng.shuffle(edit steps)
   steps
 }
 
 test "the page agrees with the model, whatever order the steps come in" {
-  set_time_limit(120s)
+  set_time_limit(240s)
   var session = Session { tab: open_tab("/") }
   for steps in shuffled_steps(each(1..=6)).chunks(6) { session.play(steps) }
 }

@@ -12,6 +12,8 @@ table Step          | odds: F64 {
   clear_all         | 2.0
   undo              | 4.0
   tick              | 1.0
+  add_entry         | 2.0
+  empty             | 2.0
   let_offer_run_out | 0.5
   hear_other_tab    | 2.0
   miss_other_tab    | 4.0
@@ -36,6 +38,18 @@ fn Run.perform(edit self, step: Step) {
       @tab.click("Undo")
       earlier = @earlier.pop() else return
       @now = Choices { ..@now, seed: earlier.seed, absences: earlier.absences }
+      @now.entries = earlier.entries
+    }
+    :add_entry => if @tab.texts(css(".agendas > li:has(.offer) h3")).last() is some(path) {
+      person = @tab.texts(css("[aria-label='Plan for {path}'] .offer b"))[0]
+      @tab.click("Add {person} to {path}")
+      @now.entries.push(model.Entry { person, path })
+      @earlier = []
+    }
+    :empty => if @tab.is_enabled("Empty") {
+      @tab.click("Empty")
+      @earlier.push(@now)
+      @now.entries = []
     }
     :tick => {
       person = @toggle_anyone()
@@ -51,6 +65,7 @@ fn Run.perform(edit self, step: Step) {
     :miss_other_tab => {
       var offered: List<Step> = [:invent_team]
       if @tab.is_enabled("Clear all") { offered.push(:clear_all) }
+      if @tab.is_enabled("Empty") { offered.push(:empty) }
       if @tab.is_visible("Undo") { offered.extend([Step.undo, :undo]) }
       @save_in_other_tab(is_heard: false)
       @perform(offered[@rng.below(offered.size)])
@@ -59,7 +74,12 @@ fn Run.perform(edit self, step: Step) {
 }
 
 fn with_next_team(choices: Choices) -> Choices {
-  Choices { ..choices, seed: choices.seed + 1, absences: model.vacations(choices.seed + 1) }
+  Choices {
+    ..choices,
+    seed: choices.seed + 1,
+    absences: model.vacations(choices.seed + 1),
+    entries: [],
+  }
 }
 
 fn Run.toggle_anyone(edit self) -> Text {
@@ -70,17 +90,20 @@ fn Run.toggle_anyone(edit self) -> Text {
 }
 
 fn Run.save_in_other_tab(edit self, is_heard: Bool) {
-  match @rng.below(4) {
+  match @rng.below(6) {
     0 => _ = @toggle_anyone()
     1 => (@now, @earlier) = (with_next_team(@now), [])
     2 => @now.week = Week.all[@rng.below(8)]
+    3 => @now.counts_entries = not @now.counts_entries
+    4 => {
+      path = model.paths().filter(it => not @now.entries.any(entry => entry.path == it))[0]
+      @now.entries.push(model.Entry { person: @now.history().team[@rng.below(12)], path })
+      @earlier = []
+    }
     else => @now.limit = @rng.between(0, 40)
   }
 
-  absences = @now.absences.map(it => "\{\"person\":\"{it.person}\",\"week\":\"{it.week.name}\"}")
-  text = "\{\"seed\":{@now.seed},\"schedule\":\{\"absences\":[{absences.join(",")}]},"
-    + "\"week\":\"{@now.week.name}\",\"max_workload\":{@now.limit}}"
-  @tab.store(:local, "plan", text, is_heard: is_heard)
+  @tab.store(:local, "plan", @now.saved(), is_heard: is_heard)
 }
 
 fn expect_choices(tab: BrowserTab, choices: Choices) {
@@ -88,6 +111,12 @@ fn expect_choices(tab: BrowserTab, choices: Choices) {
   expect tab.is_visible("Coverage in the week of {choices.week.label()}")
   expect tab.value("Workload limit") == "{choices.limit}"
   expect tab.count(css(".slot[aria-pressed=true]")) == choices.absences.size
+  expect tab.is_checked("Count the plan") == choices.counts_entries
+  expect tab.count(css(".entry")) == choices.entries.size
+  for entry in choices.entries {
+    expect tab.count(css("[aria-label='Remove {entry.person} from {entry.path}']")) == 1
+  }
+
   for absence in choices.absences {
     label = "{absence.person} is away in the week of {absence.week.label()}"
     expect tab.attribute(css(".slot[aria-label='{label}']"), "aria-pressed") == "true"
@@ -95,9 +124,9 @@ fn expect_choices(tab: BrowserTab, choices: Choices) {
 }
 
 test "Undo brings back every calendar that was replaced, and never erases an edit" {
-  set_time_limit(120s)
+  set_time_limit(480s)
   var run = Run { tab: open_tab("/"), rng: random.new(each(1..=4)) }
-  for _ in 0..30 {
+  for _ in 0..36 {
     index = run.rng.weighted(Step.all.map(step => step.odds)) else panic("no step has a chance")
     run.perform(Step.all[index])
     wait(500ms)  // A toast takes a moment to leave.

@@ -78,6 +78,7 @@ test "every uncovered folder is listed, with a learner who's in and within the l
 }
 
 test "each week has its own learners" {
+  set_time_limit(120s)
   tab = open_tab("/")
   for week in Week.all {
     tab.click("Week of {week.label()}")
@@ -156,6 +157,7 @@ test "the checklist has a line for each card, with or without a learner" {
 }
 
 test "the learners follow the scoring" {
+  set_time_limit(120s)
   tab = open_tab("/")
   tab.click("Scoring")
   tab.type("Half-life", "30")
