@@ -45,6 +45,13 @@ fn is_expert(history: History, person: Str, folder: Folder, scoring: Scoring) ->
 
 // Learners know the folder less well than those who could already review it, so they come last.
 pub fn Coverage.joined_by(self, learners: [Person]) -> Coverage {
+  claim result.folder == @folder
+  claim every person: Person {
+    result.experts.has(person) == (@experts.has(person) or learners.has(person))
+  }
+
+  claim if learners.is_empty() { result == self }
+
   var experts = @experts
   for person in learners { experts.push_unique(person) }
   Coverage { folder: @folder, experts }

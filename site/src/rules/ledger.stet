@@ -3,7 +3,7 @@
 import ./coverage { Coverage }
 import ./familiarity { HalfLife, score }
 import ./folder { Folder }
-import ./reviews { History, Person, workload }
+import ./reviews { History, Person, review_count, workload }
 
 // How someone stands with a folder. `is_nearby` says whether they review nearby code.
 pub data Standing { person: Person, familiarity: Int, is_nearby: Bool }
@@ -15,6 +15,10 @@ pub data Ledger { subjects: List<Subject>, workloads: Map<Person, Int> }
 
 // `folders` is the survey.
 pub fn Ledger.new(history: History, folders: [Coverage], half_life: HalfLife) -> Ledger {
+  claim result.subjects == folders.map(coverage => Subject(history, coverage, half_life))
+  claim every person, load in result.workloads { load == workload(history.changes, person) }
+  claim every person in history.team { result.workloads.has(person) }
+
   Ledger {
     subjects: folders.map(coverage => Subject(history, coverage, half_life)),
     workloads: Map.of(history.team, person => (person, workload(history.changes, person))),
@@ -22,6 +26,13 @@ pub fn Ledger.new(history: History, folders: [Coverage], half_life: HalfLife) ->
 }
 
 fn Subject.new(history: History, coverage: Coverage, half_life: HalfLife) -> Subject {
+  claim result.folder == coverage.folder and result.experts == coverage.experts
+  claim result.standings.map(it => it.person) == history.team
+  claim every it in result.standings {
+    it.familiarity == score(history.changes, it.person, coverage.folder, half_life)
+      and it.is_nearby == (review_count(history.changes, it.person, coverage.folder.parent()) > 0)
+  }
+
   parent = coverage.folder.parent()
   standings = history.team.map(person => Standing {
     person,

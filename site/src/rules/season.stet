@@ -16,7 +16,14 @@ pub table Week | month: Str | day: Int {
 pub fn Week.label(self) -> Text { "{@month} {@day}" }
 
 // The season's last week has none.
-pub fn Week.next(self) -> Week? { Week.all.get(Int(self) + 1) }
+pub fn Week.next(self) -> Week? {
+  claim match result {
+    some(week) => Int(week) == Int(self) + 1
+    none => self == :aug_23
+  }
+
+  Week.all.get(Int(self) + 1)
+}
 
 pub data Absence { person: Person, week: Week }
 
