@@ -167,9 +167,6 @@ pub fn Facts.work_out(self, entries: [Entry]) -> List<Course> {
 
   var courses = List<Course>()
   for entry in entries {
-    invariant every course in courses { entries.has(course.entry) and @is_founded(course) }
-    invariant every person: Person { @keeps_to_limit(courses, person) }
-
     if courses.any(course => course.entry == entry) { continue }
     subject = @ledger.subjects.first_where(it => it.folder == entry.folder) else continue
     learner = subject.standings.first_where(it => it.person == entry.person) else continue

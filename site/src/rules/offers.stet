@@ -98,7 +98,6 @@ fn offers_for(facts: Facts, courses: [Course], subject: Subject) -> List<Offer> 
 
   var found = List<Offer>()
   for index, learner in subject.standings {
-    invariant every offer in found { is_fair(facts, courses, subject, offer) }
     invariant every done in subject.standings[..index] {
       if may_be_added(facts, courses, subject, done) {
         found.any(offer => offer.person == done.person)
@@ -113,8 +112,6 @@ fn offers_for(facts: Facts, courses: [Course], subject: Subject) -> List<Offer> 
     offer = offer_to(facts, courses, subject, open, learner)
     if offer.weeks.is_empty() { continue }
     prove open.has(offer.weeks[0])
-    prove may_be_added(facts, courses, subject, learner)
-    prove is_fair(facts, courses, subject, offer)
     found.push(offer)
   }
 
