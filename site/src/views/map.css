@@ -1,5 +1,5 @@
 .key { display: flex; flex-wrap: wrap; align-items: center; justify-content: space-between; gap: 0.5rem }
-.key .note { display: flex; flex-wrap: wrap; align-items: center; gap: 0.25rem 0.75rem }
+.key .note { display: flex; flex-wrap: wrap; align-items: center; gap: 0.25rem 0.75rem; margin: 0 }
 .key .note i { padding-inline: 0.25em; border: 1px dashed; border-radius: 0.25rem }
 
 /* This is drawn as on a tile, since a narrow tile leaves the cap out. */
@@ -11,7 +11,7 @@
   color: #8f1b30;
 }
 
-.count-plan { font-size: 0.875rem; white-space: nowrap }
+.count-plan { margin: 0; font-size: 0.875rem; white-space: nowrap }
 
 .legend {
   display: flex;

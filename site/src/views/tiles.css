@@ -49,7 +49,7 @@
   background-image: repeating-linear-gradient(135deg, transparent 0 7px, #0002 7px 10px);
 }
 
-.experts { display: flex; flex-basis: 100%; flex-wrap: wrap; column-gap: 0.45em; font-size: 0.75rem }
+.experts { display: flex; flex-basis: 100%; flex-wrap: wrap; align-items: baseline; column-gap: 0.45em; font-size: 0.75rem }
 
 /* The map's key in map.css draws a ready learner the same way. */
 .ready { padding-inline: 0.25em; border: 1px dashed; border-radius: 0.25rem; font-style: italic }
