@@ -63,8 +63,8 @@ dashboard.stet: August's learners are picked with July's absences
 + away: plan.schedule.away_in(if plan.week.month == "Aug" { :jul_26 } else { plan.week }, @history.team),
 
 dashboard.stet: a learner may be one over the limit
-- max_workload: plan.max_workload
-+ max_workload: plan.max_workload + 1
+- @away, max_workload: plan.max_workload
++ @away, max_workload: plan.max_workload + 1
 
 plan.stet: another team keeps the old calendar
 - invent.schedule(@seed +% 1)
@@ -76,15 +76,15 @@ plan.stet: Undo keeps the new team
 
 plan.stet: Undo forgets the absences that were marked by hand
 - before = @calendar()
-+ before = Calendar { seed: @seed, schedule: invent.schedule(@seed) }
++ before = Calendar { ..@calendar(), schedule: invent.schedule(@seed) }
 
 plan.stet: another team resets the workload limit
 - @seed = calendar.seed
 + if @seed != calendar.seed { @max_workload = 15 }; @seed = calendar.seed
 
 plan.stet: Undo outlasts an edit
-- restart on @replacements, @seed, @schedule
-+ restart on @replacements, @seed
+- restart on @replacements, @seed, @schedule,
++ restart on @replacements, @seed,
 
 plan.stet: Undo erases an edit that its tab missed
 - @calendar() != replacement.after
@@ -160,9 +160,9 @@ views/reviewers.stet: the scale leaves the line out
 - @line else 1)
 + 1)
 
-views/reviewers.stet: a parent's bars mark those who can review all of it
-- line is not none and dashboard
-+ dashboard
+views/reviewers.stet: a parent's bars mark those who can review some of it
+- line is not none and load
++ load
 
 views/reviewers.stet: a parent's count is out of the whole repository
 - of {dashboard.inside.size}
@@ -201,6 +201,36 @@ rules/learners.stet: a start on the folder counts for too little
 rules/reviews.stet: the folders are out of order
 - (file.folder.names[..], file.name[..])
 + (file.name[..], file.folder.names[..])
+
+# The learning plan.
+
+plan.stet: Undo outlasts an edit of the learning plan
+- @schedule, @entries
++ @schedule
+
+plan.stet: an entry joins the learning plan of a team that its tab missed
+- plan.seed != shown_seed
++ plan.seed < shown_seed
+
+views/reviewers.stet: the loads count the learning plan
+- dashboard.surveyed
++ dashboard.folders
+
+views/planner.stet: the bars count the learning plan as of the week that's showing
+- dashboard.counted, week)
++ dashboard.counted, plan.week)
+
+views/learning_plan.stet: the learning plan's panel follows the switch
+- agendas(dashboard.facts, dashboard.courses)
++ agendas(dashboard.facts, dashboard.counted)
+
+rules/lessons.stet: the least familiar reviewer teaches in the learning plan
+- subject.experts.first_where
++ subject.experts.last_where
+
+rules/offers.stet: the learning plan's offers go by workload before lessons
+- offer.lessons, offer.workload
++ offer.workload, offer.lessons
 
 # The style sheet.
 
