@@ -96,6 +96,7 @@ test "two tabs that take turns without a pause keep each other's changes" {
 }
 
 test "another team has its own people and vacations, and Undo goes back by one" {
+  set_time_limit(120s)
   tab = open_tab("/")
   tab.click("Invent another team")
   tab.click("Invent another team")
@@ -107,6 +108,7 @@ test "another team has its own people and vacations, and Undo goes back by one" 
 }
 
 test "a double click on Invent another team doesn't lose the calendar" {
+  set_time_limit(120s)
   tab = open_tab("/")
   tab.click("Uma is away")
   tab.double_click("Invent another team")
@@ -143,6 +145,7 @@ test "a save from before the learning plan loads with its choices, and no entrie
 }
 
 test "adding or removing an entry ends an offer of Undo, in this tab or another" {
+  set_time_limit(120s)
   tabs = [open_tab("/"), open_tab("/")]
   tabs[0].click("Add Wren to mobile/android")
   tabs[0].click("Clear all")

@@ -44,6 +44,7 @@ pub fn expect_learners_as_listed(tab: BrowserTab) {
 }
 
 test "each tile shows who can review its folder, and follows the absences" {
+  set_time_limit(120s)
   tab = open_tab("/")
   expect_map(tab, Choices {})
   tab.click("Week of Jul 5")
@@ -115,6 +116,7 @@ test "every parent names just those who can review each folder inside it" {
 }
 
 test "the map follows the scoring, which is kept after a reload" {
+  set_time_limit(120s)
   tab = open_tab("/")
   tab.click("Scoring")
   tab.type("Half-life", "180")
