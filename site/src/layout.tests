@@ -62,6 +62,18 @@ test "the fullest tables fit at every width from 320 to 1920" {
   }
 }
 
+// With the easiest scoring and everyone in, a cell can name much of the team.
+test "the changes fit with the longest lists of who could review, at every layout's ends" {
+  set_time_limit(240s)
+  tab = open_crowded(each(4, 5), 12)
+  tab.type("Rows per page", "100")
+  expect tab.texts(css(".changes td:nth-child(4)")).any(names => names.split(',').list().size >= 6)
+  for width in edge_widths {
+    resize(tab, width, 800)
+    expect_table_fits(tab, ".changes")
+  }
+}
+
 // A sorted column's heading has an arrow, and the pages' buttons are widest in mid-list.
 test "the tables fit whichever column they're sorted by, and on a later page" {
   set_time_limit(120s)
@@ -75,7 +87,7 @@ test "the tables fit whichever column they're sorted by, and on a later page" {
 
   for (panel, count, widths) in [
     (".loads", 6, [320, 864, 1272]),
-    (".changes", 5, [769, 1051, 1272]),
+    (".changes", 6, [769, 864, 1051, 1272]),
   ] {
     for width in widths {
       resize(tab, width, 800)

@@ -182,6 +182,22 @@ pub fn Choices.answer(self) -> Text {
   }
 }
 
+// The "Could review" of each change in the selected folder, with the newest first.
+pub fn Choices.could_review(self) -> List<Text> {
+  (history, away, all_paths) = (@history(), @away(), paths())
+  reviewers = @experts_of_each_folder()
+  changes_in(history, @path).map(change => {
+    by_file = change.files.map(file => {
+      index = all_paths.find(file.path().cut_last('/').0) else panic("it's in the blueprint")
+      reviewers[index].filter(person => not away.has(person) and person != change.author)
+    })
+
+    alone = by_file[0].filter(person => by_file.all(it => it.has(person)))
+    if by_file.any(it => it.is_empty()) { return "Nobody" }
+    if alone.is_empty() { "Several people" } else { names(alone.sorted()) }
+  })
+}
+
 // An entry, as it works out. Weeks go by their numbers, and one that's on hold is never ready.
 pub data Study { person: Text, path: Text, text: Text, lessons: Int = 0, ready: Int = 99 }
 

@@ -1,12 +1,25 @@
 section.changes { flex-basis: 100% }
 .files { text-decoration: underline dotted; cursor: help }
 
+/* A stuck change has the colors of an uncovered tile. */
+.stuck {
+  padding: 0.125rem 0.375rem;
+  border-radius: 0.375rem;
+  background: var(--fill);
+  color: var(--ink);
+  font-weight: 600;
+}
+
 @media (min-width: 701px) {
   .changes :global(td) { height: 2.125rem; padding-block: 0.125rem; vertical-align: middle }
   .files { padding-inline-start: 1rem }
 }
 
-/* Beside the uncovered folders, a small laptop leaves this table less than 600 pixels. */
-@media (min-width: 1051px) and (max-width: 1271px) {
+/* Six columns are tight on a tablet, and beside the uncovered folders on a small laptop, which
+   leaves them less than 600 pixels. Headings and badges wrap, so that the titles keep some room. */
+@media (min-width: 769px) and (max-width: 863px), (min-width: 1051px) and (max-width: 1271px) {
   .changes :global(:is(td, th)) { min-width: 0; padding-inline: 0.25rem }
+  .changes :global(:is(th, th button)), .badge { line-height: 1.2; white-space: normal }
+  .changes :global(th button) { text-align: inherit }
+  .changes :global(th:first-child) { width: 32% }
 }

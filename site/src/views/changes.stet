@@ -2,7 +2,9 @@
 import fields
 import extra/data_table { Query, column }
 import ../dashboard
+import ../plan
 import ../rules/folder { Folder }
+import ../rules/prospects { Prospect }
 import ../rules/reviews { Change }
 import ./words
 
@@ -12,6 +14,8 @@ data Row {
   author: Text,
   reviewers: Text,
   is_self_approved: Bool,
+  could_review: Text,
+  is_stuck: Bool,
   file_count: Int,
   paths: Text,
   days_ago: Int,
@@ -23,11 +27,12 @@ const columns = [
   column("title", "Change", cell_class: "wrap"),
   column("author", "Author"),
   column("reviewers", "Reviewed by", cell_class: "wrap"),
+  column("could_review", "Could review", cell_class: "wrap"),
   column("file_count", "Files here"),
   column("days_ago", "Days ago"),
 ]
 
-fn Row.new(change: Change, folder: Folder) -> Row {
+fn Row.new(change: Change, folder: Folder, prospect: Prospect) -> Row {
   files = change.files.filter(file => folder.holds(file.folder))
   Row {
     number: change.number,
@@ -35,6 +40,8 @@ fn Row.new(change: Change, folder: Folder) -> Row {
     author: change.author,
     reviewers: words.names(change.reviewers()),
     is_self_approved: change.approvers.has(change.author),
+    could_review: words.could_review(prospect),
+    is_stuck: prospect == :nobody,
     file_count: files.size,
     paths: files.map(file => file.path()).join(", "),
     days_ago: change.days_ago,
@@ -44,7 +51,10 @@ fn Row.new(change: Change, folder: Folder) -> Row {
 pub view Changes(folder: Folder) {
   var query = Query { page_size: 10 }
   live changes = dashboard.history.changes.filter(change => change.touches(folder))
-  live rows = @changes.map(change => Row(change, folder))
+  live rows = @changes.map(change => {
+    Row(change, folder, Prospect(change, dashboard.folders, dashboard.history.team, dashboard.away))
+  })
+
   live table = data_table.table(
     @rows,
     row => "{row.number}",
@@ -63,11 +73,15 @@ pub view Changes(folder: Folder) {
         ". Each counts once for a reviewer, however many files it touched."
       </p>
     </hgroup>
+    <p class="stuck-count">{words.stuck_count(@rows.count(row => row.is_stuck), plan.week)}</p>
     <data_table.Table table={@table} label="Merged changes">
       view cell(row, field) {
         match field {
           "title" => <span>"{row.title} " <small class="muted">"#{row.number}"</small></span>
           "reviewers" => <Approvals row={row}/>
+          "could_review" => <span class.stuck={row.is_stuck} class.level-uncovered={row.is_stuck}>
+            {row.could_review}
+          </span>
           "file_count" => <span class="files" tabindex="0" data-tip="{row.paths}">
             {row.file_count}
           </span>
@@ -76,6 +90,9 @@ pub view Changes(folder: Folder) {
       }
     </data_table.Table>
     <data_table.Footer table={@table}/>
+    <p class="note">
+      "“Could review” needs every folder that a change touches, and never counts its author."
+    </p>
   </section>
 }
 

@@ -3,6 +3,7 @@ import ../rules/coverage { Coverage }
 import ../rules/folder { Folder, root }
 import ../rules/learners { Gap }
 import ../rules/lessons { Course, Lesson }
+import ../rules/prospects { Prospect }
 import ../rules/reviews { Person }
 import ../rules/season { Week }
 
@@ -37,6 +38,19 @@ fn who_can_review(what: Str, coverage: Coverage, away: [Person]) -> Text {
   absent = coverage.experts.filter(person => away.has(person))
   answer = "{if present.is_empty() { "Nobody" } else { names(present) }} can review {what}."
   if absent.is_empty() { answer } else { "{answer} {names_are(absent)} away." }
+}
+
+pub fn could_review(prospect: Prospect) -> Text {
+  match prospect {
+    :named(people) => names(people)
+    :several => "Several people"
+    :nobody => "Nobody"
+  }
+}
+
+pub fn stuck_count(count: Int, week: Week) -> Text {
+  number = if count == 0 { "none" } else { count.with_commas() }
+  "In the week of {week.label()}, {number} of these would be stuck."
 }
 
 pub fn cause(gap: Gap) -> Text {
