@@ -111,13 +111,9 @@ pub proof fn whoever_could_review_alone_is_named(now: Situation, change: Change,
 
   prove every file in change.files { now.is_listed(file) } by { file_is_listed(now, change, file) }
 
-  spec away = now.schedule.away_in(now.week, now.history.team)
   spec needed = now.folders.filter(part => any file in change.files { file.folder == part.folder })
   prove now.can_review(person, change, change.files[0])
   prove every part in needed { part.experts.has(person) }
-  spec others = now.history.team.filter(it => it != change.author and not away.has(it))
-  prove others.has(person)
-  prove others.filter(it => every part in needed { part.experts.has(it) }).has(person)
 }
 
 // A change that would wait is never missed, and there are no false alarms.
