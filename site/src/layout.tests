@@ -207,6 +207,22 @@ test "the link leads to the learning plan, where a folder stays put as it's edit
   }
 }
 
+// The table is just above the plan, and "Several people" takes two lines where "Nobody" took one.
+test "the learning plan stays put when an entry makes a row of the changes taller" {
+  set_time_limit(120s)
+  tab = open_tab("/")
+  resize(tab, 1051, 720)
+  tab.click("Add Wren to mobile/android")
+  tab.hover("Add Uma to mobile/sync")
+  (heading, changes) = (css("[aria-label='Plan for mobile/sync'] h3"), css(".changes"))
+  (y, height) = (tab.bounding_box(heading).y, tab.bounding_box(changes).height)
+  tab.pointer_down()
+  tab.pointer_up()
+  wait(500ms)
+  expect tab.bounding_box(changes).height > height
+  expect (tab.bounding_box(heading).y - y).abs() < 1.0
+}
+
 test "a double click on Remove takes out just one entry" {
   set_time_limit(120s)
   tab = open_tab("/")
