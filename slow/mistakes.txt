@@ -232,6 +232,28 @@ rules/offers.stet: the learning plan's offers go by workload before lessons
 - offer.lessons, offer.workload
 + offer.workload, offer.lessons
 
+# The changes that would be stuck.
+
+views/changes.stet: Could review leaves out the learning plan
+- dashboard.folders
++ dashboard.surveyed
+
+views/changes.stet: Could review looks only inside the selected folder
+- dashboard.folders
++ dashboard.inside
+
+views/changes.stet: Could review names those who are away
+- dashboard.away
++ []
+
+views/changes.stet: Could review marks a change for several people as stuck
+- prospect == :nobody
++ prospect is not :named(_)
+
+views/changes.stet: Could review counts the stuck changes on the first page only
+- @rows.count(
++ @rows.first_items(10).count(
+
 # The style sheet.
 
 ../style.css: an uncovered folder is green in the dark
