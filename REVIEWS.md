@@ -44,3 +44,59 @@ These aren't bugs, but each could mislead someone. Each starts from a first visi
    opens as on a first visit, with the sample's vacations and no plan. The next save keeps the old
    text under "plan.unread" in the browser's storage, but the page never says so. Nothing on the
    page was seen to write such a save.
+
+## 2027-01-08, at 34130b2
+
+**Two small bugs were found, both in the layout.** No figure was wrong.
+
+### Bugs
+
+1. **With a larger font, the changes lose their last columns on a laptop.** Set Chromium's font size
+   to 20 ("Large"), and make a first visit at 1280 by 720. README.md says that the table must always
+   show all of its figures, on a phone and on a laptop. It ends at "Could review", and has to be
+   scrolled 241 pixels sideways for "Files here" and "Days ago", which it's sorted by. It also
+   overflows at 320, 360, 1080, 1366 and 1440. With the same font, the loads cut off "Workload" at
+   320, and 11 of the 27 tiles cut their names short at 1080. At the usual size of 16, both tables
+   fit.
+2. **On the narrowest phone, the grid's totals run together.** Make a first visit at 320 pixels wide,
+   with the usual font. Each total of "Who reviews whom" should be readable under its column: 149,
+   293, 141 and so on. The row reads "95 115 99 149293141112129161105130 57". They're apart at 360.
+
+### What was tried
+
+All of it was on the built site, in Chromium, where the first review hadn't looked. The claims were
+read, but what README.md calls proved wasn't checked again.
+
+- **Touch and the keyboard.** Taps and a double tap on Add, Scoring on a phone that's on its side,
+  Tab from the top into the plan, dragging the limit, and "Plan the learning" with Back and a reload.
+- **The browser's settings.** Larger fonts, forced colors, blocked storage (the page warns), both
+  checklists on the real clipboard, and a clipboard that refuses.
+- **Saves.** One from before the learning plan, and storage that another tab clears.
+- **The tables.** Sorting the loads by a column that then goes, and a new team while on the last
+  page. All 1,400 changes at 100 a page, and each column's sort, at 11 widths round the layout's
+  breaks, also with the scoring that names the most people.
+- **Many teams.** 300 in a row, before and after Fill. None panicked, the panels' counts agreed, and
+  no suggested learner was away or over the limit.
+- **Speed.** A click takes about 0.1 s. With the processor slowed six times, the slowest took 1 s.
+
+### For the owner to decide
+
+The first review's four still stand. Each of these starts from a first visit.
+
+1. **Invent another team doesn't say that it empties the plan.** Press Fill, and then Invent another
+   team. The notice says only "Here's another team.", and the plan is out of sight at the foot of the
+   page. One tick in the new calendar ends Undo, and the 14 entries are gone for good. That follows
+   the settled rules, but should the notice mention the plan?
+2. **Scrolling by key can leave the map faded.** Tick Idris with the mouse, move the pointer to the
+   map, and press the down arrow, Page Down or Shift. The map picks out Idris's folders as if you'd
+   tabbed to the name. That fades 19 tiles, including 6 of the 10 uncovered ones, and they stay so
+   until you click elsewhere or point at another name.
+3. **With forced colors, as in a high contrast theme, the map has no levels.** Every tile is white,
+   with no stripes, and the legend has no colors. Wren, who's only suggested for mobile/android, has
+   no cap or outline there, and so looks like its reviewer. The selected folder's name under the map
+   is black on dark blue.
+4. **Selecting a folder forgets how the changes were sorted.** Sort by "Could review" with 100 rows a
+   page, and click mobile/android. The table is back to "Days ago" and 10 rows, so looking for stuck
+   changes folder by folder means sorting each time.
+5. **A phone can't show which files a change touched.** They're only in the tip of "Files here",
+   which is underlined there too, but neither a tap nor a long press opened it.
