@@ -203,3 +203,41 @@ test "Undo goes back through Empty and Clear all, and only a Fill that adds some
   wait(1s)
   expect entry_count(tab) == 14 and not tab.is_visible("Undo")
 }
+
+// The words of each notice that offers Undo.
+pub fn undo_notices(tab: BrowserTab) -> List<Text> {
+  tab.texts(css(".toast")).filter_map(text => Text(try text.strip_suffix(" Undo ×")))
+}
+
+fn notice_after(tab: BrowserTab, label: Str) -> List<Text> {
+  tab.click(label)
+  wait(1s)
+  undo_notices(tab)
+}
+
+test "Invent another team says that it emptied the plan, and says so again after an Undo" {
+  set_time_limit(120s)
+  tab = open_tab("/")
+  tab.click("Fill")
+  emptied = "Here's another team. The learning plan of 14 entries was emptied."
+  expect notice_after(tab, "Invent another team") == [emptied]
+  expect notice_after(tab, "Invent another team") == ["Here's another team."]
+  expect notice_after(tab, "Undo") == [emptied]
+  expect notice_after(tab, "Undo").is_empty()
+  expect tab.texts(css(".pairs thead th")) == model.sample().team and entry_count(tab) == 14
+}
+
+test "Invent another team counts an entry that's on hold, even if storage is full" {
+  set_time_limit(120s)
+  tab = open_tab("/")
+  tab.click("Add Wren to mobile/android")
+  tab.type("Workload limit", "0")
+  expect tab.count(css(".on-hold")) == 1
+  tab.set_storage_full(each(false, true))
+  expect notice_after(tab, "Invent another team")
+    == ["Here's another team. The learning plan of 1 entry was emptied."]
+}
+
+test "Invent another team doesn't mention a plan that had no entries" {
+  expect notice_after(open_tab("/"), "Invent another team") == ["Here's another team."]
+}
