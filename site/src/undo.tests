@@ -1,8 +1,9 @@
 // Draws long runs of steps in two tabs, and checks that Undo leads back through every calendar that
-// was replaced, until the newest is edited or the offer runs out.
+// was replaced, until the newest is edited or the offer runs out. Each notice has to say what went.
 import random { Rng }
 import test_tabs { BrowserTab, css, open_tab, wait }
 import ./model { Choices }
+import ./plan { undo_notices }
 import ./rules/season { Week }
 
 with test_tabs
@@ -19,24 +20,26 @@ table Step          | odds: F64 {
   miss_other_tab    | 4.0
 }
 
+data Replaced { choices: Choices, notice: Text }
+
 // `earlier` has all that Undo should lead back through, with the newest last.
-data Run { tab: BrowserTab, rng: Rng, now: Choices = Choices {}, earlier: List<Choices> = [] }
+data Run { tab: BrowserTab, rng: Rng, now: Choices = Choices {}, earlier: List<Replaced> = [] }
 
 fn Run.perform(edit self, step: Step) {
   match step {
     :invent_team => {
       @tab.click("Invent another team")
-      @earlier.push(@now)
+      @earlier.push(Replaced { choices: @now, notice: next_team_notice(@now.entries.size) })
       @now = with_next_team(@now)
     }
     :clear_all => if @tab.is_enabled("Clear all") {
       @tab.click("Clear all")
-      @earlier.push(@now)
+      @earlier.push(Replaced { choices: @now, notice: "The calendar is clear." })
       @now.absences = []
     }
     :undo => if @tab.is_visible("Undo") {
       @tab.click("Undo")
-      earlier = @earlier.pop() else return
+      earlier = @earlier.pop()?.choices else return
       @now = Choices { ..@now, seed: earlier.seed, absences: earlier.absences }
       @now.entries = earlier.entries
     }
@@ -48,7 +51,7 @@ fn Run.perform(edit self, step: Step) {
     }
     :empty => if @tab.is_enabled("Empty") {
       @tab.click("Empty")
-      @earlier.push(@now)
+      @earlier.push(Replaced { choices: @now, notice: "The learning plan is empty." })
       @now.entries = []
     }
     :tick => {
@@ -71,6 +74,12 @@ fn Run.perform(edit self, step: Step) {
       @perform(offered[@rng.below(offered.size)])
     }
   }
+}
+
+table next_team_notice(entry_count: Int) -> Text {
+  0    => "Here's another team."
+  1    => "Here's another team. The learning plan of 1 entry was emptied."
+  else => "Here's another team. The learning plan of {entry_count} entries was emptied."
 }
 
 fn with_next_team(choices: Choices) -> Choices {
@@ -123,7 +132,7 @@ fn expect_choices(tab: BrowserTab, choices: Choices) {
   }
 }
 
-test "Undo brings back every calendar that was replaced, and never erases an edit" {
+test "Undo brings back every calendar that was replaced, says what went, and never erases an edit" {
   set_time_limit(480s)
   var run = Run { tab: open_tab("/"), rng: random.new(each(1..=4)) }
   for _ in 0..36 {
@@ -131,6 +140,7 @@ test "Undo brings back every calendar that was replaced, and never erases an edi
     run.perform(Step.all[index])
     wait(500ms)  // A toast takes a moment to leave.
     expect run.tab.is_visible("Undo") == not run.earlier.is_empty()
+    expect undo_notices(run.tab).join("") == (run.earlier.last()?.notice else "")
     expect_choices(run.tab, run.now)
   }
 }
