@@ -49,6 +49,13 @@ table FreshStart | message: Str {
 
 data Replacement { kind: FreshStart, before: Calendar, after: Calendar }
 
+// The learning plan is out of sight when another team empties it, so the notice has to say so.
+fn Replacement.notice(self) -> Text {
+  if @kind != :next_team or @before.entries.is_empty() { return @kind.message }
+  count = @before.entries.size.with_noun("entry", "entries")
+  "{@kind.message} The learning plan of {count} was emptied."
+}
+
 fn Plan.start_over(edit self, kind: FreshStart) -> Replacement {
   before = @calendar()
   after = match kind {
@@ -142,7 +149,7 @@ task offer_undo {
 
   newest = copy (@replacements.last() else return)
   is_offered = @saved.value.calendar() == newest.after
-  if is_offered and await toasts.show_with_button(newest.kind.message, "Undo") {
+  if is_offered and await toasts.show_with_button(newest.notice(), "Undo") {
     _ = @replacements.pop()
     if not @saved.change(plan => plan.undo(newest)) {
       changed = if @entries == newest.after.entries { "calendar" } else { "learning plan" }
