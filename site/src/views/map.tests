@@ -294,3 +294,22 @@ test "ticking someone by click or by touch doesn't leave the map faded" {
 
   expect tab.is_checked("Uma is away") and tab.count(css(".faded")) == 0
 }
+
+test "scrolling by key after ticking a name doesn't fade the map, though Tab does" {
+  tab = open_tab("/")
+  tab.click("Idris is away")
+  tab.hover("server/api/billing")
+  for key in ["down", "pagedown", "shift", "control"] {
+    tab.key_down(key)
+    tab.key_up(key)
+    expect tab.count(css(".faded")) == 0
+  }
+
+  tab.press("tab")
+  expect tab.is_focused("Kenji is away") and tab.count(css(".faded")) == 17
+  tab.press("shift+tab")
+  expect tab.is_focused("Idris is away") and tab.count(css(".faded")) == 19
+  tab.press("space")
+  expect not tab.is_checked("Idris is away") and tab.count(css(".faded")) == 19
+  expect_picked_out(tab, "Idris")
+}
