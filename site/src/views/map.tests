@@ -313,3 +313,30 @@ test "scrolling by key after ticking a name doesn't fade the map, though Tab doe
   expect not tab.is_checked("Idris is away") and tab.count(css(".faded")) == 19
   expect_picked_out(tab, "Idris")
 }
+
+// With Control, Alt or Meta, Tab brings a browser's tab or a window to the front. The page then
+// hears the key come up on whatever had the focus.
+const other_keys: List<Text> = [
+  "up", "down", "left", "right", "pageup", "pagedown", "home", "end", "shift", "control", "alt",
+  "meta", "escape", "enter", "backspace", "f8", "k", "ctrl+b", "shift+down", "space", "space",
+  "ctrl+tab", "ctrl+shift+tab", "alt+tab", "meta+tab",
+]
+
+test "no other key starts or stops picking someone out, however their name got the focus" {
+  set_time_limit(120s)
+  (tab, way) = (open_tab("/"), each("click", "tap", "tab", "tab, and then point elsewhere"))
+  tab.hover(css("h1"))
+  match way {
+    "click" => tab.click("Kenji is away")
+    "tap" => tab.tap("Kenji is away")
+    else => tab.press_in("Idris is away", "tab")
+  }
+
+  if way == "tab, and then point elsewhere" { tab.hover(css(".planner label", showing: "Uma")) }
+  tab.hover(css("h1"))
+  for key in other_keys {
+    tab.press(key)
+    expect tab.is_focused("Kenji is away")
+    expect tab.count(css(".faded")) == if way == "tab" { 17 } else { 0 }
+  }
+}
