@@ -64,6 +64,11 @@ view WeekHeading(week: Week, uncovered: Int, worst: Int) {
   </th>
 }
 
+// With Control, Alt or Meta, Tab changes the browser's tab or the window, and the focus stays put.
+fn moves_focus(press: KeyEvent) -> Bool {
+  press.key == "Tab" and not (press.ctrl or press.alt or press.meta)
+}
+
 view PersonRow(person: Person) {
   live held = count_held_by(dashboard.folders, dashboard.away, person)
 
@@ -73,13 +78,14 @@ view PersonRow(person: Person) {
         on.pointerenter={dashboard.point_at(person)}
         on.pointerleave={dashboard.point_at(none)}
       >
-        // A tap gives this the focus too, and would leave the map faded, so it listens for a key.
+        // A click or a tap gives this the focus too, and would leave the map faded, so it listens
+        // for the key that brought it here.
         <input
           type="checkbox"
           aria-label="{person} is away"
           checked={dashboard.away.has(person)}
           on.change={plan.mark(person, plan.week, checked)}
-          on.keyup={dashboard.tab_to(person)}
+          on.keyup={if moves_focus(event) { dashboard.tab_to(person) }}
           on.blur={dashboard.tab_to(none)}
         />
         {person}
