@@ -104,6 +104,16 @@ class Tab {
     await this.settle();
   }
 
+  // Applies an element's :hover styles. A real pointer would also open a tip over its neighbors.
+  async hover(selector) {
+    await this.send("DOM.enable");
+    await this.send("CSS.enable");
+    const { root } = await this.send("DOM.getDocument");
+    const { nodeId } = await this.send("DOM.querySelector", { nodeId: root.nodeId, selector });
+    await this.send("CSS.forcePseudoState", { nodeId, forcedPseudoClasses: ["hover"] });
+    await this.settle();
+  }
+
   texts(selector) {
     return this.run(
       (target) => [...document.querySelectorAll(target)].map((it) => it.textContent.trim()),
