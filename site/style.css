@@ -17,6 +17,9 @@ html, body { background: var(--paper) }
 .level-one { --fill: light-dark(#f6ae72, #94501a); --ink: light-dark(#472102, #fff3e6) }
 .level-uncovered { --fill: light-dark(#b3263f, #cf2f4c); --ink: #fff }
 
+/* A level's color is its meaning, so a high contrast theme mustn't replace it. */
+[class*="level-"] { forced-color-adjust: none }
+
 .dashboard {
   display: grid;
   grid-template-columns: minmax(0, 1fr);

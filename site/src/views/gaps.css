@@ -24,6 +24,6 @@ li .link { font-family: var(--font-mono); font-weight: 700 }
 .learner { display: grid; grid-template-columns: auto 1fr 3.25rem; align-items: center; gap: 0.5rem }
 .learner small { display: block; color: var(--muted-foreground); font-size: 0.75rem }
 .readiness { display: grid; gap: 0.125rem; text-align: end }
-progress { width: 100% }
+progress { width: 100%; forced-color-adjust: none }
 .empty { display: grid; justify-items: center; gap: 0.5rem; padding-block: 2rem 1rem; color: var(--success) }
 .no-learner { font-size: 0.8125rem }

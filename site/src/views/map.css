@@ -9,6 +9,7 @@
   background: #fff;
   box-shadow: 0 0 0 1px currentColor;
   color: #8f1b30;
+  forced-color-adjust: none;
 }
 
 .count-plan { margin: 0; font-size: 0.875rem; white-space: nowrap }
@@ -61,4 +62,9 @@ nav button + button::before {
   margin-inline: 0.25rem;
   color: var(--muted-foreground);
   font-weight: 400;
+}
+
+/* Stet's look fills the current folder with Highlight. */
+@media (forced-colors: active) {
+  nav [aria-current], nav [aria-current]::before { color: HighlightText }
 }

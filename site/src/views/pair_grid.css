@@ -15,6 +15,8 @@ tbody td {
   --tint: light-dark(#3f74dd, #4a7be0);
   border-radius: 3px;
   background: color-mix(in srgb, var(--tint) calc(var(--heat) * 0.7%), var(--muted));
+  color: var(--foreground);
+  forced-color-adjust: none;
 }
 
 tbody td.away { --tint: light-dark(#8a8580, #7d7873) }

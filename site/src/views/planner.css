@@ -54,3 +54,10 @@ input { margin: 0 }
 .slot:hover { background-color: color-mix(in srgb, var(--primary-text) 35%, transparent) }
 .slot[aria-pressed="true"] { background-color: color-mix(in srgb, var(--primary-text) 60%, transparent) }
 .current .slot[aria-pressed="true"] { background-color: var(--primary-text) }
+
+/* Stet's look fills the selected week with Highlight. */
+@media (forced-colors: active) {
+  .bar { background: CanvasText }
+  .week[aria-pressed="true"] b { color: HighlightText }
+  .week[aria-pressed="true"] .bar { background: HighlightText }
+}

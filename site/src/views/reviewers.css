@@ -13,7 +13,7 @@
   align-items: center;
 }
 
-.track { position: relative; height: 0.625rem }
+.track { position: relative; height: 0.625rem; forced-color-adjust: none }
 
 .fill {
   display: block;

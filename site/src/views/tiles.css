@@ -85,3 +85,8 @@
   .treemap { height: 68rem }
   .tile { padding: 0.25rem 0.375rem }
 }
+
+/* Stet's look fills a pressed button with Highlight. */
+@media (forced-colors: active) {
+  .heading[aria-pressed="true"] { color: HighlightText }
+}
