@@ -1,0 +1,26 @@
+#!/usr/bin/env node
+// What has to show in full, with the browser's usual font and with a large one.
+import assert from "node:assert/strict";
+import { test } from "node:test";
+import { withTab } from "./support/chromium.mjs";
+import { cutFigures, cutNames } from "./support/measure.mjs";
+
+await withTab(async (tab) => {
+  for (const width of [360, 1080, 1280, 1366, 1440]) {
+    await test(`with a font of 20 at ${width} pixels, figures and names are whole`, async () => {
+      await tab.resize(width);
+      await tab.visit({ font: 20 });
+      const [title, , , , files, days] = await tab.texts(".changes tbody tr:first-child td");
+      assert.deepEqual([title.split(" ").at(-1), files, days], ["#1400", "4", "0"]);
+      assert.equal((await tab.texts(".tile b")).length, 27);
+      assert.deepEqual(await tab.texts("[aria-label^='mobile/'] .suggested"), ["Oskar", "Wren", "Wren"]);
+      assert.deepEqual([...await tab.run(cutFigures), ...await tab.run(cutNames)], []);
+    });
+  }
+
+  await test("with the usual font at 1051 pixels and a scrollbar, android is whole", async () => {
+    await tab.resize(1051);
+    await tab.visit();
+    assert.deepEqual(await tab.run(cutNames), []);
+  });
+});

@@ -1,0 +1,22 @@
+// Each of these runs in the page, and lists what's cut off or crowded there.
+
+export function cutFigures() {
+  const boxes = "html, :is(.loads, .changes), :is(.loads, .changes) :is(div, td, td > span)";
+  return [...document.querySelectorAll(boxes)]
+    .filter((it) => it.scrollWidth > it.clientWidth && it.clientWidth > 1)
+    .map((it) => `${it.closest("section")?.ariaLabel ?? "The page"}: a ${it.localName} overflows`);
+}
+
+// A name gets an ellipsis when it's a fraction of a pixel too wide, which scrollWidth rounds away.
+export function cutNames() {
+  const isWithin = (inner, outer) => inner.left >= outer.left - 0.02 && inner.right <= outer.right + 0.02
+    && inner.top >= outer.top && inner.bottom <= outer.bottom;
+
+  return [...document.querySelectorAll(".treemap b, .suggested")].filter((name) => {
+    const range = new Range();
+    range.selectNodeContents(name);
+    const [text, box] = [range, name].map((it) => it.getBoundingClientRect());
+    const room = name.closest(".tile, .group").getBoundingClientRect();
+    return text.width > box.width + 0.02 || !isWithin(box, room) || !isWithin(text, room);
+  }).map((name) => `${name.closest("button").ariaLabel} cuts off ${name.textContent}`);
+}
