@@ -4,6 +4,17 @@ import assert from "node:assert/strict";
 import { test } from "node:test";
 import { withTab } from "./support/chromium.mjs";
 import { cutFigures, cutNames } from "./support/measure.mjs";
+import { expectNoneAtAnyWidth, fonts } from "./support/widths.mjs";
+
+// This runs in the page. Any tile may be uncovered, and no invented name is wider than Emeka.
+function suggestEmekaEverywhere() {
+  const learner = document.querySelector(".suggested").cloneNode(true);
+  learner.replaceChildren(learner.querySelector("svg"), "Emeka");
+  for (const tile of document.querySelectorAll(".tile")) {
+    tile.querySelector(".suggested")?.remove();
+    tile.querySelector("b").after(learner.cloneNode(true));
+  }
+}
 
 await withTab(async (tab) => {
   for (const width of [360, 1080, 1280, 1366, 1440]) {
@@ -23,4 +34,16 @@ await withTab(async (tab) => {
     await tab.visit();
     assert.deepEqual(await tab.run(cutNames), []);
   });
+
+  // Forced colors give each tile a border.
+  for (const font of fonts) {
+    for (const forcedColors of [undefined, "light"]) {
+      const setting = `a font of ${font}${forcedColors ? " and forced colors" : ""}`;
+      await test(`with ${setting}, every tile has room for its name and any learner`, async () => {
+        await tab.visit({ font, forcedColors });
+        await tab.run(suggestEmekaEverywhere);
+        await expectNoneAtAnyWidth(tab, font, cutNames);
+      });
+    }
+  }
 });

@@ -104,6 +104,14 @@ class Tab {
     await this.settle();
   }
 
+  async choose(selector, option) {
+    await this.run((target, value) => {
+      const select = Object.assign(document.querySelector(target), { value });
+      for (const type of ["input", "change"]) select.dispatchEvent(new Event(type, { bubbles: true }));
+    }, selector, option);
+    await this.settle();
+  }
+
   // Applies an element's :hover styles. A real pointer would also open a tip over its neighbors.
   async hover(selector) {
     await this.send("DOM.enable");
