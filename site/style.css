@@ -73,11 +73,12 @@ html, body { background: var(--paper) }
 .slider { gap: 0.25rem; font-size: 0.8125rem; font-weight: 400 }
 .slider input { width: 100%; height: 1.25rem; min-height: 0 }
 
-@media (max-width: 1050px) {
+/* Every break is in ems, since what has to fit grows with the browser's font size. */
+@media (max-width: 65.625em) {
   .band { grid-template-columns: minmax(0, 1fr) }
 }
 
-@media (max-width: 700px) {
+@media (max-width: 43.75em) {
   :root { --panel-padding: 0.75rem; --selection-height: 4.375rem }
   .dashboard { padding: 1rem 0.5rem }
 }

@@ -10,14 +10,18 @@ section.changes { flex-basis: 100% }
   font-weight: 600;
 }
 
-@media (min-width: 701px) {
+@media (max-width: 43.75em) {
+  .badge { white-space: normal }
+}
+
+@media (width > 43.75em) {
   .changes :global(td) { height: 2.125rem; padding-block: 0.125rem; vertical-align: middle }
   .files { padding-inline-start: 1rem }
 }
 
 /* Six columns are tight on a tablet, and beside the uncovered folders on a small laptop, which
-   leaves them less than 600 pixels. Headings and badges wrap, so that the titles keep some room. */
-@media (min-width: 769px) and (max-width: 863px), (min-width: 1051px) and (max-width: 1271px) {
+   leaves them less than 37.5em. Headings and badges wrap, so that the titles keep some room. */
+@media (48em < width < 54em), (65.625em < width < 79.5em) {
   .changes :global(:is(td, th)) { min-width: 0; padding-inline: 0.25rem }
   .changes :global(:is(th, th button)), .badge { line-height: 1.2; white-space: normal }
   .changes :global(th button) { text-align: inherit }

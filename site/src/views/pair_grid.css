@@ -22,7 +22,7 @@ tbody td {
 tbody td.away { --tint: light-dark(#8a8580, #7d7873) }
 tbody td.own { background: repeating-linear-gradient(135deg, transparent 0 3px, var(--border) 3px 4px) }
 
-@media (max-width: 700px) {
+@media (max-width: 43.75em) {
   table { border-spacing: 1px }
   td { font-size: 0.625rem }
 }

@@ -33,10 +33,11 @@
   .loads :global(td:has(.badge)) { white-space: normal }
 }
 
-/* On a phone, the bar goes under its figure, and the sort arrow and "over" go above theirs. */
+/* On a phone, the bar goes under its figure, and the sort arrow and "over" go above theirs.
+   Text shrinks with the panel where a large font wouldn't fit. */
 @container (width < 22rem) {
-  .loads :global(td) { padding-block: 0.25rem; font-size: 0.8125rem }
-  .loads :global(th button) { flex-direction: column-reverse; align-items: end; gap: 0; font-size: 0.6875rem }
+  .loads :global(td) { padding-block: 0.25rem; font-size: min(0.8125rem, 4.9cqw) }
+  .loads :global(th button) { flex-direction: column-reverse; align-items: end; gap: 0; font-size: min(0.6875rem, 4.1cqw) }
   .badge.warning { display: flex; width: fit-content; margin-inline-start: auto }
   .familiarity { display: flex; flex-direction: column-reverse; align-items: stretch }
   .track { height: 0.375rem }

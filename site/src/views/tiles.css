@@ -81,7 +81,12 @@
   .suggested :global(svg) { display: none }
 }
 
-@media (max-width: 700px) {
+/* The tiles are narrowest where the calendar first fits beside the map. */
+@media (65.625em < width < 70em) {
+  .tile { padding-inline: 0.375rem }
+}
+
+@media (max-width: 43.75em) {
   .treemap { height: 68rem }
   .tile { padding: 0.25rem 0.375rem }
 }

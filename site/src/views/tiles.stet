@@ -9,7 +9,7 @@ import ../rules/treemap { Tile }
 import ./words
 
 // tiles.css makes the map tall at the same width.
-const narrow_screen = "(max-width: 700px)"
+const narrow_screen = "(max-width: 43.75em)"
 
 pub view Treemap() {
   var is_narrow = Window.matches_media(narrow_screen)
