@@ -3,7 +3,7 @@
 import assert from "node:assert/strict";
 import { test } from "node:test";
 import { withTab } from "./support/chromium.mjs";
-import { cutFigures, cutNames } from "./support/measure.mjs";
+import { crowdedFigures, cutFigures, cutNames } from "./support/measure.mjs";
 import { expectNoneAtAnyWidth, fonts } from "./support/widths.mjs";
 
 // This runs in the page. Any tile may be uncovered, and no invented name is wider than Emeka.
@@ -34,6 +34,16 @@ await withTab(async (tab) => {
     await tab.visit();
     assert.deepEqual(await tab.run(cutNames), []);
   });
+
+  for (const [font, width] of [[16, 320], [20, 360], [20, 390]]) {
+    await test(`with a font of ${font} at ${width} pixels, the grid's totals are apart`, async () => {
+      await tab.resize(width, { hasScrollbar: false });
+      await tab.visit({ font });
+      const totals = [95, 115, 99, 149, 293, 141, 112, 129, 161, 105, 130, 57];
+      assert.deepEqual(await tab.texts(".pairs tfoot td"), totals.map(String));
+      assert.deepEqual(await tab.run(crowdedFigures, ".pairs tfoot td"), []);
+    });
+  }
 
   // Forced colors give each tile a border.
   for (const font of fonts) {

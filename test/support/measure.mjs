@@ -20,3 +20,22 @@ export function cutNames() {
     return text.width > box.width + 0.02 || !isWithin(box, room) || !isWithin(text, room);
   }).map((name) => `${name.closest("button").ariaLabel} cuts off ${name.textContent}`);
 }
+
+// Each of a row's figures has to be inside its own column, and a third of its size from the next.
+export function crowdedFigures(selector) {
+  const figures = [...document.querySelectorAll(selector)].filter((it) => it.textContent).map((it) => {
+    const range = new Range();
+    range.selectNodeContents(it);
+    const { cellIndex } = it.closest("td, th");
+    const column = it.closest("table").rows[0].cells[cellIndex].getBoundingClientRect();
+    const gap = parseFloat(getComputedStyle(it).fontSize) / 3;
+    return { text: it.textContent, box: range.getBoundingClientRect(), row: it.closest("tr"), column, gap };
+  });
+
+  return figures.filter(({ box, row, column, gap }, index) => {
+    const next = figures[index + 1];
+    const { top, bottom } = row.getBoundingClientRect();
+    return box.left < column.left || box.right > column.right || box.top < top || box.bottom > bottom
+      || (next?.row === row && next.box.left - box.right < gap);
+  }).map(({ text }) => `${text} is crowded`);
+}
