@@ -29,7 +29,7 @@ await withTab(async (tab) => {
         await openCrowded(tab, { font, ...scene });
         await tab.choose(".changes select:has([value='100'])", "100");
         assert.ok((await tab.texts(".changes tbody tr")).length > 10);
-        await expectNoneAtAnyWidth(tab, font, cutFigures);
+        await expectNoneAtAnyWidth(tab, font, [cutFigures]);
       });
     }
 
@@ -47,7 +47,7 @@ await withTab(async (tab) => {
       }
 
       for (let page = 1; page < 6; page++) await tab.click("[aria-label='Next page']");
-      await expectNoneAtAnyWidth(tab, font, cutFigures);
+      await expectNoneAtAnyWidth(tab, font, [cutFigures]);
     });
   }
 });

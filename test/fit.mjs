@@ -52,8 +52,21 @@ await withTab(async (tab) => {
       await test(`with ${setting}, every tile has room for its name and any learner`, async () => {
         await tab.visit({ font, forcedColors });
         await tab.run(suggestEmekaEverywhere);
-        await expectNoneAtAnyWidth(tab, font, cutNames);
+        await expectNoneAtAnyWidth(tab, font, [cutNames]);
       });
     }
+
+    await test(`with a font of ${font}, the grid and the calendar keep their figures apart`, async () => {
+      // With this scoring, most folders are uncovered, so the weeks' counts have two digits.
+      await tab.visit({ font, plan: { seed: 4, schedule: {}, scoring: { half_life: 30, bar: 8 } } });
+      await expectNoneAtAnyWidth(
+        tab,
+        font,
+        [crowdedFigures, ".pairs :is(tbody, tfoot) td"],
+        [crowdedFigures, ".week b"],
+        [crowdedFigures, ".week small", 0],
+        [crowdedFigures, ".week small + span"],
+      );
+    });
   }
 });

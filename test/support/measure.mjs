@@ -21,14 +21,14 @@ export function cutNames() {
   }).map((name) => `${name.closest("button").ariaLabel} cuts off ${name.textContent}`);
 }
 
-// Each of a row's figures has to be inside its own column, and a third of its size from the next.
-export function crowdedFigures(selector) {
+// Each of a row's figures has to be inside its own column, and `ems` or more from the next.
+export function crowdedFigures(selector, ems = 1 / 3) {
   const figures = [...document.querySelectorAll(selector)].filter((it) => it.textContent).map((it) => {
     const range = new Range();
     range.selectNodeContents(it);
     const { cellIndex } = it.closest("td, th");
     const column = it.closest("table").rows[0].cells[cellIndex].getBoundingClientRect();
-    const gap = parseFloat(getComputedStyle(it).fontSize) / 3;
+    const gap = ems * parseFloat(getComputedStyle(it).fontSize);
     return { text: it.textContent, box: range.getBoundingClientRect(), row: it.closest("tr"), column, gap };
   });
 

@@ -26,14 +26,16 @@ function windowsFor(font) {
   ];
 }
 
-// `findProblems` runs in the page. A failure lists each problem once, with the widths that have it.
-export async function expectNoneAtAnyWidth(tab, font, findProblems) {
+// Each of `checks` is a function to run in the page, and its arguments. A failure lists each problem
+// once, with the widths that have it.
+export async function expectNoneAtAnyWidth(tab, font, ...checks) {
   const problems = {};
   for (const { width, hasScrollbar } of windowsFor(font)) {
     await tab.resize(width, { hasScrollbar });
     const room = await tab.run(() => document.documentElement.clientWidth);
     assert.equal(room < width, hasScrollbar);
-    for (const problem of new Set(await tab.run(findProblems))) {
+    const found = await Promise.all(checks.map((check) => tab.run(...check)));
+    for (const problem of new Set(found.flat())) {
       problems[problem] = `${problems[problem] ?? "at"} ${width}`;
     }
   }
