@@ -1,3 +1,4 @@
+.panel { container-type: inline-size }
 table { flex: 1; width: 100%; border-collapse: separate; border-spacing: 2px; table-layout: fixed }
 th, td { height: 1.65rem; padding: 0; border: 0; font-size: 0.75rem; text-align: center; vertical-align: middle }
 th { color: var(--foreground) }
@@ -24,5 +25,10 @@ tbody td.own { background: repeating-linear-gradient(135deg, transparent 0 3px, 
 
 @media (max-width: 43.75em) {
   table { border-spacing: 1px }
-  td { font-size: 0.625rem }
+  td { font-size: min(0.625rem, 3.9cqw) }
+}
+
+/* Where three digits are too wide for a column, the totals stand on end, as the names do. */
+@container (width < 20.5rem) {
+  tfoot span { writing-mode: vertical-rl; rotate: 180deg; line-height: 1; vertical-align: middle }
 }

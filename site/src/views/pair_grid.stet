@@ -36,7 +36,9 @@ pub view PairGrid() {
       <tfoot>
         <tr>
           <th scope="row">"Total"</th>
-          for index in 0..@team.size { <td>{@rows.sum(row => row.counts[index])}</td> }
+          for index in 0..@team.size {
+            <td><span>{@rows.sum(row => row.counts[index])}</span></td>
+          }
         </tr>
       </tfoot>
     </table>

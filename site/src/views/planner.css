@@ -7,7 +7,9 @@ tbody tr:hover { background: var(--muted) }
 thead .current { border-radius: 0.5rem 0.5rem 0 0; color: var(--primary-text) }
 tbody tr:last-child .current { border-radius: 0 0 0.5rem 0.5rem }
 
+/* Its text shrinks where a week's column is too narrow to keep it apart from the next. */
 .week {
+  container-type: inline-size;
   display: flex;
   flex-direction: column;
   align-items: center;
@@ -17,14 +19,14 @@ tbody tr:last-child .current { border-radius: 0 0 0.5rem 0.5rem }
   height: 5.75rem;
   padding: 0.25rem 0;
   border-radius: 0.5rem;
-  font-size: 0.8125rem;
   line-height: 1.2;
 }
 
 .week[aria-pressed="false"]:hover { background: var(--secondary) }
+.week > * { font-size: min(0.8125rem, 68cqw) }
 .week b { color: var(--destructive) }
 .week .clear { color: var(--success) }
-.week small { margin-top: 0.375rem; color: inherit; font-size: 0.6875rem }
+.week small { margin-top: 0.375rem; color: inherit; font-size: min(0.6875rem, 52cqw) }
 .bar { width: 50%; border-radius: 3px 3px 0 0; background: var(--destructive); transition: height 0.25s }
 
 label { display: flex; align-items: center; gap: 0.4rem; font-size: 0.875rem; cursor: pointer }
