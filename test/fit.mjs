@@ -3,7 +3,7 @@
 import assert from "node:assert/strict";
 import { test } from "node:test";
 import { withTab } from "./support/chromium.mjs";
-import { crowdedFigures, cutFigures, cutNames } from "./support/measure.mjs";
+import { crowdedFigures, cutFigures, cutNames, hiddenAnswer } from "./support/measure.mjs";
 import { expectNoneAtAnyWidth, fonts } from "./support/widths.mjs";
 
 // This runs in the page. Any tile may be uncovered, and no invented name is wider than Emeka.
@@ -42,6 +42,22 @@ await withTab(async (tab) => {
       const totals = [95, 115, 99, 149, 293, 141, 112, 129, 161, 105, 130, 57];
       assert.deepEqual(await tab.texts(".pairs tfoot td"), totals.map(String));
       assert.deepEqual(await tab.run(crowdedFigures, ".pairs tfoot td"), []);
+    });
+  }
+
+  for (const [width, height] of [[360, 640], [1280, 720], [1366, 650]]) {
+    await test(`with a font of 20 at ${width} pixels, the longest notice leaves an answer in sight`, async () => {
+      await tab.resize(width, { height });
+      await tab.visit({ font: 20 });
+      await tab.click("#learning-plan .primary");
+      await tab.click(".masthead .row > button:last-child");
+      assert.match((await tab.texts(".toast"))[0], /14 entries was emptied/);
+      for (const path of ["server/api/billing", "infra/alerts"]) {
+        const tile = `.tile[aria-label='${path}']`;
+        await tab.run((target) => document.querySelector(target).focus(), tile);
+        await tab.click(tile);
+        assert.deepEqual(await tab.run(hiddenAnswer), []);
+      }
     });
   }
 

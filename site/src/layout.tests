@@ -153,7 +153,7 @@ test "the offer of Undo doesn't cover a click's answer" {
   set_time_limit(120s)
   (tab, (width, height)) = (open_tab("/"), each((1280, 720), (390, 800)))
   resize(tab, width, height)
-  tab.click("Clear all")
+  for label in each("Clear all", "Fill, Invent another team").split_text(", ") { tab.click(label) }
   for path in ["server/api", "web/kit/theme", "infra/alerts"] {
     expect_click_is_answered(tab, path, width, height)
   }

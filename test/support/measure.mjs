@@ -39,3 +39,13 @@ export function crowdedFigures(selector, ems = 1 / 3) {
       || (next?.row === row && next.box.left - box.right < gap);
   }).map(({ text }) => `${text} is crowded`);
 }
+
+// The parts of the bar under the map that are out of the window, or under the notice.
+export function hiddenAnswer() {
+  const notice = document.querySelector(".toast").getBoundingClientRect();
+  return [...document.querySelectorAll(".selection :is(button, p)")].filter((part) => {
+    const { left, right, top, bottom } = part.getBoundingClientRect();
+    return left < 0 || top < 0 || right > document.documentElement.clientWidth || bottom > innerHeight
+      || (left < notice.right && right > notice.left && top < notice.bottom && bottom > notice.top);
+  }).map((part) => part.textContent);
+}
