@@ -254,6 +254,20 @@ views/changes.stet: Could review counts the stuck changes on the first page only
 - @rows.count(
 + @rows.first_items(10).count(
 
+# The notice of another team, and the keys on a name.
+
+plan.stet: the notice counts the new team's entries
+- count = @before.entries.size
++ count = @after.entries.size
+
+plan.stet: the notice of Clear all says that the plan was emptied
+- @kind != :next_team or
++ @kind == :emptied or
+
+views/planner.stet: the keys that change the browser's tab pick someone out
+- press.ctrl or press.alt
++ press.alt
+
 # The style sheet.
 
 ../style.css: an uncovered folder is green in the dark
