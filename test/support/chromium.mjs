@@ -112,8 +112,9 @@ class Tab {
     await this.settle();
   }
 
-  // Applies an element's :hover styles. A real pointer would also open a tip over its neighbors.
+  // Applies an element's :hover styles, without its tip, which would soon open over its neighbors.
   async hover(selector) {
+    await this.run((target) => document.querySelector(target).removeAttribute("data-tip"), selector);
     await this.send("DOM.enable");
     await this.send("CSS.enable");
     const { root } = await this.send("DOM.getDocument");
