@@ -1,17 +1,11 @@
 // What has to be in sight, as Chromium lays the page out.
 import test_tabs { BoundingBox, BrowserTab, css, open_tab, wait }
+import ./helpers { click_on_map, entry_count, is_within, on_map, open_with, resize }
 import ./model
+import ./rules/season { Absence }
 import ./sample/invent
-import ./views/map { is_within }
 
 with test_tabs
-
-fn click_on_map(tab: BrowserTab, path: Str) { tab.click(css(".treemap [aria-label='{path}']")) }
-
-fn resize(tab: BrowserTab, width: Int, height: Int) {
-  tab.resize(width, height)
-  wait(100ms)
-}
 
 // Both ends of each layout: the phone's, the cards', one column or two, and the loads alone or
 // beside the grid.
@@ -21,14 +15,8 @@ const edge_widths = [320, 700, 701, 768, 769, 863, 864, 1050, 1051, 1271, 1272, 
 // figures, and mark everyone as over. All but `present` people are away.
 fn open_crowded(seed: Int, present: Int) -> BrowserTab {
   away = invent.history(seed).team[present..]
-  absences = away.map(person => "\{\"person\":\"{person}\",\"week\":\"jul_26\"}").join(",")
-  settings = `"scoring":{"half_life":360,"bar":1},"max_workload":0`
-  tab = open_tab("/")
-  tab.store(
-    :local,
-    "plan",
-    "\{\"seed\":{seed},\"schedule\":\{\"absences\":[{absences}]},{settings}}",
-  )
+  absences = away.map(person => Absence { person, week: :jul_26 })
+  tab = open_with(model.Choices { seed, absences, half_life: 360, bar: 1, limit: 0 })
   expect tab.count(css(".planner input:checked")) == away.size
   tab
 }
@@ -101,7 +89,7 @@ test "the tables fit whichever column they're sorted by, and on a later page" {
 
 // Clicks a folder where it is, without the scrolling that `click` may do first.
 fn expect_click_is_answered(tab: BrowserTab, path: Str, width: Int, height: Int) {
-  tile = css(".treemap [aria-label='{path}']")
+  tile = on_map(path)
   tab.hover(tile)
   before = tab.bounding_box(tile)
   tab.pointer_down()
@@ -180,8 +168,7 @@ test "the learning plan fits at every layout's ends, with long entries, holds an
   choices.fill()
   choices.entries.retain(entry => not entry.path.starts_with("mobile"))
   choices.limit = 18
-  tab = open_tab("/")
-  tab.store(:local, "plan", choices.saved())
+  tab = open_with(choices)
   expect tab.count(css(".on-hold")) > 0 and tab.count(css(".offer")) > 0
   for width in edge_widths {
     resize(tab, width, 800)
@@ -229,5 +216,5 @@ test "a double click on Remove takes out just one entry" {
   resize(tab, 1280, 720)
   tab.click("Fill")
   tab.double_click("Remove Oskar from mobile/ios")
-  expect tab.count(css(".entry")) == 13
+  expect entry_count(tab) == 13
 }

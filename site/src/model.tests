@@ -317,9 +317,9 @@ pub fn Choices.saved(self) -> Text {
   })
 
   "\{\"seed\":{@seed},\"schedule\":\{\"absences\":[{absences.join(",")}]},"
-    + "\"scoring\":\{\"half_life\":{@half_life},\"bar\":{@bar}},"
-    + "\"counts_entries\":{@counts_entries},"
-    + "\"week\":\"{@week.name}\",\"max_workload\":{@limit},\"entries\":[{entries.join(",")}]}"
+    + "\"week\":\"{@week.name}\",\"scoring\":\{\"half_life\":{@half_life},\"bar\":{@bar}},"
+    + "\"max_workload\":{@limit},\"entries\":[{entries.join(",")}],"
+    + "\"counts_entries\":{@counts_entries}}"
 }
 
 // Any team, calendar and settings, with entries for a few folders, of which many are on hold.

@@ -1,10 +1,12 @@
 import test_tabs { BrowserTab, css, open_tab, wait }
+import ./helpers {
+  absence_count, entry_count, miss_a_click, open_with, saved_text, set_saved_text, shown_team,
+  undo_notices,
+}
 import ./model
 import ./sample/invent
 
 with test_tabs
-
-fn absence_count(tab: BrowserTab) -> Int { tab.count(css(".slot[aria-pressed=true]")) }
 
 test "clearing empties every week, and Undo brings back just the schedule" {
   tab = open_tab("/")
@@ -33,14 +35,6 @@ test "Undo outlasts a look at another week in another tab" {
   wait(1s)
   tab.click("Undo")
   expect absence_count(tab) == 21
-}
-
-// A tab that the browser has frozen doesn't hear what the others save.
-fn miss_a_click(tab: BrowserTab, label: Str) {
-  other = open_tab("/", browser: "other")
-  other.store(:local, "plan", tab.stored(:local, "plan"))
-  other.click(label)
-  tab.store(:local, "plan", other.stored(:local, "plan"), is_heard: false)
 }
 
 test "Clear all can be undone in a tab that missed an edit" {
@@ -78,7 +72,7 @@ test "a saved setting that's out of range gives way to the first plan" {
   )
   tab = open_tab("/")
   tab.type("Workload limit", "9")
-  tab.store(:local, "plan", tab.stored(:local, "plan")?.replace(good, bad))
+  set_saved_text(tab, saved_text(tab).replace(good, bad))
   tab.reload()
   expect tab.value("Workload limit") == "15"
 }
@@ -100,10 +94,10 @@ test "another team has its own people and vacations, and Undo goes back by one" 
   tab = open_tab("/")
   tab.click("Invent another team")
   tab.click("Invent another team")
-  expect tab.texts(css(".pairs thead th")) == invent.history(model.seed + 2).team
+  expect shown_team(tab) == invent.history(model.seed + 2).team
   tab.click("Undo")
   tab.reload()
-  expect tab.texts(css(".pairs thead th")) == invent.history(model.seed + 1).team
+  expect shown_team(tab) == invent.history(model.seed + 1).team
   expect absence_count(tab) == invent.schedule(model.seed + 1).absences.size
 }
 
@@ -117,27 +111,24 @@ test "a double click on Invent another team doesn't lose the calendar" {
     tab.click("Undo")
   }
 
-  expect tab.texts(css(".pairs thead th")) == model.sample().team
+  expect shown_team(tab) == model.sample().team
   expect absence_count(tab) == 22 and tab.is_checked("Uma is away")
 }
 
 test "there's another team after any saved seed" {
-  tab = open_tab("/")
   saved_seed = each(Int.max_value(), -1)
-  tab.store(:local, "plan", "\{\"seed\":{saved_seed},\"schedule\":\{}}")
-  expect tab.texts(css(".pairs thead th")) == invent.history(saved_seed).team
+  tab = open_with(model.Choices { seed: saved_seed, absences: [] })
+  expect shown_team(tab) == invent.history(saved_seed).team
   tab.click("Invent another team")
-  expect tab.texts(css(".pairs thead th")) != invent.history(saved_seed).team
+  expect shown_team(tab) != invent.history(saved_seed).team
 }
-
-fn entry_count(tab: BrowserTab) -> Int { tab.count(css(".entry")) }
 
 test "a save from before the learning plan loads with its choices, and no entries" {
   tab = open_tab("/")
   tab.click("Add Wren to mobile/android")
   calendar = `"schedule":{"absences":[{"person":"Uma","week":"aug_2"}]}`
   settings = `"week":"aug_2","scoring":{"half_life":90,"bar":2},"max_workload":9`
-  tab.store(:local, "plan", "\{\"seed\":4,{calendar},{settings}}")
+  set_saved_text(tab, "\{\"seed\":4,{calendar},{settings}}")
   tab.reload()
   expect absence_count(tab) == 1 and tab.is_checked("Uma is away")
   expect tab.value("Workload limit") == "9" and entry_count(tab) == 0
@@ -171,15 +162,15 @@ test "two tabs that add an entry at once keep both, or one if it's the same" {
   miss_a_click(tab, label)
   tab.click("Add Wren to mobile/android")
   expect entry_count(tab) == count
-  expect tab.stored(:local, "plan")?.split_text("android").list().size == 2
+  expect saved_text(tab).split_text("android").list().size == 2
 }
 
 test "an entry isn't added to a team that its tab missed" {
   tab = open_tab("/")
   miss_a_click(tab, "Invent another team")
   tab.click("Add Wren to mobile/android")
-  expect tab.texts(css(".pairs thead th")) == invent.history(model.seed + 1).team
-  expect tab.stored(:local, "plan")?.contains(`"entries":[]`) == true
+  expect shown_team(tab) == invent.history(model.seed + 1).team
+  expect saved_text(tab).contains(`"entries":[]`)
 }
 
 test "Fill works from an edit that its tab missed" {
@@ -204,11 +195,6 @@ test "Undo goes back through Empty and Clear all, and only a Fill that adds some
   expect entry_count(tab) == 14 and not tab.is_visible("Undo")
 }
 
-// The words of each notice that offers Undo.
-pub fn undo_notices(tab: BrowserTab) -> List<Text> {
-  tab.texts(css(".toast")).filter_map(text => Text(try text.strip_suffix(" Undo ×")))
-}
-
 fn notice_after(tab: BrowserTab, label: Str) -> List<Text> {
   tab.click(label)
   wait(1s)
@@ -224,7 +210,7 @@ test "Invent another team says that it emptied the plan, and says so again after
   expect notice_after(tab, "Invent another team") == ["Here's another team."]
   expect notice_after(tab, "Undo") == [emptied]
   expect notice_after(tab, "Undo").is_empty()
-  expect tab.texts(css(".pairs thead th")) == model.sample().team and entry_count(tab) == 14
+  expect shown_team(tab) == model.sample().team and entry_count(tab) == 14
 }
 
 test "Invent another team counts an entry that's on hold, even if storage is full" {
@@ -240,4 +226,13 @@ test "Invent another team counts an entry that's on hold, even if storage is ful
 
 test "Invent another team doesn't mention a plan that had no entries" {
   expect notice_after(open_tab("/"), "Invent another team") == ["Here's another team."]
+}
+
+test "a save with just a seed and an empty calendar has a first visit's other choices" {
+  tab = open_tab("/")
+  set_saved_text(tab, `{"seed":6,"schedule":{}}`)
+  expect shown_team(tab) == invent.history(6).team
+  expect tab.is_visible("Coverage in the week of Jul 26")
+  tab.type("Workload limit", "9")
+  expect saved_text(tab) == model.Choices { seed: 6, absences: [], limit: 9 }.saved()
 }

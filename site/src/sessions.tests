@@ -1,6 +1,7 @@
 // Plays whole sessions on the page and on the model, and compares the two.
 import random
 import test_tabs { BrowserTab, css, open_tab, wait }
+import ./helpers { click_on_map, open_with, set_scoring }
 import ./model { Choices }
 import ./rules/season { Week }
 import ./views/changes { expect_changes }
@@ -81,10 +82,7 @@ fn Session.perform(edit self, step: Step) {
       @choices.limit = limit
     }
     :set_scoring(half_life, bar) => {
-      @tab.click("Scoring")
-      @tab.type("Half-life", "{half_life}")
-      @tab.type("Familiarity needed", "{bar}")
-      @tab.press("escape")
+      set_scoring(@tab, half_life: half_life, bar: bar)
       @choices = Choices { ..@choices, half_life, bar }
     }
     :add_offer(number) => {
@@ -129,7 +127,7 @@ fn Session.tick(edit self, person: Text) {
 }
 
 fn Session.click_on_map(edit self, path: Str) {
-  @tab.click(css(".treemap [aria-label='{path}']"))
+  click_on_map(@tab, path)
   @choices.path = if path == @choices.path { "" } else { path }
 }
 
@@ -195,8 +193,8 @@ test "a second tab follows another team, and its Undo" {
 test "with a full plan, each panel counts it or not as it should, and with the switch off none does" {
   set_time_limit(240s)
   (draw, click) = each((7, Step.click_parent(6)), (8, Step.click_folder(6)))
-  var session = Session { tab: open_tab("/"), choices: model.drawn_choices(draw) }
-  session.tab.store(:local, "plan", session.choices.saved())
+  choices = model.drawn_choices(draw)
+  var session = Session { tab: open_with(choices), choices }
   session.play([:fill, :show(:aug_9), :set_limit(13), click])
   expect session.tab.count(css(".tile .ready")) > 0 and session.tab.count(css(".on-hold")) > 0
   session.play([:flip_switch])

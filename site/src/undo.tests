@@ -2,8 +2,8 @@
 // was replaced, until the newest is edited or the offer runs out. Each notice has to say what went.
 import random { Rng }
 import test_tabs { BrowserTab, css, open_tab, wait }
+import ./helpers { absence_count, entry_count, set_saved_text, shown_team, undo_notices }
 import ./model { Choices }
-import ./plan { undo_notices }
 import ./rules/season { Week }
 
 with test_tabs
@@ -112,16 +112,16 @@ fn Run.save_in_other_tab(edit self, is_heard: Bool) {
     else => @now.limit = @rng.between(0, 40)
   }
 
-  @tab.store(:local, "plan", @now.saved(), is_heard: is_heard)
+  set_saved_text(@tab, @now.saved(), is_heard: is_heard)
 }
 
 fn expect_choices(tab: BrowserTab, choices: Choices) {
-  expect tab.texts(css(".pairs thead th")) == choices.history().team
+  expect shown_team(tab) == choices.history().team
   expect tab.is_visible("Coverage in the week of {choices.week.label()}")
   expect tab.value("Workload limit") == "{choices.limit}"
-  expect tab.count(css(".slot[aria-pressed=true]")) == choices.absences.size
+  expect absence_count(tab) == choices.absences.size
   expect tab.is_checked("Count the plan") == choices.counts_entries
-  expect tab.count(css(".entry")) == choices.entries.size
+  expect entry_count(tab) == choices.entries.size
   for entry in choices.entries {
     expect tab.count(css("[aria-label='Remove {entry.person} from {entry.path}']")) == 1
   }

@@ -1,4 +1,5 @@
 import test_tabs { BrowserTab, css, open_tab }
+import ../helpers { click_on_map, set_scoring }
 import ../model { Choices }
 import ../rules/examples
 import ../rules/season { Week }
@@ -38,7 +39,7 @@ pub fn expect_changes(tab: BrowserTab, choices: Choices) {
 test "the list has the selected folder's newest changes, and marks the self-approvals" {
   tab = open_tab("/")
   tab.click("Next page")
-  tab.click("data/reports")
+  click_on_map(tab, "data/reports")
   expect_changes(tab, Choices { path: "data/reports" })
   expect tab.count(css(".changes .badge", text: "own approval ignored")) > 0
 }
@@ -50,7 +51,7 @@ test "someone who approved a change twice is named once" {
 
 // Shows 100 rows at a time, to reach the older changes.
 fn open_folder(tab: BrowserTab, path: Str) {
-  tab.click(css(".treemap [aria-label='{path}']"))
+  click_on_map(tab, path)
   tab.type("Rows per page", "100")
 }
 
@@ -84,8 +85,7 @@ test "Could review follows the calendar and the scoring, but not the workload li
   tab.click("Idris is away")
   tab.type("Workload limit", "0")
   expect could_review(tab, 1400) == "Idris and Uma" and could_review(tab, 1394) == "Idris"
-  tab.click("Scoring")
-  tab.type("Familiarity needed", "1")
+  set_scoring(tab, bar: 1)
   expect could_review(tab, 1399) == "Oskar"
 }
 
@@ -107,7 +107,7 @@ test "a covered folder's changes can be stuck on another folder that they touch"
 test "an uncovered folder's changes are all stuck, and some still are once it's covered" {
   set_time_limit(120s)
   tab = open_tab("/")
-  tab.click(css(".treemap [aria-label='mobile/android']"))
+  click_on_map(tab, "mobile/android")
   expect sentence(tab) == "In the week of Jul 26, 47 of these would be stuck."
   tab.click("Week of Jul 5")
   expect could_review(tab, 1382) == "Kenji" and could_review(tab, 1364) == "Nobody"
@@ -117,7 +117,7 @@ test "a learner could review once they're ready, but didn't review it" {
   set_time_limit(120s)
   tab = open_tab("/")
   tab.click("Add Wren to mobile/android")
-  tab.click(css(".treemap [aria-label='mobile/android']"))
+  click_on_map(tab, "mobile/android")
   expect could_review(tab, 1382) == "Wren" and could_review(tab, 1398) == "Nobody"
   tab.click("Week of Jul 12")
   expect could_review(tab, 1382) == "Kenji"
@@ -167,7 +167,7 @@ test "the only reviewer who's in can't review their own change, though the folde
 test "Could review sorts by its text, and sorts again on the same page when the week changes" {
   set_time_limit(120s)
   tab = open_tab("/")
-  tab.click(css(".treemap [aria-label='data/pipelines']"))
+  click_on_map(tab, "data/pipelines")
   tab.click(css(".changes th:nth-child(4) button"))
   tab.click("Next page")
   for week in [Week.jul_26, :aug_2] {

@@ -1,5 +1,6 @@
 import random
 import test_tabs { BrowserTab, css, open_tab, wait }
+import ../helpers { click_on_map, open_with }
 import ../model
 
 with test_tabs
@@ -24,7 +25,7 @@ test "a match says who's away" {
 
 test "a search that finds nothing says so, and leaves the selection alone" {
   tab = open_tab("/")
-  tab.click("mobile/ios")
+  click_on_map(tab, "mobile/ios")
   tab.type("Find a file", "zebra")
   expect tab.is_visible("No file has that in its path.")
   tab.press("enter")
@@ -32,8 +33,7 @@ test "a search that finds nothing says so, and leaves the selection alone" {
 }
 
 test "the file that the field suggests is found, even if no change touched it" {
-  tab = open_tab("/")
-  tab.store(:local, "plan", `{"seed":10,"schedule":{}}`)
+  tab = open_with(model.Choices { seed: 10, absences: [] })
   tab.type("Find a file", "tax.go")
   expect tab.texts(css(".match small")) == ["Nobody knows it well enough, even with everyone in."]
 }

@@ -1,4 +1,5 @@
 import test_tabs { BrowserTab, css, open_tab }
+import ../helpers { set_scoring }
 import ../model { Choices }
 import ../rules/reviews { History }
 import ../rules/season { Week }
@@ -125,8 +126,7 @@ test "a week with nothing uncovered says so" {
   tab = open_tab("/")
   tab.click("Week of Jul 5")
   expect not tab.is_visible("Every folder has a reviewer that week.")
-  tab.click("Scoring")
-  tab.type("Familiarity needed", "1")
+  set_scoring(tab, bar: 1)
   expect tab.is_visible("Every folder has a reviewer that week.")
   expect tab.count(css(".gaps li")) == 0
 }
@@ -159,9 +159,8 @@ test "the checklist has a line for each card, with or without a learner" {
 test "the learners follow the scoring" {
   set_time_limit(120s)
   tab = open_tab("/")
-  tab.click("Scoring")
-  tab.type("Half-life", "30")
+  set_scoring(tab, half_life: 30)
   expect_gaps(tab, Choices { half_life: 30 })
-  tab.type("Familiarity needed", "5")
+  set_scoring(tab, bar: 5)
   expect_gaps(tab, Choices { half_life: 30, bar: 5 })
 }

@@ -1,4 +1,5 @@
 import test_tabs { BrowserTab, css, open_tab, wait }
+import ../helpers { click_on_map, entry_count, legend, open_with, set_scoring }
 import ../model { Choices }
 
 with test_tabs
@@ -80,21 +81,19 @@ test "entries name their teachers, or are learned alone, until they aren't neede
   expect entries_in(tab, "mobile/ios") == ["Oskar: Jul 5 alone. Ready Jul 12."]
   expect row_texts(tab, "mobile/ios", ".open") == ["Open Jul 5, Aug 2 and Aug 9"]
   expect offered(tab, "mobile/ios") == ["Zofia", "Wren", "Goran"]
-  tab.click("Scoring")
-  tab.type("Familiarity needed", "1")
+  set_scoring(tab, bar: 1)
   expect entries_in(tab, "mobile/ios") == ["Oskar: Can already review it."]
 }
 
 test "the panel agrees with the model, for any team, calendar and entries" {
   set_time_limit(120s)
-  (tab, choices) = (open_tab("/"), model.drawn_choices(each(1..=4)))
-  tab.store(:local, "plan", choices.saved())
-  expect_learning_plan(tab, choices)
+  choices = model.drawn_choices(each(1..=4))
+  expect_learning_plan(open_with(choices), choices)
 }
 
 test "with nothing open and no entries, the panel says so" {
-  (tab, choices) = (open_tab("/"), Choices { absences: [], bar: 1 })
-  tab.store(:local, "plan", choices.saved())
+  choices = Choices { absences: [], bar: 1 }
+  tab = open_with(choices)
   expect tab.texts(css(".tally")) == ["0 entries. Every folder has a reviewer all season."]
   expect_learning_plan(tab, choices)
 }
@@ -118,12 +117,12 @@ test "Fill takes each folder's first offers, a second adds nothing, and the plan
   expect tab.is_disabled("Empty") and tab.is_disabled("Copy plan")
   for _ in 0..2 {
     tab.click("Fill")
-    expect tab.count(css(".entry")) == 14 and tab.count(css(".offer")) == 0
+    expect entry_count(tab) == 14 and tab.count(css(".offer")) == 0
   }
 
   expect entries_in(tab, "mobile/ios").map(text => Text(text.cut(':').0)) == ["Oskar", "Zofia"]
   expect entries_in(tab, "server/store/cache").is_empty()
-  expect bars(tab) == "1 1 0 0 0 0 0 0" and tab.texts(css(".legend b")) == ["0", "13", "9", "5"]
+  expect bars(tab) == "1 1 0 0 0 0 0 0" and legend(tab) == "0 13 9 5"
   lines = copied_lines(tab)
   expect lines.size == 14
   expect lines[0] == "- [ ] `data/reports`: Uma: Jul 5 with Rosa, Jul 12 with Rosa. Ready Jul 19."
@@ -134,8 +133,7 @@ test "Fill takes each folder's first offers, a second adds nothing, and the plan
 test "Fill keeps the entries that were there, and the copy has the oldest first, held or not" {
   set_time_limit(120s)
   var choices = model.drawn_choices(each(5, 6))
-  tab = open_tab("/")
-  tab.store(:local, "plan", choices.saved())
+  tab = open_with(choices)
   expect tab.count(css(".on-hold")) > 0
   tab.click("Fill")
   choices.fill()
@@ -153,7 +151,7 @@ test "a learner counts on the map from the week when they're ready, while the sw
   expect bars(tab) == first_bars
   tab.click("Add Wren to mobile/android")
   expect entries_in(tab, "mobile/android") == [wrens_entry] and bars(tab) == "1 2 2 5 5 6 4 1"
-  tab.click("mobile/android")
+  click_on_map(tab, "mobile/android")
   expect answer(tab) == "Wren can review it. Kenji is away."
   expect tab.texts(css(".tile .ready")) == ["Wren"]
   for (week, expected) in [
@@ -207,7 +205,7 @@ test "a lower limit holds the newer entry, until the older one is removed" {
 test "a learner of every folder in a parent is named for it, but not counted in its loads" {
   tab = open_tab("/")
   for name in ["android", "sync", "ios"] { tab.click("Add Wren to mobile/{name}") }
-  tab.click(css(".heading", text: "mobile"))
+  click_on_map(tab, "mobile")
   expect answer(tab) == "Wren can review all of it. Uncovered inside: 0 of 3 folders."
   expect wrens_load(tab)[2] == "0 of 3"
   tab.click("Week of Jul 12")
@@ -229,7 +227,7 @@ test "the plan outlasts a reload and Clear all, and Undo brings it back" {
   tab = open_tab("/")
   tab.click("Fill")
   tab.reload()
-  expect tab.count(css(".entry")) == 14
+  expect entry_count(tab) == 14
   for (label, count, expected) in [
     ("Invent another team", 0, "2 3 3 8 6 2 2 2"),
     ("Undo", 14, "1 1 0 0 0 0 0 0"),
@@ -240,7 +238,7 @@ test "the plan outlasts a reload and Clear all, and Undo brings it back" {
   ] {
     tab.click(label)
     wait(1s)
-    expect tab.count(css(".entry")) == count and bars(tab) == expected
+    expect entry_count(tab) == count and bars(tab) == expected
   }
 
   expect tab.is_visible("Undo")

@@ -1,5 +1,7 @@
 import test_tabs { BoundingBox, BrowserTab, css, open_tab, wait }
+import ../helpers { click_on_map, is_within, open_with, set_scoring }
 import ../model { Choices }
+import ../rules/season { Absence }
 
 with test_tabs
 
@@ -57,19 +59,19 @@ test "each tile shows who can review its folder, and follows the absences" {
 
 test "a click selects a folder, and a second click or the trail goes back up" {
   tab = open_tab("/")
-  tab.click("data/reports")
+  click_on_map(tab, "data/reports")
   expect tab.texts(css(".selection button")) == ["lantern", "data", "reports"]
   expect tab.texts(css(".selection p")) == ["Nobody can review it. Rosa and Kenji are away."]
   tab.click(css(".selection button", text: "data"))
   expect tab.texts(css(".treemap [aria-pressed=true]")) == ["data"]
   expect tab.texts(css(".selection p"))[0].ends_with("Uncovered inside: 1 of 3 folders.")
-  tab.click(css(".heading", text: "data"))
+  click_on_map(tab, "data")
   expect tab.texts(css(".selection p")) == ["Uncovered inside: 6 of 27 folders."]
 }
 
 test "a parent names nobody who can review only some of it" {
   tab = open_tab("/")
-  tab.click("server/api")
+  click_on_map(tab, "server/api")
   expect tab.texts(css(".selection p"))
     == ["No one person can review all of it. Uncovered inside: 1 of 4 folders."]
 }
@@ -77,19 +79,17 @@ test "a parent names nobody who can review only some of it" {
 test "a parent names nobody whose reviews only add up across its folders" {
   tab = open_tab("/")
   tab.click("Invent another team")
-  tab.click("web/app")
+  click_on_map(tab, "web/app")
   expect tab.texts(css(".selection p"))
     == ["No one person can review all of it. Uncovered inside: 0 of 4 folders."]
 }
 
 test "a parent names those who can review all of it, and says which of them are away" {
   tab = open_tab("/")
-  tab.click(css(".heading", text: "data"))
+  click_on_map(tab, "data")
   expect tab.texts(css(".selection p"))
     == ["Nobody can review all of it. Kenji is away. Uncovered inside: 1 of 3 folders."]
-  tab.click("Scoring")
-  tab.type("Familiarity needed", "1")
-  tab.press("escape")
+  set_scoring(tab, bar: 1)
   tab.click("Week of Aug 2")
   expect tab.texts(css(".selection p"))
     == ["Zofia can review all of it. Kenji is away. Uncovered inside: 0 of 3 folders."]
@@ -104,12 +104,9 @@ test "every parent names just those who can review each folder inside it" {
   (seed, half_life, bar) = each((4, 90, 2), (4, 360, 1), (5, 180, 1), (6, 360, 3))
   tab = open_tab("/")
   for _ in model.seed..seed { tab.click("Invent another team") }
-  tab.click("Scoring")
-  tab.type("Half-life", "{half_life}")
-  tab.type("Familiarity needed", "{bar}")
-  tab.press("escape")
+  set_scoring(tab, half_life: half_life, bar: bar)
   for path in model.parent_paths() {
-    tab.click(css(".treemap [aria-label='{path}']"))
+    click_on_map(tab, path)
     choices = Choices { seed, absences: model.vacations(seed), half_life, bar, path }
     expect tab.texts(css(".selection p")) == [choices.answer()]
   }
@@ -123,6 +120,7 @@ test "the map follows the scoring, which is kept after a reload" {
   expect tab.attribute(css(".fade rect[x='180']"), "height") == "50"
   expect_map(tab, Choices { half_life: 180 })
   tab.type("Familiarity needed", "5")
+  expect_map(tab, Choices { half_life: 180, bar: 5 })
   tab.reload()
   expect_map(tab, Choices { half_life: 180, bar: 5 })
 }
@@ -175,8 +173,7 @@ test "as they're drawn, no tiles overlap, and twice the files take about twice t
 // In the first of these teams no change touched four of web/kit/theme's five files, and in the
 // second none touched a whole folder.
 test "a folder that has hardly changed is on the map, at a size that can be read" {
-  tab = open_tab("/")
-  tab.store(:local, "plan", "\{\"seed\":{each(6, 560)},\"schedule\":\{}}")
+  tab = open_with(Choices { seed: each(6, 560), absences: [] })
   expect tab.count(css(".tile")) == 27
   expect tab.bounding_boxes(css(".tile")).all(box => min(box.width, box.height) > 40.0)
 }
@@ -190,26 +187,14 @@ test "a narrow tile shows its learner's whole name" {
   expect learner.x + learner.width <= tile.x + tile.width
 }
 
-pub fn is_within(inner: BoundingBox, outer: BoundingBox) -> Bool {
-  outer.x <= inner.x
-    and inner.x + inner.width <= outer.x + outer.width
-    and outer.y <= inner.y
-    and inner.y + inner.height <= outer.y + outer.height
-}
-
 // With one person in and the easiest scoring, many tiles have a learner, and all the names they
 // can.
 test "a crowded tile shows its folder and its learner in full, at any width" {
   set_time_limit(120s)
-  (tab, only_one_in) = (open_tab("/"), each("Emeka", "Mateo", "Zofia"))
+  only_one_in = each("Emeka", "Mateo", "Zofia")
   away = model.sample().team.filter(person => person != only_one_in)
-  absences = away.map(person => "\{\"person\":\"{person}\",\"week\":\"jul_26\"}").join(",")
-  scoring = `{"half_life":360,"bar":1}`
-  tab.store(
-    :local,
-    "plan",
-    "\{\"seed\":4,\"schedule\":\{\"absences\":[{absences}]},\"scoring\":{scoring}}",
-  )
+  absences = away.map(person => Absence { person, week: :jul_26 })
+  tab = open_with(Choices { absences, half_life: 360, bar: 1 })
 
   // These include the narrowest and the widest of each layout.
   for width in [320, 375, 700, 701, 768, 900, 1050, 1051, 1150, 1280, 1440, 1920] {

@@ -1,4 +1,5 @@
 import test_tabs { BrowserTab, css, open_tab }
+import ../helpers { click_on_map }
 import ../model { Choices }
 
 with test_tabs
@@ -29,7 +30,7 @@ pub fn expect_grid(tab: BrowserTab, choices: Choices) {
 test "the grid and its totals are those of the folder that was clicked" {
   path = each("", "web/kit", "data/models")
   tab = open_tab("/")
-  if path != "" { tab.click(css(".treemap [aria-label='{path}']")) }
+  if path != "" { click_on_map(tab, path) }
   expect_grid(tab, Choices { path })
 }
 
@@ -42,7 +43,7 @@ test "a cell's tip says who reviewed whom" {
 
 test "a cell's heat is its share of the largest count" {
   tab = open_tab("/")
-  tab.click("server/api/auth")
+  click_on_map(tab, "server/api/auth")
   expect tab.attribute(css(".pairs tbody td", text: "31"), "style") == "--heat: 100;"
   expect tab.attribute(css(".pairs tbody td", text: "5"), "style") == "--heat: 16;"
 }

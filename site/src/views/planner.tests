@@ -1,4 +1,5 @@
 import test_tabs { BrowserTab, css, open_tab, wait }
+import ../helpers { set_saved_text }
 import ../model { Choices }
 import ../rules/season { Week }
 
@@ -83,7 +84,7 @@ test "a square marks its week and turns to it, in other tabs and after a reload 
 
 test "a saved plan that can't be read gives way to the first one" {
   tab = open_tab("/")
-  tab.store(:local, "plan", `{"seed": "soon"}`)
+  set_saved_text(tab, `{"seed": "soon"}`)
   tab.reload()
   expect ticked(tab) == model.first_away
 }

@@ -1,4 +1,5 @@
 import test_tabs { BrowserTab, css, open_tab }
+import ../helpers { click_on_map, set_scoring }
 import ../model { Choices }
 import ../rules/reviews { Change }
 
@@ -70,7 +71,7 @@ fn headline(changes: [Change], people: [Text]) -> Text? {
 test "the loads are those of the folder that was clicked" {
   path = each("", "server", "data", "data/models", "mobile/ios")
   tab = open_tab("/")
-  if path != "" { tab.click(css(".treemap [aria-label='{path}']")) }
+  if path != "" { click_on_map(tab, path) }
   expect_loads(tab, Choices { path })
 }
 
@@ -82,28 +83,25 @@ test "someone who's exactly at the limit isn't marked as over it" {
 
 test "the headline gives the busiest reviewer's share" {
   tab = open_tab("/")
-  tab.click("server/api/auth")
+  click_on_map(tab, "server/api/auth")
   expect cells(tab, 3) == ["49", "3", "1"]
   expect tab.texts(css(".concentration")) == ["92% of the year's 53 reviews came from Rosa."]
 }
 
 test "the familiarities, and who reaches the line, follow the scoring" {
   tab = open_tab("/")
-  tab.click("data/models")
-  tab.click("Scoring")
-  tab.type("Half-life", "60")
-  tab.type("Familiarity needed", "6")
+  click_on_map(tab, "data/models")
+  set_scoring(tab, half_life: 60, bar: 6)
   expect_loads(tab, Choices { path: "data/models", half_life: 60, bar: 6 })
 
   // Nobody reaches the line here, so it's the line that sets the scale.
-  tab.press("escape")
-  tab.click("mobile/ios")
+  click_on_map(tab, "mobile/ios")
   expect_loads(tab, Choices { path: "mobile/ios", half_life: 60, bar: 6 })
 }
 
 test "a parent's rows count the folders that each person can review, in or away" {
   tab = open_tab("/")
-  tab.click("server/api")
+  click_on_map(tab, "server/api")
   expect cells(tab, 1) == ["Rosa away", "Emeka", "Idris", "Priya away", "Uma", "Mateo"]
   expect cells(tab, 3) == ["2 of 4", "1 of 4", "3 of 4", "1 of 4", "0 of 4", "0 of 4"]
   expect tab.count(css(".loads :is(.line, .expert)")) == 0
@@ -112,7 +110,7 @@ test "a parent's rows count the folders that each person can review, in or away"
 test "enough familiarity with a parent doesn't count as reviewing any folder in it" {
   tab = open_tab("/")
   tab.click("Invent another team")
-  tab.click("web/app")
+  click_on_map(tab, "web/app")
   vera = cells(tab, 1).find("Vera away") else panic("Vera has a row")
   expect (cells(tab, 2)[vera], cells(tab, 3)[vera]) == ("2.4", "0 of 4")
 }
@@ -122,7 +120,7 @@ test "the whole repository has no 30 days, and a folder of files counts no folde
   expect headings(tab) == ["Reviewer", "Familiarity", "Can review", "Year", "Workload"]
   expect tab.texts(css(".loads tbody tr:first-child td"))
     == ["Kenji away", "103.0", "10 of 27", "293", "over 20"]
-  tab.click("server/api/billing")
+  click_on_map(tab, "server/api/billing")
   expect tab.texts(css(".selection p")) == ["Idris can review it."]
   expect_loads(tab, Choices { path: "server/api/billing" })
 }
@@ -130,7 +128,7 @@ test "the whole repository has no 30 days, and a folder of files counts no folde
 test "the rows go back to familiarity while the column that they were sorted by is gone" {
   (heading, path) = each(("Can review", "server/api/orders"), ("30 days", ""))
   tab = open_tab("/")
-  tab.click("server/api")
+  click_on_map(tab, "server/api")
   tab.click(css(".loads th button", text: heading))
   figures = cells(tab, if heading == "Can review" { 3 } else { 5 })
   expect figures.is_sorted_by(
