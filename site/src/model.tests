@@ -47,6 +47,12 @@ pub fn Choices.toggle(edit self, person: Text) {
   }
 }
 
+pub fn Choices.invent_team(edit self) {
+  @seed += 1
+  @absences = vacations(@seed)
+  @entries = []
+}
+
 pub fn paths() -> List<Text> { blueprint.folders.map(entry => entry.0) }
 
 // Every folder that has subfolders, apart from the whole repository.

@@ -1,8 +1,9 @@
 // Plays whole sessions on the page and on the model, and compares the two.
 import random
-import test_tabs { BrowserTab, css, open_tab, wait }
+import test_tabs { BrowserTab, css, open_tab }
 import ./helpers { click_on_map, open_with, set_scoring }
 import ./model { Choices }
+import ./player { Player }
 import ./rules/season { Week }
 import ./views/changes { expect_changes }
 import ./views/gaps { expect_gaps }
@@ -33,114 +34,84 @@ type Step =
   | empty
   | flip_switch
 
-// `earlier` has the choices that Undo leads back through, with the newest last.
-data Session { tab: BrowserTab, choices: Choices = Choices {}, earlier: List<Choices> = [] }
-
-fn Session.perform(edit self, step: Step) {
-  team = @choices.history().team
+// A step that the page doesn't offer just then is skipped.
+fn perform(edit player: Player, step: Step) {
+  tab = copy player.tab
+  team = player.choices.history().team
   match step {
-    :invent_team => {
-      @tab.click("Invent another team")
-      @earlier.push(@choices)
-      @choices.seed += 1
-      @choices.absences = model.vacations(@choices.seed)
-      @choices.entries = []
-    }
-    :clear_all => if not @choices.absences.is_empty() {
-      @tab.click("Clear all")
-      @earlier.push(@choices)
-      @choices.absences = []
-    }
-    :undo => if @earlier.pop() is some(earlier) {
-      @tab.click("Undo")
-      @choices = Choices { ..@choices, seed: earlier.seed, absences: earlier.absences }
-      @choices.entries = earlier.entries
-    }
+    :invent_team => player.invent_team()
+    :clear_all => if not player.choices.absences.is_empty() { player.clear_all() }
+    :undo => if not player.earlier.is_empty() { player.undo() }
     :reload => {
-      @tab.reload()
-      @earlier = []
-      @choices.path = ""
+      tab.reload()
+      player.choices.path = ""
+      player.end_undo()
     }
     :show(week) => {
-      @tab.click("Week of {week.label()}")
-      @choices.week = week
+      tab.click("Week of {week.label()}")
+      player.choices.week = week
     }
-    :tick(index) => @tick(team[index])
-    :tick_first_learner => if @tab.texts(css(".learner b")).first() is some(person) {
-      @tick(person)
+    :tick(index) => player.tick(team[index])
+    :tick_first_learner => if tab.texts(css(".learner b")).first() is some(person) {
+      player.tick(person)
     }
     :click_square(index, week) => {
-      @tab.click("{team[index]} is away in the week of {week.label()}")
-      @earlier = []
-      @choices.week = week
-      @choices.toggle(team[index])
+      tab.click("{team[index]} is away in the week of {week.label()}")
+      player.choices.week = week
+      player.choices.toggle(team[index])
+      player.end_undo()
     }
-    :click_folder(index) => @click_on_map(model.paths()[index])
-    :click_parent(index) => @click_on_map(model.paths()[index].cut_last('/').0)
+    :click_folder(index) => toggle_selected(edit player, model.paths()[index])
+    :click_parent(index) => toggle_selected(edit player, model.paths()[index].cut_last('/').0)
     :set_limit(limit) => {
-      @tab.type("Workload limit", "{limit}")
-      @choices.limit = limit
+      tab.type("Workload limit", "{limit}")
+      player.choices.limit = limit
     }
     :set_scoring(half_life, bar) => {
-      set_scoring(@tab, half_life: half_life, bar: bar)
-      @choices = Choices { ..@choices, half_life, bar }
+      set_scoring(tab, half_life: half_life, bar: bar)
+      player.choices = Choices { ..player.choices, half_life, bar }
     }
     :add_offer(number) => {
-      offered = @choices.learning_plan().flat_map(row => row.offers.map(offer => model.Entry {
+      offered = player.choices.learning_plan().flat_map(row => row.offers.map(offer => model.Entry {
         person: offer.person,
         path: row.path,
       }))
 
-      if offered.is_empty() { return }
-      entry = offered[number % offered.size]
-      @tab.click("Add {entry.person} to {entry.path}")
-      @choices.entries.push(entry)
-      @earlier = []
+      if not offered.is_empty() { player.add(offered[number % offered.size]) }
     }
-    :remove_oldest_entry => if not @choices.entries.is_empty() {
-      entry = @choices.entries.remove(0)
-      @tab.click("Remove {entry.person} from {entry.path}")
-      @earlier = []
+    :remove_oldest_entry => if not player.choices.entries.is_empty() {
+      entry = player.choices.entries.remove(0)
+      tab.click("Remove {entry.person} from {entry.path}")
+      player.end_undo()
     }
     :fill => {
-      @tab.click("Fill")
-      count = @choices.entries.size
-      @choices.fill()
-      if @choices.entries.size > count { @earlier = [] }
+      tab.click("Fill")
+      count = player.choices.entries.size
+      player.choices.fill()
+      if player.choices.entries.size > count { player.end_undo() }
     }
-    :empty => if not @choices.entries.is_empty() {
-      @tab.click("Empty")
-      @earlier.push(@choices)
-      @choices.entries = []
-    }
+    :empty => if not player.choices.entries.is_empty() { player.empty() }
     :flip_switch => {
-      @tab.click("Count the plan")
-      @choices.counts_entries = not @choices.counts_entries
+      tab.click("Count the plan")
+      player.choices.counts_entries = not player.choices.counts_entries
     }
   }
 }
 
-fn Session.tick(edit self, person: Text) {
-  @tab.click("{person} is away")
-  @earlier = []
-  @choices.toggle(person)
-}
-
-fn Session.click_on_map(edit self, path: Str) {
-  click_on_map(@tab, path)
-  @choices.path = if path == @choices.path { "" } else { path }
+fn toggle_selected(edit player: Player, path: Str) {
+  click_on_map(player.tab, path)
+  player.choices.path = if path == player.choices.path { "" } else { path }
 }
 
 // Reading every panel takes a while, so that waits for the last step.
-fn Session.play(edit self, steps: [Step]) {
+fn play(edit player: Player, steps: [Step]) {
   for step in steps {
-    @perform(step)
-    wait(500ms)  // A toast takes a moment to leave.
-    expect @tab.is_visible("Undo") == not @earlier.is_empty()
-    expect_learners_are_free(@tab, @choices)
+    perform(edit player, step)
+    player.expect_undo_offer()
+    expect_learners_are_free(player.tab, player.choices)
   }
 
-  expect_page(@tab, @choices)
+  expect_page(player.tab, player.choices)
 }
 
 fn expect_page(tab: BrowserTab, choices: Choices) {
@@ -166,39 +137,39 @@ fn expect_learners_are_free(tab: BrowserTab, choices: Choices) {
 
 test "another team has its own figures, and learners who are in and within the limit" {
   set_time_limit(120s)
-  var session = Session { tab: open_tab("/") }
-  session.play([Step.set_limit(9), :click_parent(10)] + [Step.invent_team].repeat(each(1..=3)))
-  expect session.tab.count(css(".learner")) > 0
-  session.play([:tick_first_learner])
+  var player = Player { tab: open_tab("/") }
+  play(edit player, [Step.set_limit(9), :click_parent(10)] + [Step.invent_team].repeat(each(1..=3)))
+  expect player.tab.count(css(".learner")) > 0
+  play(edit player, [:tick_first_learner])
 }
 
 test "after Undo, the learners follow the old team's absences and the latest limit" {
   set_time_limit(120s)
-  var session = Session { tab: open_tab("/") }
+  var player = Player { tab: open_tab("/") }
   start_over = each(Step.invent_team, :clear_all)
-  session.play([:show(:aug_2), :tick_first_learner, start_over, :set_limit(8), :undo])
-  expect session.tab.count(css(".learner")) > 0
+  play(edit player, [:show(:aug_2), :tick_first_learner, start_over, :set_limit(8), :undo])
+  expect player.tab.count(css(".learner")) > 0
 }
 
 test "a second tab follows another team, and its Undo" {
   set_time_limit(480s)
-  var session = Session { tab: open_tab("/") }
+  var player = Player { tab: open_tab("/") }
   other = open_tab("/")
-  session.play([:invent_team, :set_scoring(60, 4)])
-  expect_page(other, session.choices)
-  session.play([:undo])
-  expect_page(other, session.choices)
+  play(edit player, [:invent_team, :set_scoring(60, 4)])
+  expect_page(other, player.choices)
+  play(edit player, [:undo])
+  expect_page(other, player.choices)
 }
 
 test "with a full plan, each panel counts it or not as it should, and with the switch off none does" {
   set_time_limit(240s)
   (draw, click) = each((7, Step.click_parent(6)), (8, Step.click_folder(6)))
   choices = model.drawn_choices(draw)
-  var session = Session { tab: open_with(choices), choices }
-  session.play([:fill, :show(:aug_9), :set_limit(13), click])
-  expect session.tab.count(css(".tile .ready")) > 0 and session.tab.count(css(".on-hold")) > 0
-  session.play([:flip_switch])
-  expect session.tab.count(css(".tile .ready")) == 0
+  var player = Player { tab: open_with(choices), choices }
+  play(edit player, [:fill, :show(:aug_9), :set_limit(13), click])
+  expect player.tab.count(css(".tile .ready")) > 0 and player.tab.count(css(".on-hold")) > 0
+  play(edit player, [:flip_switch])
+  expect player.tab.count(css(".tile .ready")) == 0
 }
 
 // One step of every kind, in any order. Stet would generate 200 sessions, which take minutes.
@@ -229,6 +200,6 @@ fn shuffled_steps(seed: Int) -> List<Step> {
 
 test "the page agrees with the model, whatever order the steps come in" {
   set_time_limit(240s)
-  var session = Session { tab: open_tab("/") }
-  for steps in shuffled_steps(each(1..=6)).chunks(6) { session.play(steps) }
+  var player = Player { tab: open_tab("/") }
+  for steps in shuffled_steps(each(1..=6)).chunks(6) { play(edit player, steps) }
 }
