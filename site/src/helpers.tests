@@ -50,6 +50,14 @@ pub fn resize(tab: BrowserTab, width: Int, height: Int) {
 
 pub fn shown_team(tab: BrowserTab) -> List<Text> { tab.texts(css(".pairs thead th")) }
 
+// Those who are ticked as away, of a first visit's team.
+pub fn ticked(tab: BrowserTab) -> List<Text> {
+  model.sample().team.filter(person => tab.is_checked("{person} is away"))
+}
+
+// Each week's count of uncovered folders, from the bars above the calendar.
+pub fn bars(tab: BrowserTab) -> Text { tab.texts(css(".week b")).join(" ") }
+
 pub fn absence_count(tab: BrowserTab) -> Int { tab.count(css(".slot[aria-pressed=true]")) }
 
 pub fn entry_count(tab: BrowserTab) -> Int { tab.count(css(".entry")) }

@@ -1,14 +1,194 @@
-// Draws long runs of steps in two tabs, and checks that Undo leads back through every calendar that
-// was replaced, until the newest is edited or the offer runs out. Each notice has to say what went.
+// Clear all, Empty and Invent another team, their notices, and Undo, in one tab or two.
 import random { Rng }
 import test_tabs { BrowserTab, css, open_tab, wait }
-import ./helpers { absence_count, entry_count, set_saved_text, shown_team, undo_notices }
+import ./helpers {
+  absence_count, bars, entry_count, miss_a_click, set_saved_text, shown_team, undo_notices,
+}
 import ./model { Choices }
 import ./player { Player }
 import ./rules/season { Week }
+import ./sample/invent
 
 with test_tabs
 
+test "clearing empties every week, and Undo brings back just the schedule" {
+  tab = open_tab("/")
+  tab.click("Clear all")
+  expect absence_count(tab) == 0 and tab.is_disabled("Clear all")
+  tab.type("Workload limit", "9")
+  tab.click("Undo")
+  expect absence_count(tab) == 21
+  expect tab.value("Workload limit") == "9"
+}
+
+test "Undo is offered for ten seconds" {
+  tab = open_tab("/")
+  tab.click("Clear all")
+  wait(9s)
+  expect tab.is_visible("Undo")
+  wait(2s)
+  expect not tab.is_visible("Undo") and absence_count(tab) == 0
+}
+
+test "another team has its own people and vacations, and Undo goes back by one" {
+  set_time_limit(120s)
+  tab = open_tab("/")
+  tab.click("Invent another team")
+  tab.click("Invent another team")
+  expect shown_team(tab) == invent.history(model.seed + 2).team
+  tab.click("Undo")
+  tab.reload()
+  expect shown_team(tab) == invent.history(model.seed + 1).team
+  expect absence_count(tab) == invent.schedule(model.seed + 1).absences.size
+}
+
+test "a double click on Invent another team doesn't lose the calendar" {
+  set_time_limit(120s)
+  tab = open_tab("/")
+  tab.click("Uma is away")
+  tab.double_click("Invent another team")
+  for _ in 0..2 {
+    wait(1s)
+    tab.click("Undo")
+  }
+
+  expect shown_team(tab) == model.sample().team
+  expect absence_count(tab) == 22 and tab.is_checked("Uma is away")
+}
+
+test "the plan outlasts a reload and Clear all, and Undo brings it back" {
+  set_time_limit(120s)
+  tab = open_tab("/")
+  tab.click("Fill")
+  tab.reload()
+  expect entry_count(tab) == 14
+  for (label, count, expected) in [
+    ("Invent another team", 0, "2 3 3 8 6 2 2 2"),
+    ("Undo", 14, "1 1 0 0 0 0 0 0"),
+    ("Clear all", 14, "1 0 0 0 0 0 0 0"),
+    ("Empty", 0, "1 1 1 1 1 1 1 1"),
+    ("Undo", 14, "1 0 0 0 0 0 0 0"),
+    ("Empty", 0, "1 1 1 1 1 1 1 1"),
+  ] {
+    tab.click(label)
+    wait(1s)
+    expect entry_count(tab) == count and bars(tab) == expected
+  }
+
+  expect tab.is_visible("Undo")
+  tab.click("Add Oskar to mobile/ios")
+  wait(1s)
+  expect not tab.is_visible("Undo")
+}
+
+test "Undo goes back through Empty and Clear all, and only a Fill that adds something ends it" {
+  set_time_limit(120s)
+  tab = open_tab("/")
+  for label in ["Fill", "Clear all", "Fill", "Empty", "Undo", "Undo", "Empty"] {
+    tab.click(label)
+    wait(1s)
+  }
+
+  expect absence_count(tab) == 21 and entry_count(tab) == 0
+  expect tab.is_visible("The learning plan is empty.") and tab.is_visible("Undo")
+  tab.click("Fill")
+  wait(1s)
+  expect entry_count(tab) == 14 and not tab.is_visible("Undo")
+}
+
+test "Undo is withdrawn once someone is marked away, in this tab or another" {
+  tabs = [open_tab("/"), open_tab("/")]
+  tabs[0].click("Clear all")
+  wait(1s)
+  expect tabs[0].is_visible("Undo")
+  tabs[each(0, 1)].click("Uma is away")
+  wait(1s)
+  expect not tabs[0].is_visible("Undo") and absence_count(tabs[0]) == 1
+}
+
+test "adding or removing an entry ends an offer of Undo, in this tab or another" {
+  set_time_limit(120s)
+  tabs = [open_tab("/"), open_tab("/")]
+  tabs[0].click("Add Wren to mobile/android")
+  tabs[0].click("Clear all")
+  wait(1s)
+  expect tabs[0].is_visible("Undo") and entry_count(tabs[0]) == 1
+  tabs[each(0, 1)].click(each("Add Oskar to mobile/ios", "Remove Wren from mobile/android"))
+  wait(1s)
+  expect not tabs[0].is_visible("Undo")
+}
+
+test "Undo outlasts a look at another week in another tab" {
+  (tab, other) = (open_tab("/"), open_tab("/"))
+  tab.click("Clear all")
+  other.click("Week of Jul 5")
+  wait(1s)
+  tab.click("Undo")
+  expect absence_count(tab) == 21
+}
+
+test "Clear all can be undone in a tab that missed an edit" {
+  tab = open_tab("/")
+  miss_a_click(tab, "Uma is away")
+  tab.click("Clear all")
+  wait(1s)
+  tab.click("Undo")
+  expect absence_count(tab) == 22 and tab.is_checked("Uma is away")
+}
+
+test "Undo doesn't erase an edit that its tab missed" {
+  tab = open_tab("/")
+  tab.click("Clear all")
+  miss_a_click(tab, "Uma is away")
+  tab.click("Undo")
+  expect absence_count(tab) == 1 and tab.is_checked("Uma is away")
+  expect tab.is_visible("Nothing was undone, since another tab has changed the calendar.")
+}
+
+test "Undo doesn't erase an entry that its tab missed" {
+  tab = open_tab("/")
+  tab.click("Clear all")
+  miss_a_click(tab, "Add Oskar to mobile/ios")
+  tab.click("Undo")
+  expect absence_count(tab) == 0 and entry_count(tab) == 1
+  expect tab.is_visible("Nothing was undone, since another tab has changed the learning plan.")
+}
+
+fn notice_after(tab: BrowserTab, label: Str) -> List<Text> {
+  tab.click(label)
+  wait(1s)
+  undo_notices(tab)
+}
+
+test "Invent another team says that it emptied the plan, and says so again after an Undo" {
+  set_time_limit(120s)
+  tab = open_tab("/")
+  tab.click("Fill")
+  emptied = "Here's another team. The learning plan of 14 entries was emptied."
+  expect notice_after(tab, "Invent another team") == [emptied]
+  expect notice_after(tab, "Invent another team") == ["Here's another team."]
+  expect notice_after(tab, "Undo") == [emptied]
+  expect notice_after(tab, "Undo").is_empty()
+  expect shown_team(tab) == model.sample().team and entry_count(tab) == 14
+}
+
+test "Invent another team counts an entry that's on hold, even if storage is full" {
+  set_time_limit(120s)
+  tab = open_tab("/")
+  tab.click("Add Wren to mobile/android")
+  tab.type("Workload limit", "0")
+  expect tab.count(css(".on-hold")) == 1
+  tab.set_storage_full(each(false, true))
+  expect notice_after(tab, "Invent another team")
+    == ["Here's another team. The learning plan of 1 entry was emptied."]
+}
+
+test "Invent another team doesn't mention a plan that had no entries" {
+  expect notice_after(open_tab("/"), "Invent another team") == ["Here's another team."]
+}
+
+// The last test draws long runs of these steps. It checks that Undo leads back through all that was
+// replaced, until the newest is edited or the offer runs out.
 table Step          | odds: F64 {
   invent_team       | 2.0
   clear_all         | 2.0

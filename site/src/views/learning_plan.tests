@@ -1,5 +1,5 @@
 import test_tabs { BrowserTab, css, open_tab, wait }
-import ../helpers { click_on_map, entry_count, legend, open_with, set_scoring }
+import ../helpers { bars, click_on_map, entry_count, legend, open_with, set_scoring }
 import ../model { Choices }
 
 with test_tabs
@@ -13,8 +13,6 @@ fn row_texts(tab: BrowserTab, path: Str, part: Str) -> List<Text> {
 fn entries_in(tab: BrowserTab, path: Str) -> List<Text> { row_texts(tab, path, ".entry p") }
 
 fn offered(tab: BrowserTab, path: Str) -> List<Text> { row_texts(tab, path, ".offer b") }
-
-fn bars(tab: BrowserTab) -> Text { tab.texts(css(".week b")).join(" ") }
 
 fn answer(tab: BrowserTab) -> Text { tab.texts(css(".selection p")).join("") }
 
@@ -220,29 +218,4 @@ test "pointing at a learner picks out the folders that they're ready for" {
     tab.hover(css(".planner label", showing: "Wren"))
     expect tab.count(css(".faded[aria-label='mobile/android']")) == faded
   }
-}
-
-test "the plan outlasts a reload and Clear all, and Undo brings it back" {
-  set_time_limit(120s)
-  tab = open_tab("/")
-  tab.click("Fill")
-  tab.reload()
-  expect entry_count(tab) == 14
-  for (label, count, expected) in [
-    ("Invent another team", 0, "2 3 3 8 6 2 2 2"),
-    ("Undo", 14, "1 1 0 0 0 0 0 0"),
-    ("Clear all", 14, "1 0 0 0 0 0 0 0"),
-    ("Empty", 0, "1 1 1 1 1 1 1 1"),
-    ("Undo", 14, "1 0 0 0 0 0 0 0"),
-    ("Empty", 0, "1 1 1 1 1 1 1 1"),
-  ] {
-    tab.click(label)
-    wait(1s)
-    expect entry_count(tab) == count and bars(tab) == expected
-  }
-
-  expect tab.is_visible("Undo")
-  tab.click("Add Oskar to mobile/ios")
-  wait(1s)
-  expect not tab.is_visible("Undo")
 }

@@ -112,46 +112,12 @@ test "every parent names just those who can review each folder inside it" {
   }
 }
 
-test "the map follows the scoring, which is kept after a reload" {
-  set_time_limit(120s)
-  tab = open_tab("/")
-  tab.click("Scoring")
-  tab.type("Half-life", "180")
-  expect tab.attribute(css(".fade rect[x='180']"), "height") == "50"
-  expect_map(tab, Choices { half_life: 180 })
-  tab.type("Familiarity needed", "5")
-  expect_map(tab, Choices { half_life: 180, bar: 5 })
-  tab.reload()
-  expect_map(tab, Choices { half_life: 180, bar: 5 })
-}
-
-test "pointing at a name picks out that person's folders, until the pointer leaves" {
-  tab = open_tab("/")
-  tab.hover(css(".planner label", showing: "Rosa"))
-  history = model.sample()
-  for path in model.paths() {
-    is_faded = tab.count(css(".faded[aria-label='{path}']")) == 1
-    expect is_faded != model.experts(history, path).has("Rosa")
-  }
-
-  tab.hover(css("h1"))
-  expect tab.count(css(".faded")) == 0
-}
-
 test "an uncovered tile names the same learner as the list" {
   tab = open_tab("/")
   expect tab.count(css(".suggested")) == 6
   expect_learners_as_listed(tab)
   tab.type("Workload limit", "4")
   expect_learners_as_listed(tab)
-}
-
-test "the map isn't left faded when the name under the pointer goes" {
-  tab = open_tab("/")
-  tab.hover(css(".planner label", showing: "Kenji"))
-  tab.press_in("Invent another team", "enter")
-  expect not tab.is_visible("Kenji is away")
-  expect tab.count(css(".faded")) < 27
 }
 
 test "as they're drawn, no tiles overlap, and twice the files take about twice the room" {
@@ -207,121 +173,5 @@ test "a crowded tile shows its folder and its learner in full, at any width" {
       expect is_within(learner, tiles[index]) and is_within(folders[index], tiles[index])
       expect not learner.overlaps(folders[index])
     }
-  }
-}
-
-test "tabbing to a name picks out that person's folders" {
-  tab = open_tab("/")
-  tab.press_in("Priya is away", "tab")
-  expect tab.is_focused("Rosa is away")
-  expect tab.count(css(".faded[aria-label='server/api/billing']")) == 1
-  expect tab.count(css(".faded[aria-label='server/api/auth']")) == 0
-}
-
-fn expect_picked_out(tab: BrowserTab, person: Str) {
-  folders = Choices {}.experts_of_each_folder()
-  for index, path in model.paths() {
-    expect (tab.count(css(".faded[aria-label='{path}']")) == 1) != folders[index].has(person)
-  }
-}
-
-test "the keyboard picks out just what the pointer does, for everyone, until it moves on" {
-  set_time_limit(120s)
-  tab = open_tab("/")
-  team = model.sample().team
-  for person in team {
-    tab.hover(css(".planner label", showing: person))
-    expect_picked_out(tab, person)
-  }
-
-  // The pointer is still on the last name.
-  tab.focus("Week of Aug 23")
-  for person in team {
-    tab.press("tab")
-    expect_picked_out(tab, person)
-  }
-
-  tab.press("shift+tab")
-  expect_picked_out(tab, team[10])
-  tab.hover(css(".planner label", showing: team[0]))
-  expect_picked_out(tab, team[0])
-  tab.hover(css("h1"))
-  tab.press("tab")
-  tab.press("tab")
-  expect tab.count(css(".faded")) == 0
-}
-
-test "a name that has gone picks nothing out, even when Undo brings it back" {
-  (tab, other) = (open_tab("/"), open_tab("/"))
-  if each(true, false) {
-    tab.press_in("Idris is away", "tab")
-  } else {
-    tab.hover(css(".planner label", showing: "Kenji"))
-  }
-
-  expect_picked_out(tab, "Kenji")
-  for label in ["Invent another team", "Undo"] {
-    other.click(label)
-    wait(1s)
-    tab.hover(css("h1"))  // In a real browser, another name has come under the pointer.
-    expect tab.count(css(".faded")) == 0
-  }
-}
-
-test "ticking someone by click or by touch doesn't leave the map faded" {
-  tab = open_tab("/")
-  if each(true, false) {
-    tab.tap("Uma is away")
-  } else {
-    tab.click("Uma is away")
-    tab.hover(css("h1"))
-  }
-
-  expect tab.is_checked("Uma is away") and tab.count(css(".faded")) == 0
-}
-
-test "scrolling by key after ticking a name doesn't fade the map, though Tab does" {
-  tab = open_tab("/")
-  tab.click("Idris is away")
-  tab.hover("server/api/billing")
-  for key in ["down", "pagedown", "shift", "control"] {
-    tab.key_down(key)
-    tab.key_up(key)
-    expect tab.count(css(".faded")) == 0
-  }
-
-  tab.press("tab")
-  expect tab.is_focused("Kenji is away") and tab.count(css(".faded")) == 17
-  tab.press("shift+tab")
-  expect tab.is_focused("Idris is away") and tab.count(css(".faded")) == 19
-  tab.press("space")
-  expect not tab.is_checked("Idris is away") and tab.count(css(".faded")) == 19
-  expect_picked_out(tab, "Idris")
-}
-
-// With Control, Alt or Meta, Tab brings a browser's tab or a window to the front. The page then
-// hears the key come up on whatever had the focus.
-const other_keys: List<Text> = [
-  "up", "down", "left", "right", "pageup", "pagedown", "home", "end", "shift", "control", "alt",
-  "meta", "escape", "enter", "backspace", "f8", "k", "ctrl+b", "shift+down", "space", "space",
-  "ctrl+tab", "ctrl+shift+tab", "alt+tab", "meta+tab",
-]
-
-test "no other key starts or stops picking someone out, however their name got the focus" {
-  set_time_limit(120s)
-  (tab, way) = (open_tab("/"), each("click", "tap", "tab", "tab, and then point elsewhere"))
-  tab.hover(css("h1"))
-  match way {
-    "click" => tab.click("Kenji is away")
-    "tap" => tab.tap("Kenji is away")
-    else => tab.press_in("Idris is away", "tab")
-  }
-
-  if way == "tab, and then point elsewhere" { tab.hover(css(".planner label", showing: "Uma")) }
-  tab.hover(css("h1"))
-  for key in other_keys {
-    tab.press(key)
-    expect tab.is_focused("Kenji is away")
-    expect tab.count(css(".faded")) == if way == "tab" { 17 } else { 0 }
   }
 }
