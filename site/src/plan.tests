@@ -1,13 +1,29 @@
 // What's saved, how a save opens, and two tabs that save at once.
-import test_tabs { BrowserTab, css, open_tab, wait }
+import test_tabs { BrowserTab, css, open_blank_tab, open_tab, wait }
 import ./helpers {
-  absence_count, entry_count, miss_a_click, open_with, saved_text, set_saved_text, shown_team,
-  ticked,
+  absence_count, entry_count, legend, miss_a_click, open_with, saved_text, set_saved_text,
+  shown_team, ticked,
 }
 import ./model
 import ./sample/invent
 
 with test_tabs
+
+// This is written out, so that renaming a field in the code can't change what people have saved.
+const full_save = `{"seed":4,"schedule":{"absences":[{"person":"Kenji","week":"aug_2"}]},`
+  + `"week":"aug_2","scoring":{"half_life":120,"bar":3},"max_workload":12,`
+  + `"entries":[{"person":"Wren","folder":{"names":["mobile","android"]}}],"counts_entries":false}`
+
+test "a save with every choice opens, and is written back in the same words" {
+  tab = open_blank_tab()
+  set_saved_text(tab, full_save)
+  tab.visit("/")
+  expect tab.is_visible("Coverage in the week of Aug 2") and legend(tab) == "4 9 5 9"
+  expect tab.texts(css(".entry p")) == ["Wren: Jul 5 with Kenji, Jul 12 with Kenji. Ready Jul 19."]
+  tab.click("Count the plan")
+  expect legend(tab) == "3 10 5 9"
+  expect saved_text(tab) == full_save.replace(`"counts_entries":false`, `"counts_entries":true`)
+}
 
 test "a save from before the learning plan loads with its choices, and no entries" {
   tab = open_tab("/")

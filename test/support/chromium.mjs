@@ -1,5 +1,5 @@
 // Drives the built site in Chromium, for what a page test can't do: change the browser's font size,
-// give the window a scrollbar, force colors, and read pixels.
+// give the window a scrollbar, force colors, refuse the clipboard, and read pixels.
 import { spawn } from "node:child_process";
 import { once } from "node:events";
 import { mkdtemp, readFile, rm } from "node:fs/promises";
@@ -101,6 +101,13 @@ class Tab {
 
   async click(selector) {
     await this.run((target) => document.querySelector(target).click(), selector);
+    await this.settle();
+  }
+
+  // Clicks the button or the checkbox that has this label.
+  async press(label) {
+    await this.run((name) => [...document.querySelectorAll("button, input")]
+      .find((it) => (it.ariaLabel ?? it.textContent.trim()) === name).click(), label);
     await this.settle();
   }
 

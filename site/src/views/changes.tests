@@ -59,12 +59,29 @@ fn column_texts(tab: BrowserTab, position: Int) -> List<Text> {
   tab.texts(css(".changes tbody td:nth-child({position})"))
 }
 
-fn cell_of(tab: BrowserTab, number: Int, position: Int) -> Text {
+fn row_of(tab: BrowserTab, number: Int) -> Int {
   row = column_texts(tab, 1).find_where(title => title.ends_with("#{number}"))
-  column_texts(tab, position)[row else panic("#{number} isn't on this page")]
+  row else panic("#{number} isn't on this page")
+}
+
+fn cell_of(tab: BrowserTab, number: Int, position: Int) -> Text {
+  column_texts(tab, position)[row_of(tab, number)]
 }
 
 fn could_review(tab: BrowserTab, number: Int) -> Text { cell_of(tab, number, 4) }
+
+fn files_tip(tab: BrowserTab, number: Int) -> Text? {
+  tab.attribute(css(".changes tbody tr:nth-child({row_of(tab, number) + 1}) .files"), "data-tip")
+}
+
+test "Files here and its tip have just the change's files in the selected folder" {
+  tab = open_tab("/")
+  android = "mobile/android/login.kt, mobile/android/profile.kt"
+  sync = "mobile/sync/offline.kt, mobile/sync/conflicts.kt, mobile/sync/journal.kt"
+  expect cell_of(tab, 1398, 5) == "5" and files_tip(tab, 1398) == "{android}, {sync}"
+  click_on_map(tab, "mobile/android")
+  expect cell_of(tab, 1398, 5) == "2" and files_tip(tab, 1398) == android
+}
 
 test "Could review comes after Reviewed by, and follows the week" {
   (tab, numbers) = (open_tab("/"), [1400, 1399, 1398, 1394, 1392])

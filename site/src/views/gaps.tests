@@ -1,5 +1,5 @@
 import test_tabs { BrowserTab, css, open_tab }
-import ../helpers { set_scoring }
+import ../helpers { click_on_map, set_scoring }
 import ../model { Choices }
 import ../rules/reviews { History }
 import ../rules/season { Week }
@@ -101,6 +101,28 @@ test "selecting a folder changes neither the list nor anyone's workload" {
   tab.click("Select mobile/ios")
   expect tab.attribute(css(".tile[aria-pressed=true]"), "aria-label") == "mobile/ios"
   expect_gaps(tab, Choices {})
+}
+
+test "only the selected folder's card is marked, and a second click on it changes nothing" {
+  (tab, marked) = (open_tab("/"), css(".gaps .selected .link"))
+  for _ in 0..2 {
+    tab.click("Select mobile/sync")
+    expect tab.texts(marked) == ["mobile/sync"]
+    expect tab.texts(css(".selection p")) == ["Nobody can review it. Kenji is away."]
+  }
+
+  click_on_map(tab, "mobile/sync")
+  expect tab.texts(css(".selection button")) == ["lantern"] and tab.count(marked) == 0
+  click_on_map(tab, "mobile")
+  expect tab.texts(css(".selection button")) == ["lantern", "mobile"] and tab.count(marked) == 0
+}
+
+test "the workload limit runs from 0 to 40, in steps of 1" {
+  tab = open_tab("/")
+  for (key, limit) in [("end", "40 reviews"), ("home", "0 reviews"), ("right", "1 review")] {
+    tab.press_in("Workload limit", key)
+    expect tab.texts(css("[aria-label='Uncovered folders'] .slider b")) == ["{limit} in 30 days"]
+  }
 }
 
 test "a card says why its folder is uncovered, and why it has no learner" {

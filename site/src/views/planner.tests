@@ -44,6 +44,12 @@ test "each week shows its own absences, and the number of folders that they leav
   expect_calendar(open_tab("/"), Choices {})
 }
 
+test "a week's tip counts its uncovered folders" {
+  tab = open_tab("/")
+  expect tab.attribute("Week of Jul 5", "data-tip") == "1 folder uncovered"
+  expect tab.attribute("Week of Aug 16", "data-tip") == "4 folders uncovered"
+}
+
 test "a badge counts the folders in which someone is the last reviewer left" {
   expect_ticks_and_badges(open_tab("/"), Choices {})
 }
