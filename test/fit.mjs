@@ -4,7 +4,7 @@ import assert from "node:assert/strict";
 import { test } from "node:test";
 import { withTab } from "./support/chromium.mjs";
 import { crowdedFigures, cutFigures, cutNames, hiddenAnswer } from "./support/measure.mjs";
-import { expectNoneAtAnyWidth, fonts } from "./support/widths.mjs";
+import { allWindows, expectNoneIn, fonts } from "./support/widths.mjs";
 
 // This runs in the page. Any tile may be uncovered, and no invented name is wider than Emeka.
 function suggestEmekaEverywhere() {
@@ -25,7 +25,7 @@ await withTab(async (tab) => {
       assert.deepEqual([title.split(" ").at(-1), files, days], ["#1400", "4", "0"]);
       assert.equal((await tab.texts(".tile b")).length, 27);
       assert.deepEqual(await tab.texts("[aria-label^='mobile/'] .suggested"), ["Oskar", "Wren", "Wren"]);
-      assert.deepEqual([...await tab.run(cutFigures), ...await tab.run(cutNames)], []);
+      assert.deepEqual([...await tab.run(...cutFigures), ...await tab.run(cutNames)], []);
     });
   }
 
@@ -68,16 +68,16 @@ await withTab(async (tab) => {
       await test(`with ${setting}, every tile has room for its name and any learner`, async () => {
         await tab.visit({ font, forcedColors });
         await tab.run(suggestEmekaEverywhere);
-        await expectNoneAtAnyWidth(tab, font, [cutNames]);
+        await expectNoneIn(tab, allWindows(font), [cutNames]);
       });
     }
 
     await test(`with a font of ${font}, the grid and the calendar keep their figures apart`, async () => {
       // With this scoring, most folders are uncovered, so the weeks' counts have two digits.
-      await tab.visit({ font, plan: { seed: 4, schedule: {}, scoring: { half_life: 30, bar: 8 } } });
-      await expectNoneAtAnyWidth(
+      await tab.visit({ font, saved: { seed: 4, schedule: {}, scoring: { half_life: 30, bar: 8 } } });
+      await expectNoneIn(
         tab,
-        font,
+        allWindows(font),
         [crowdedFigures, ".pairs :is(tbody, tfoot) td"],
         [crowdedFigures, ".week b"],
         [crowdedFigures, ".week small", 0],

@@ -1,4 +1,4 @@
-import test_tabs { css, open_tab, wait }
+import test_tabs { css, open_tab }
 
 with test_tabs
 
@@ -6,16 +6,6 @@ test "the page opens on the whole repository" {
   tab = open_tab("/")
   expect tab.texts(css("h1")) == ["Who Can Review This"]
   expect tab.texts(css(".selection button")) == ["lantern"]
-}
-
-test "nothing is cut off at the side, on a phone or a laptop" {
-  tab = open_tab("/")
-  for width in [375, 1280] {
-    tab.resize(width, 800)
-    wait(1s)
-    expect not tab.overflows_horizontally(css("html"))
-    expect tab.bounding_box(css(".loads table")).width < tab.bounding_box(css(".loads")).width
-  }
 }
 
 test "clicking and typing at random breaks nothing" {

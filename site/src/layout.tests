@@ -21,72 +21,6 @@ fn open_crowded(seed: Int, present: Int) -> BrowserTab {
   tab
 }
 
-// Nothing in the panel scrolls sideways, and no cell is too narrow for what it holds.
-fn expect_table_fits(tab: BrowserTab, panel: Str) {
-  expect not tab.overflows_horizontally(css("html, {panel}, {panel} :is(div, td, td > span)"))
-}
-
-test "neither table scrolls sideways or cuts off a figure, on a phone or a small laptop" {
-  set_time_limit(120s)
-  (tab, panel) = (open_tab("/"), each(".loads", ".changes"))
-  for path in ["", "server", "server/api/billing"] {
-    if path != "" { click_on_map(tab, path) }
-    for width in [320, 390, 1060, 1080, 1280] {
-      resize(tab, width, 800)
-      expect_table_fits(tab, panel)
-    }
-  }
-}
-
-test "the fullest tables fit at every width from 320 to 1920" {
-  set_time_limit(480s)
-  (seed, path) = each((4, ""), (5, "server"), (6, "web/app/catalog"))
-  tab = open_crowded(seed, 0)
-  if path != "" { click_on_map(tab, path) }
-  tab.type("Rows per page", "100")
-  for width in edge_widths + List.filled_by(40, step => 340 + 40 * step) {
-    resize(tab, width, 800)
-    expect_table_fits(tab, ":is(.loads, .changes)")
-  }
-}
-
-// With the easiest scoring and everyone in, a cell can name much of the team.
-test "the changes fit with the longest lists of who could review, at every layout's ends" {
-  set_time_limit(240s)
-  tab = open_crowded(each(4, 5), 12)
-  tab.type("Rows per page", "100")
-  expect tab.texts(css(".changes td:nth-child(4)")).any(names => names.split(',').list().size >= 6)
-  for width in edge_widths {
-    resize(tab, width, 800)
-    expect_table_fits(tab, ".changes")
-  }
-}
-
-// A sorted column's heading has an arrow, and the pages' buttons are widest in mid-list.
-test "the tables fit whichever column they're sorted by, and on a later page" {
-  set_time_limit(120s)
-  tab = open_crowded(4, 0)
-  click_on_map(tab, "server")
-  for _ in 0..5 { tab.click("Next page") }
-  for width in edge_widths {
-    resize(tab, width, 800)
-    expect_table_fits(tab, ".changes")
-  }
-
-  for (panel, count, widths) in [
-    (".loads", 6, [320, 864, 1272]),
-    (".changes", 6, [769, 864, 1051, 1272]),
-  ] {
-    for width in widths {
-      resize(tab, width, 800)
-      for number in 1..=count {
-        tab.click(css("{panel} th:nth-child({number}) button"))
-        expect_table_fits(tab, panel)
-      }
-    }
-  }
-}
-
 // Clicks a folder where it is, without the scrolling that `click` may do first.
 fn expect_click_is_answered(tab: BrowserTab, path: Str, width: Int, height: Int) {
   tile = on_map(path)

@@ -65,9 +65,9 @@ class Tab {
     });
   }
 
-  // Opens the page with this saved plan, or as on a first visit. `font` is the browser's font size,
-  // and `forcedColors` is "light" or "dark".
-  async visit({ plan, font = 16, forcedColors } = {}) {
+  // Opens the page with these saved choices, or as on a first visit. `font` is the browser's font
+  // size, and `forcedColors` is "light" or "dark".
+  async visit({ saved, font = 16, forcedColors } = {}) {
     await this.send("Page.setFontSizes", { fontSizes: { standard: font } });
     await this.send("Emulation.setEmulatedMedia", { features: [
       { name: "forced-colors", value: forcedColors ? "active" : "none" },
@@ -75,10 +75,10 @@ class Tab {
     ] });
 
     await this.send("Page.navigate", { url: `${this.address}/icon.svg` });
-    await this.run((saved) => {
+    await this.run((choices) => {
       localStorage.clear();
-      if (saved) localStorage.plan = JSON.stringify(saved);
-    }, plan);
+      if (choices) localStorage.plan = JSON.stringify(choices);
+    }, saved);
 
     await this.send("Page.navigate", { url: this.address });
     await this.run(async () => {
@@ -102,6 +102,10 @@ class Tab {
   async click(selector) {
     await this.run((target) => document.querySelector(target).click(), selector);
     await this.settle();
+  }
+
+  clickOnMap(path) {
+    return this.click(`.treemap [aria-label='${path}']`);
   }
 
   // Clicks the button or the checkbox that has this label.

@@ -1,10 +1,23 @@
 // Each of these runs in the page, and lists what's cut off or crowded there.
 
-export function cutFigures() {
-  const boxes = "html, :is(.loads, .changes), :is(.loads, .changes) :is(div, td, td > span)";
-  return [...document.querySelectorAll(boxes)]
+// A box that's one pixel wide is only there for screen readers.
+export function overflowing(selector) {
+  return [...document.querySelectorAll(`html, ${selector}`)]
     .filter((it) => it.scrollWidth > it.clientWidth && it.clientWidth > 1)
     .map((it) => `${it.closest("section")?.ariaLabel ?? "The page"}: a ${it.localName} overflows`);
+}
+
+// Neither table scrolls sideways, and no cell is too narrow for what it holds.
+export const cutFigures = [overflowing, ".loads, .changes, :is(.loads, .changes) :is(div, td, td > span)"];
+
+// The headings that can't be clicked to sort. Up to `widestCards`, the changes have none.
+export function hiddenHeadings(widestCards) {
+  const tables = innerWidth > widestCards ? ".loads, .changes" : ".loads";
+  return [...document.querySelectorAll(`:is(${tables}) th button`)].filter((button) => {
+    button.scrollIntoView({ block: "center", behavior: "instant" });
+    const { x, y, width, height } = button.getBoundingClientRect();
+    return !button.contains(document.elementFromPoint(x + width / 2, y + height / 2));
+  }).map((button) => `${button.textContent} is hidden`);
 }
 
 // A name gets an ellipsis when it's a fraction of a pixel too wide, which scrollWidth rounds away.
