@@ -4,6 +4,10 @@ import ./model { Choices }
 
 const storage_key = "plan"
 
+// The width and the height of two usual windows.
+pub const laptop = (1280, 720)
+pub const phone = (390, 800)
+
 // Opens the page with these choices saved. The selected folder is never saved, so `path` is
 // ignored.
 pub fn open_with(choices: Choices) -> BrowserTab {

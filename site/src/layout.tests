@@ -1,25 +1,11 @@
-// What has to be in sight, as Chromium lays the page out.
+// What has to be in sight or stay still as the page is used, with the usual font. A check that
+// something fits at every width belongs in test/fit-*.mjs, which can also change the font.
 import test_tabs { BoundingBox, BrowserTab, css, open_tab, wait }
-import ./helpers { click_on_map, entry_count, is_within, on_map, open_with, resize }
+import ./helpers { entry_count, is_within, laptop, on_map, open_with, phone, resize, ticked }
 import ./model
 import ./rules/season { Absence }
-import ./sample/invent
 
 with test_tabs
-
-// Both ends of each layout: the phone's, the cards', one column or two, and the loads alone or
-// beside the grid.
-const edge_widths = [320, 700, 701, 768, 769, 863, 864, 1050, 1051, 1271, 1272, 1920]
-
-// Opens a team with the easiest scoring and a limit of 0, which give the longest sentences and
-// figures, and mark everyone as over. All but `present` people are away.
-fn open_crowded(seed: Int, present: Int) -> BrowserTab {
-  away = invent.history(seed).team[present..]
-  absences = away.map(person => Absence { person, week: :jul_26 })
-  tab = open_with(model.Choices { seed, absences, half_life: 360, bar: 1, limit: 0 })
-  expect tab.count(css(".planner input:checked")) == away.size
-  tab
-}
 
 // Clicks a folder where it is, without the scrolling that `click` may do first.
 fn expect_click_is_answered(tab: BrowserTab, path: Str, width: Int, height: Int) {
@@ -50,7 +36,7 @@ fn expect_click_is_answered(tab: BrowserTab, path: Str, width: Int, height: Int)
 
 test "a click's answer is in the window, and the tile stays where it was" {
   set_time_limit(120s)
-  (tab, (width, height)) = (open_tab("/"), each((1280, 720), (390, 800)))
+  (tab, (width, height)) = (open_tab("/"), each(laptop, phone))
   resize(tab, width, height)
   for path in ["server/api/billing", "infra/alerts"] {
     expect_click_is_answered(tab, path, width, height)
@@ -63,7 +49,11 @@ test "a click's answer is in the window, and the tile stays where it was" {
 test "every folder's answer is in sight and the map stays still, however long the answer is" {
   set_time_limit(480s)
   (width, height) = each((320, 568), (800, 390), (1051, 720), (1920, 1400))
-  tab = open_crowded(4, 6)
+
+  // With the easiest scoring and half of the team away, an answer has two long lists of names.
+  absences = model.sample().team[6..].map(person => Absence { person, week: :jul_26 })
+  tab = open_with(model.Choices { absences, half_life: 360, bar: 1, limit: 0 })
+  expect ticked(tab).size == 6
   resize(tab, width, height)
   for index, path in model.parent_paths() + model.paths() {
     tab.scroll_by(css(".masthead h1"), 0.0, if index % 2 == 0 { 10_000.0 } else { -10_000.0 })
@@ -73,9 +63,13 @@ test "every folder's answer is in sight and the map stays still, however long th
 
 test "the offer of Undo doesn't cover a click's answer" {
   set_time_limit(120s)
-  (tab, (width, height)) = (open_tab("/"), each((1280, 720), (390, 800)))
+  (tab, (width, height)) = (open_tab("/"), each(laptop, phone))
   resize(tab, width, height)
-  for label in each("Clear all", "Fill, Invent another team").split_text(", ") { tab.click(label) }
+  button = each("Clear all", "Invent another team")
+
+  // The notice is longest when it also counts the entries that were emptied.
+  if button == "Invent another team" { tab.click("Fill") }
+  tab.click(button)
   for path in ["server/api", "web/kit/theme", "infra/alerts"] {
     expect_click_is_answered(tab, path, width, height)
   }
@@ -85,7 +79,7 @@ test "the offer of Undo doesn't cover a click's answer" {
 
 test "the answer doesn't hide a folder that the keyboard comes to" {
   set_time_limit(120s)
-  (tab, (width, height)) = (open_tab("/"), each((1280, 720), (390, 800)))
+  (tab, (width, height)) = (open_tab("/"), each(laptop, phone))
   resize(tab, width, height)
   tab.focus("Count the plan")
   for _ in 0..37 {
@@ -95,25 +89,10 @@ test "the answer doesn't hide a folder that the keyboard comes to" {
   }
 }
 
-// Here six lessons are usual, so entries are long, and an offer may be for several weeks.
-test "the learning plan fits at every layout's ends, with long entries, holds and offers" {
-  set_time_limit(240s)
-  var choices = model.Choices { bar: 6, limit: 40 }
-  choices.fill()
-  choices.entries.retain(entry => not entry.path.starts_with("mobile"))
-  choices.limit = 18
-  tab = open_with(choices)
-  expect tab.count(css(".on-hold")) > 0 and tab.count(css(".offer")) > 0
-  for width in edge_widths {
-    resize(tab, width, 800)
-    expect not tab.overflows_horizontally(css("html, #learning-plan :is(li, div, p, h3, small)"))
-  }
-}
-
 // Each entry also shortens Left uncovered, which is further up the page.
 test "the link leads to the learning plan, where a folder stays put as it's edited" {
   set_time_limit(120s)
-  (tab, (width, height)) = (open_tab("/"), each((1280, 720), (390, 800)))
+  (tab, (width, height)) = (open_tab("/"), each(laptop, phone))
   resize(tab, width, height)
   tab.click("Plan the learning")
   wait(1s)

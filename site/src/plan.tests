@@ -1,5 +1,5 @@
 // What's saved, how a save opens, and two tabs that save at once.
-import test_tabs { BrowserTab, css, open_blank_tab, open_tab, wait }
+import test_tabs { css, open_blank_tab, open_tab, wait }
 import ./helpers {
   absence_count, entry_count, legend, miss_a_click, open_with, saved_text, set_saved_text,
   shown_team, ticked,

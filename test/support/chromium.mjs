@@ -134,6 +134,10 @@ class Tab {
     await this.settle();
   }
 
+  saved() {
+    return this.run(() => JSON.parse(localStorage.plan));
+  }
+
   texts(selector) {
     return this.run(
       (target) => [...document.querySelectorAll(target)].map((it) => it.textContent.trim()),

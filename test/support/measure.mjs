@@ -22,15 +22,18 @@ export function hiddenHeadings(widestCards) {
 
 // A name gets an ellipsis when it's a fraction of a pixel too wide, which scrollWidth rounds away.
 export function cutNames() {
-  const isWithin = (inner, outer) => inner.left >= outer.left - 0.02 && inner.right <= outer.right + 0.02
-    && inner.top >= outer.top && inner.bottom <= outer.bottom;
+  const isWithin = (inner, outer, slack) => inner.left >= outer.left - slack
+    && inner.right <= outer.right + slack && inner.top >= outer.top && inner.bottom <= outer.bottom;
+  const overlaps = (a, b) => a.left < b.right && b.left < a.right && a.top < b.bottom && b.top < a.bottom;
 
   return [...document.querySelectorAll(".treemap b, .suggested")].filter((name) => {
     const range = new Range();
     range.selectNodeContents(name);
     const [text, box] = [range, name].map((it) => it.getBoundingClientRect());
     const room = name.closest(".tile, .group").getBoundingClientRect();
-    return text.width > box.width + 0.02 || !isWithin(box, room) || !isWithin(text, room);
+    const folder = name.closest("button").querySelector("b");
+    return text.width > box.width + 0.02 || !isWithin(box, room, 0) || !isWithin(text, room, 0.02)
+      || (name !== folder && overlaps(box, folder.getBoundingClientRect()));
   }).map((name) => `${name.closest("button").ariaLabel} cuts off ${name.textContent}`);
 }
 

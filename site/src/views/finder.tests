@@ -1,6 +1,6 @@
 import random
 import test_tabs { BrowserTab, css, open_tab, wait }
-import ../helpers { click_on_map, open_with }
+import ../helpers { click_on_map, laptop, open_with, phone }
 import ../model
 
 with test_tabs
@@ -59,7 +59,7 @@ test "every match is offered, and a file's own name comes before its folder's" {
 
 test "the arrow keys reach the last of a long list, and bring it into sight" {
   set_time_limit(120s)
-  (tab, (width, height)) = (open_tab("/"), each((1280, 720), (390, 800)))
+  (tab, (width, height)) = (open_tab("/"), each(laptop, phone))
   tab.resize(width, height)
   tab.type("Find a file", ".go")
   expect offered(tab).size == 49

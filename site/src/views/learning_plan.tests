@@ -1,4 +1,4 @@
-import test_tabs { BrowserTab, css, open_tab, wait }
+import test_tabs { BrowserTab, css, open_tab }
 import ../helpers { bars, click_on_map, entry_count, legend, open_with, set_scoring }
 import ../model { Choices }
 

@@ -1,7 +1,6 @@
-import test_tabs { BoundingBox, BrowserTab, css, open_tab, wait }
-import ../helpers { click_on_map, is_within, open_with, set_scoring }
+import test_tabs { BrowserTab, css, open_tab }
+import ../helpers { click_on_map, open_with, set_scoring }
 import ../model { Choices }
-import ../rules/season { Absence }
 
 with test_tabs
 
@@ -142,36 +141,4 @@ test "a folder that has hardly changed is on the map, at a size that can be read
   tab = open_with(Choices { seed: each(6, 560), absences: [] })
   expect tab.count(css(".tile")) == 27
   expect tab.bounding_boxes(css(".tile")).all(box => min(box.width, box.height) > 40.0)
-}
-
-test "a narrow tile shows its learner's whole name" {
-  tab = open_tab("/")
-  tab.resize(1100, 800)
-  wait(1s)
-  tile = tab.bounding_box(css(".tile[aria-label='mobile/sync']"))
-  learner = tab.bounding_box(css(".tile[aria-label='mobile/sync'] .suggested"))
-  expect learner.x + learner.width <= tile.x + tile.width
-}
-
-// With one person in and the easiest scoring, many tiles have a learner, and all the names they
-// can.
-test "a crowded tile shows its folder and its learner in full, at any width" {
-  set_time_limit(120s)
-  only_one_in = each("Emeka", "Mateo", "Zofia")
-  away = model.sample().team.filter(person => person != only_one_in)
-  absences = away.map(person => Absence { person, week: :jul_26 })
-  tab = open_with(Choices { absences, half_life: 360, bar: 1 })
-
-  // These include the narrowest and the widest of each layout.
-  for width in [320, 375, 700, 701, 768, 900, 1050, 1051, 1150, 1280, 1440, 1920] {
-    tab.resize(width, 800)
-    wait(1s)
-    tiles = tab.bounding_boxes(css(".tile:has(.suggested)"))
-    folders = tab.bounding_boxes(css(".tile:has(.suggested) b"))
-    expect tiles.size >= 10 and not tab.overflows_horizontally(css(".tile b"))
-    for index, learner in tab.bounding_boxes(css(".suggested")) {
-      expect is_within(learner, tiles[index]) and is_within(folders[index], tiles[index])
-      expect not learner.overlaps(folders[index])
-    }
-  }
 }
