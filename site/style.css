@@ -73,12 +73,14 @@ html, body { background: var(--paper) }
 .slider { gap: 0.25rem; font-size: 0.8125rem; font-weight: 400 }
 .slider input { width: 100%; height: 1.25rem; min-height: 0 }
 
-/* Every break is in ems, since what has to fit grows with the browser's font size. */
-@media (max-width: 65.625em) {
+/* Every break is in ems, since what has to fit grows with the browser's font size. A media query
+   can't use a variable, so other sheets repeat these two. test/support/widths.mjs lists all of the
+   breaks, and test/breaks.mjs checks that the sheets keep to that list. */
+@media (max-width: 65.625em) { /* In one column, which is up to 1050 pixels with the usual font. */
   .band { grid-template-columns: minmax(0, 1fr) }
 }
 
-@media (max-width: 43.75em) {
+@media (max-width: 43.75em) { /* On a phone, which is up to 700 pixels with the usual font. */
   :root { --panel-padding: 0.75rem; --selection-height: 4.375rem }
   .dashboard { padding: 1rem 0.5rem }
 }

@@ -10,11 +10,11 @@ section.changes { flex-basis: 100% }
   font-weight: 600;
 }
 
-@media (max-width: 43.75em) {
+@media (max-width: 43.75em) { /* On a phone. */
   .badge { white-space: normal }
 }
 
-@media (width > 43.75em) {
+@media (width > 43.75em) { /* On anything wider than a phone. */
   .changes :global(td) { height: 2.125rem; padding-block: 0.125rem; vertical-align: middle }
   .files { padding-inline-start: 1rem }
 }

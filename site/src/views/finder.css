@@ -2,6 +2,6 @@
 .finder :global(input) { scroll-margin-bottom: var(--selection-height) }
 .match { display: grid; padding-block: 0.25rem }
 
-@media (max-width: 43.75em) {
+@media (max-width: 43.75em) { /* On a phone. */
   .finder { flex-grow: 1 }
 }

@@ -45,7 +45,7 @@ h3 { font-family: var(--font-mono); font-size: 0.875rem; font-weight: 700 }
 .offer :is(p, small) { grid-column: 1 / -1; margin: 0; font-size: 0.8125rem }
 .offer small, .no-offer { color: var(--muted-foreground) }
 
-@media (max-width: 43.75em) {
+@media (max-width: 43.75em) { /* On a phone. */
   .agendas > li { grid-template-columns: minmax(0, 1fr) }
   .offers { grid-template-columns: repeat(auto-fill, minmax(8.5rem, 1fr)); gap: 0.25rem }
 }

@@ -23,7 +23,7 @@ tbody td {
 tbody td.away { --tint: light-dark(#8a8580, #7d7873) }
 tbody td.own { background: repeating-linear-gradient(135deg, transparent 0 3px, var(--border) 3px 4px) }
 
-@media (max-width: 43.75em) {
+@media (max-width: 43.75em) { /* On a phone. */
   table { border-spacing: 1px }
   td { font-size: min(0.625rem, 3.9cqw) }
 }

@@ -86,7 +86,7 @@
   .tile { padding-inline: 0.375rem }
 }
 
-@media (max-width: 43.75em) {
+@media (max-width: 43.75em) { /* On a phone. */
   .treemap { height: 68rem }
   .tile { padding: 0.25rem 0.375rem }
 }

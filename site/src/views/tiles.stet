@@ -8,20 +8,20 @@ import ../rules/lessons { ready_learners }
 import ../rules/treemap { Tile }
 import ./words
 
-// tiles.css makes the map tall at the same width.
-const narrow_screen = "(max-width: 43.75em)"
+// This is style.css's break for a phone, where tiles.css makes the map tall.
+const phone_screen = "(max-width: 43.75em)"
 
 pub view Treemap() {
-  var is_narrow = Window.matches_media(narrow_screen)
+  var is_phone = Window.matches_media(phone_screen)
 
   // The map is usually drawn wider than this, which stretches the tiles to suit their text.
-  live aspect_ratio = if @is_narrow { 0.2 } else { 1.5 }
+  live aspect_ratio = if @is_phone { 0.2 } else { 1.5 }
   live layout = treemap.tiles(dashboard.files, root, @aspect_ratio, 1.0)
 
   task follow_window {
     loop {
       await Window.wait_for(["resize"])
-      @is_narrow = Window.matches_media(narrow_screen)
+      @is_phone = Window.matches_media(phone_screen)
     }
   }
 
