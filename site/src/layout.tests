@@ -82,7 +82,7 @@ test "the answer doesn't hide a folder that the keyboard comes to" {
   (tab, (width, height)) = (open_tab("/"), each(laptop, phone))
   resize(tab, width, height)
   tab.focus("Count the plan")
-  for _ in 0..37 {
+  for _ in model.parent_paths() + model.paths() {
     tab.press("tab")
     expect not tab.bounding_box(css(".treemap :focus > b"))
       .overlaps(tab.bounding_box(css(".selection")))

@@ -92,28 +92,31 @@ pub fn points(reviews: [Change], half_life: Int = 90) -> Int {
   )
 }
 
-// The most familiar comes first.
-pub fn experts(history: History, path: Str, half_life: Int = 90, bar: Int = 2) -> List<Text> {
+// Everyone on the team and their points in the folder, with the most familiar first.
+fn ranking(history: History, path: Str, half_life: Int) -> List<(Text, Int)> {
   changes = changes_in(history, path)
   scores = history.team.map(it => (it, points(reviews_by(changes, it), half_life: half_life)))
-  scores.filter(it => it.1 >= bar * 1000).sorted_by(it => -it.1).map(it => it.0)
+  scores.sorted_by(it => -it.1)
+}
+
+pub fn experts(history: History, path: Str, half_life: Int = 90, bar: Int = 2) -> List<Text> {
+  ranking(history, path, half_life).filter(it => it.1 >= bar * 1000).map(it => it.0)
 }
 
 // Each folder's experts and the learners who count in the chosen week, in the order of `paths`.
 pub fn Choices.experts_of_each_folder(self) -> List<List<Text>> {
   history = @history()
-  ready = @studies(history).filter(it => @counts_entries and it.ready <= Int(@week))
+  ready = @studies(history).filter(it => @counts_entries and it.is_ready(Int(@week)))
   paths().map(path => {
     known = experts(history, path, half_life: @half_life, bar: @bar)
     learners = ready.filter(it => it.path == path).map(it => it.person)
     if learners.is_empty() { return known }
-    @by_familiarity(history, path).filter(person => known.has(person) or learners.has(person))
+    @team_by_familiarity(history, path).filter(person => known.has(person) or learners.has(person))
   })
 }
 
-// The whole team.
-fn Choices.by_familiarity(self, history: History, path: Str) -> List<Text> {
-  experts(history, path, half_life: @half_life, bar: 0)
+fn Choices.team_by_familiarity(self, history: History, path: Str) -> List<Text> {
+  ranking(history, path, @half_life).map(it => it.0)
 }
 
 pub fn Choices.without_plan(self) -> Choices { Choices { ..self, entries: [] } }
@@ -178,7 +181,7 @@ pub fn Choices.answer(self) -> Text {
   tally = "Uncovered inside: {uncovered} of {inside.size} folders."
   if @path.is_empty() { return tally }
 
-  able = @by_familiarity(@history(), @path).filter(person => inside.all(it => it.has(person)))
+  able = @team_by_familiarity(@history(), @path).filter(person => inside.all(it => it.has(person)))
   (left, gone) = (able.filter(it => not away.has(it)), able.filter(it => away.has(it)))
   match (left.size, gone.size) {
     (0, 0) => "No one person can review all of it. {tally}"
@@ -204,8 +207,13 @@ pub fn Choices.could_review(self) -> List<Text> {
   })
 }
 
-// An entry, as it works out. Weeks go by their numbers, and one that's on hold is never ready.
-pub data Study { person: Text, path: Text, text: Text, lessons: Int = 0, ready: Int = 99 }
+// The plan's weeks go by their numbers, from 0 for Jul 5.
+const last_week = Int(Week.aug_23)
+
+// An entry, as it works out. One that's on hold has no week when it's ready.
+pub data Study { person: Text, path: Text, text: Text, lessons: Int = 0, ready: Int? = none }
+
+fn Study.is_ready(self, week: Int) -> Bool { @ready is some(first) and first <= week }
 
 pub data Offer { person: Text, weeks: List<Text>, lessons: Int, workload: Int }
 
@@ -232,8 +240,9 @@ fn Choices.study(self, history: History, here: [Change], earlier: [Study], entry
     return Study { person, path, text: "{person}: Can already review it." }
   }
 
+  // A lesson in the last week would leave no week to be ready in.
   var lessons = List<Text>(), week = 0
-  while missing > 0 and week < 7 {
+  while missing > 0 and week < last_week {
     teachers = reviewers.filter(it => @is_in(it.0, week)).sorted_by(it => -it.1)
     if @is_in(person, week) and (reviewers.is_empty() or not teachers.is_empty()) {
       company = if reviewers.is_empty() { "alone" } else { "with {teachers[0].0}" }
@@ -268,8 +277,8 @@ pub fn Choices.studies(self, history: History) -> List<Study> {
 fn Choices.listed(self, history: History, studies: [Study], path: Text) -> Listed {
   reviewers = experts(history, path, half_life: @half_life, bar: @bar)
   own = studies.filter(it => it.path == path)
-  open = [0, 1, 2, 3, 4, 5, 6, 7].filter(week => {
-    able = reviewers + own.filter(it => it.ready <= week).map(it => it.person)
+  open = Week.all.map(week => Int(week)).filter(week => {
+    able = reviewers + own.filter(it => it.is_ready(week)).map(it => it.person)
     not able.any(person => @is_in(person, week))
   })
 
@@ -279,7 +288,7 @@ fn Choices.listed(self, history: History, studies: [Study], path: Text) -> Liste
     for person in history.team {
       if reviews_by(around, person).is_empty() or own.any(it => it.person == person) { continue }
       study = @study(history, here, studies, Entry { person, path: copy path })
-      weeks = open.filter(week => study.ready <= week and @is_in(person, week)).map(label)
+      weeks = open.filter(week => study.is_ready(week) and @is_in(person, week)).map(label)
       load = planned_workload(history, studies, person) + study.lessons
       if weeks.size > 0 {
         offers.push(Offer { person, weeks, lessons: study.lessons, workload: load })
@@ -328,13 +337,19 @@ pub fn Choices.saved(self) -> Text {
     + "\"counts_entries\":{@counts_entries}}"
 }
 
+// Drawn entries keep to a third of the folders, so that several often share one.
+const drawn_paths: List<Text> = [
+  "infra/alerts", "infra/ci", "infra/deploy", "mobile/android", "mobile/ios", "mobile/sync",
+  "server/api/auth", "server/api/billing", "server/api/orders",
+]
+
 // Any team, calendar and settings, with entries for a few folders, of which many are on hold.
 pub fn drawn_choices(draw: Int) -> Choices {
   var rng = random.new(draw)
   var choices = Choices {
     seed: rng.below(1000),
     absences: [],
-    week: Week.all[rng.below(8)],
+    week: Week.all[rng.below(Week.all.size)],
     limit: rng.between(4, 24),
     half_life: 30 * rng.between(1, 12),
     bar: rng.between(1, 5),
@@ -349,8 +364,8 @@ pub fn drawn_choices(draw: Int) -> Choices {
 
   for _ in 0..rng.below(30) {
     choices.entries.push_unique(Entry {
-      person: team[rng.below(12)],
-      path: paths()[3 + rng.below(9)],
+      person: team[rng.below(team.size)],
+      path: drawn_paths[rng.below(drawn_paths.size)],
     })
   }
 
