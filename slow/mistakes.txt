@@ -5,7 +5,7 @@
 # back from the checks that commit 828166f added for them.
 
 dashboard.stet: the learners are picked with the first half-life
-- @limits, plan.scoring.half_life)
+- @limits, choices.scoring.half_life)
 + @limits, 90)
 
 dashboard.stet: the selected folder's reviewers ignore the scoring
@@ -13,7 +13,7 @@ dashboard.stet: the selected folder's reviewers ignore the scoring
 + coverage_of(@history, survey(@history, coverage.Scoring {}),
 
 views/gaps.stet: a learner's familiarity ignores the half-life
-- folder, plan.scoring.half_life)
+- folder, choices.scoring.half_life)
 + folder, 90)
 
 views/gaps.stet: a learner's bar shows their reviews nearby
@@ -33,7 +33,7 @@ views/planner.stet: a week's bar isn't scaled
 + {min(uncovered, worst)}
 
 views/reviewers.stet: the loads ignore the half-life
-- dashboard.selected, plan.scoring.half_life)
+- dashboard.selected, choices.scoring.half_life)
 + dashboard.selected, 90)
 
 views/tiles.stet: a tile is as high as it should be wide
@@ -55,42 +55,42 @@ dashboard.stet: the selected folder's reviewers come from the first team
 + coverage_of(invent.history(4),
 
 dashboard.stet: only the first team's members can be away
-- plan.week, @history.team)
-+ plan.week, invent.history(4).team)
+- choices.week, @history.team)
++ choices.week, invent.history(4).team)
 
 dashboard.stet: August's learners are picked with July's absences
 - away: @away,
-+ away: plan.schedule.away_in(if plan.week.month == "Aug" { :jul_26 } else { plan.week }, @history.team),
++ away: choices.schedule.away_in(if choices.week.month == "Aug" { :jul_26 } else { choices.week }, @history.team),
 
 dashboard.stet: a learner may be one over the limit
-- @away, max_workload: plan.max_workload
-+ @away, max_workload: plan.max_workload + 1
+- @away, max_workload: choices.max_workload
++ @away, max_workload: choices.max_workload + 1
 
-plan.stet: another team keeps the old calendar
+choices.stet: another team keeps the old calendar
 - invent.schedule(@seed +% 1)
 + @schedule
 
-plan.stet: Undo keeps the new team
-- @set_calendar(replacement.before)
+choices.stet: Undo keeps the new team
+- @restore(replacement.before)
 + @schedule = replacement.before.schedule
 
-plan.stet: Undo forgets the absences that were marked by hand
-- before = @calendar()
-+ before = Calendar { ..@calendar(), schedule: invent.schedule(@seed) }
+choices.stet: Undo forgets the absences that were marked by hand
+- before = @snapshot()
++ before = Snapshot { ..@snapshot(), schedule: invent.schedule(@seed) }
 
-plan.stet: another team resets the workload limit
-- @seed = calendar.seed
-+ if @seed != calendar.seed { @max_workload = 15 }; @seed = calendar.seed
+choices.stet: another team resets the workload limit
+- @seed = snapshot.seed
++ if @seed != snapshot.seed { @max_workload = 15 }; @seed = snapshot.seed
 
-plan.stet: Undo outlasts an edit
+choices.stet: Undo outlasts an edit
 - restart on @replacements, @seed, @schedule,
 + restart on @replacements, @seed,
 
-plan.stet: Undo erases an edit that its tab missed
-- @calendar() != replacement.after
+choices.stet: Undo erases an edit that its tab missed
+- @snapshot() != replacement.after
 + @seed != replacement.after.seed
 
-plan.stet: Undo goes back only once
+choices.stet: Undo goes back only once
 - _ = @replacements.pop()
 + @replacements = []
 
@@ -113,11 +113,11 @@ views/finder.stet: the search stops at a hundred matches
 + options={@matches.first_items(100)}
 
 views/gaps.stet: a learner's bar ends at the first setting
-- max={plan.scoring.bar * fresh_points}
+- max={choices.scoring.bar * fresh_points}
 + max={2 * fresh_points}
 
 views/gaps.stet: a learner is said to need the first setting
-- of {plan.scoring.bar}"
+- of {choices.scoring.bar}"
 + of 2"
 
 views/gaps.stet: a higher limit is said to allow someone who's away
@@ -129,12 +129,12 @@ views/gaps.stet: the checklist has only the first folder
 + checklist(dashboard.gaps.first_items(1),
 
 views/gaps.stet: the limit's label doesn't follow its slider
-- {plan.max_workload.with_noun(
+- {choices.max_workload.with_noun(
 + {15.with_noun(
 
 views/map.stet: the map's title doesn't follow the week
-- {plan.week.label()}
-+ {plan.week.month} 26
+- {choices.week.label()}
++ {choices.week.month} 26
 
 views/map.stet: a parent's sentence ignores who's away
 - parent_verdict(dashboard.selected_coverage, dashboard.away)
@@ -153,7 +153,7 @@ views/planner.stet: a square can't be unmarked
 + week, true)
 
 views/reviewers.stet: the line stays at the first setting
-- some(plan.scoring.bar *
+- some(choices.scoring.bar *
 + some(2 *
 
 views/reviewers.stet: the scale leaves the line out
@@ -204,13 +204,13 @@ rules/reviews.stet: the folders are out of order
 
 # The learning plan.
 
-plan.stet: Undo outlasts an edit of the learning plan
+choices.stet: Undo outlasts an edit of the learning plan
 - @schedule, @entries
 + @schedule
 
-plan.stet: an entry joins the learning plan of a team that its tab missed
-- plan.seed != shown_seed
-+ plan.seed < shown_seed
+choices.stet: an entry joins the learning plan of a team that its tab missed
+- choices.seed != shown_seed
++ choices.seed < shown_seed
 
 views/reviewers.stet: the loads count the learning plan
 - dashboard.surveyed
@@ -218,7 +218,7 @@ views/reviewers.stet: the loads count the learning plan
 
 views/planner.stet: the bars count the learning plan as of the week that's showing
 - dashboard.counted, week)
-+ dashboard.counted, plan.week)
++ dashboard.counted, choices.week)
 
 views/learning_plan.stet: the learning plan's panel follows the switch
 - agendas(dashboard.facts, dashboard.courses)
@@ -256,11 +256,11 @@ views/changes.stet: Could review counts the stuck changes on the first page only
 
 # The notice of another team, and the keys on a name.
 
-plan.stet: the notice counts the new team's entries
+choices.stet: the notice counts the new team's entries
 - count = @before.entries.size
 + count = @after.entries.size
 
-plan.stet: the notice of Clear all says that the plan was emptied
+choices.stet: the notice of Clear all says that the plan was emptied
 - @kind != :next_team or
 + @kind == :emptied or
 

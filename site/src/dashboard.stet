@@ -1,5 +1,5 @@
 // What's being looked at, and the figures that follow from it.
-import ./plan
+import ./choices
 import ./rules/coverage { coverage_of, survey, within }
 import ./rules/folder { Folder, root }
 import ./rules/learners { Limits, find_gaps }
@@ -12,38 +12,38 @@ pub var selected = root
 var pointed_at: Person? = none
 var tabbed_to: Person? = none
 
-pub live history = invent.history(plan.seed)
+pub live history = invent.history(choices.seed)
 pub live files = @history.files()
-pub live surveyed = survey(@history, plan.scoring)
+pub live surveyed = survey(@history, choices.scoring)
 
-live ledger = Ledger(@history, @surveyed, plan.scoring.half_life)
+live ledger = Ledger(@history, @surveyed, choices.scoring.half_life)
 
 pub live facts = Facts {
   ledger: @ledger,
-  bar: plan.scoring.bar,
-  schedule: plan.schedule,
-  max_workload: plan.max_workload,
+  bar: choices.scoring.bar,
+  schedule: choices.schedule,
+  max_workload: choices.max_workload,
 }
 
-pub live courses = @facts.work_out(plan.entries)
-pub live counted: List<Course> = if plan.counts_entries { @courses } else { [] }
+pub live courses = @facts.work_out(choices.entries)
+pub live counted: List<Course> = if choices.counts_entries { @courses } else { [] }
 
 // Unlike `surveyed`, this has the learners who count in the week that's showing.
-pub live folders = with_learners(@surveyed, @counted, plan.week)
+pub live folders = with_learners(@surveyed, @counted, choices.week)
 pub live inside = within(@folders, @selected)
 pub live is_parent_selected = @inside.any(coverage => coverage.folder != @selected)
-pub live selected_coverage = coverage_of(@history, @folders, @selected, plan.scoring.half_life)
-pub live away = plan.schedule.away_in(plan.week, @history.team)
+pub live selected_coverage = coverage_of(@history, @folders, @selected, choices.scoring.half_life)
+pub live away = choices.schedule.away_in(choices.week, @history.team)
 
-live limits = Limits { away: @away, max_workload: plan.max_workload }
-pub live gaps = find_gaps(@history, @folders, @limits, plan.scoring.half_life)
+live limits = Limits { away: @away, max_workload: choices.max_workload }
+pub live gaps = find_gaps(@history, @folders, @limits, choices.scoring.half_life)
 
 // The proofs don't cover what `find_gaps` is given, so every page test checks this after each
 // event.
 tested claim every gap in @gaps {
   if gap.learner is some(learner) {
-    not plan.schedule.is_away(learner, plan.week)
-      and workload(@history.changes, learner) <= plan.max_workload
+    not choices.schedule.is_away(learner, choices.week)
+      and workload(@history.changes, learner) <= choices.max_workload
   }
 }
 
@@ -51,10 +51,12 @@ tested claim every gap in @gaps {
 tested claim every course in @courses {
   if course.outcome is :booked(lessons, _) {
     person = course.entry.person
-    workload(@history.changes, person) + lessons_taken(@courses, person) <= plan.max_workload
+    workload(@history.changes, person) + lessons_taken(@courses, person) <= choices.max_workload
       and every lesson in lessons {
-        not plan.schedule.is_away(person, lesson.week)
-          and if lesson.teacher is some(teacher) { not plan.schedule.is_away(teacher, lesson.week) }
+        not choices.schedule.is_away(person, lesson.week)
+          and if lesson.teacher is some(teacher) {
+            not choices.schedule.is_away(teacher, lesson.week)
+          }
       }
   }
 }
@@ -68,7 +70,7 @@ pub fn tab_to(person: Person?) { @tabbed_to = person }
 
 // A name that goes with its team never hears the pointer or the focus leave.
 task forget_names {
-  restart on plan.seed
+  restart on choices.seed
 
   point_at(none)
 }

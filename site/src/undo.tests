@@ -11,7 +11,7 @@ import ./sample/invent
 
 with test_tabs
 
-test "clearing empties every week, and Undo brings back just the schedule" {
+test "clearing empties every week, and Undo brings back just the calendar" {
   tab = open_tab("/")
   tab.click("Clear all")
   expect absence_count(tab) == 0 and tab.is_disabled("Clear all")
@@ -280,7 +280,7 @@ fn expect_choices(tab: BrowserTab, choices: Choices) {
   }
 }
 
-test "Undo brings back every calendar that was replaced, says what went, and never erases an edit" {
+test "Undo brings back all that was replaced, says what went, and never erases an edit" {
   set_time_limit(480s)
   var player = Player { tab: open_tab("/") }, rng = random.new(each(1..=4))
   for _ in 0..36 {

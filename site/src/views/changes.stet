@@ -1,8 +1,8 @@
 // The changes behind the selected folder's figures, so that anyone can check them.
 import fields
 import extra/data_table { Query, column }
+import ../choices
 import ../dashboard
-import ../plan
 import ../rules/folder { Folder }
 import ../rules/prospects { Prospect }
 import ../rules/reviews { Change }
@@ -73,7 +73,7 @@ pub view Changes(folder: Folder) {
         ". Each counts once for a reviewer, however many files it touched."
       </p>
     </hgroup>
-    <p class="stuck-count">{words.stuck_count(@rows.count(row => row.is_stuck), plan.week)}</p>
+    <p class="stuck-count">{words.stuck_count(@rows.count(row => row.is_stuck), choices.week)}</p>
     <data_table.Table table={@table} label="Merged changes">
       view cell(row, field) {
         match field {

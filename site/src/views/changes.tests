@@ -9,16 +9,16 @@ with test_tabs
 fn sentence(tab: BrowserTab) -> Text { tab.texts(css(".stuck-count")).join("") }
 
 // Compares the first page of the list with the model's.
-pub fn expect_changes(tab: BrowserTab, choices: Choices) {
-  changes = model.changes_in(choices.history(), choices.path)
-  place = if choices.path == "" { "the whole repository" } else { choices.path }
+pub fn expect_changes(tab: BrowserTab, chosen: Choices) {
+  changes = model.changes_in(chosen.history(), chosen.path)
+  place = if chosen.path == "" { "the whole repository" } else { chosen.path }
   expect tab.texts(css(".changes hgroup p"))[0]
     .starts_with("{changes.size.with_noun("change", "changes")} in {place}.")
 
-  could_review = choices.could_review()
+  could_review = chosen.could_review()
   stuck = could_review.count(text => text == "Nobody")
   number = if stuck == 0 { "none" } else { stuck.with_commas() }
-  expect sentence(tab) == "In the week of {choices.week.label()}, {number} of these would be stuck."
+  expect sentence(tab) == "In the week of {chosen.week.label()}, {number} of these would be stuck."
   expect tab.texts(css(".changes .stuck.level-uncovered"))
     == could_review.first_items(10).filter(text => text == "Nobody")
 
@@ -30,7 +30,7 @@ pub fn expect_changes(tab: BrowserTab, choices: Choices) {
       change.author,
       "{reviewers} {badge}".trim(),
       could_review[index],
-      "{change.files.count(file => model.is_in(file, choices.path))}",
+      "{change.files.count(file => model.is_in(file, chosen.path))}",
       "{change.days_ago}",
     ]
   }

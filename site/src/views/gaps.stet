@@ -2,8 +2,8 @@
 import avatar { Avatar }
 import icons { Icon }
 import widgets/toasts
+import ../choices
 import ../dashboard
-import ../plan
 import ../rules/familiarity { fresh_points, in_reviews, score }
 import ../rules/folder { Folder }
 import ../rules/learners { Gap, least_busy_neighbor, neighbors }
@@ -13,7 +13,7 @@ import ./words
 action copy_checklist() {
   skip if running
 
-  if await Clipboard.write(words.checklist(dashboard.gaps, plan.week)) {
+  if await Clipboard.write(words.checklist(dashboard.gaps, choices.week)) {
     toasts.show("Copied as a checklist.", kind: :success)
   } else {
     toasts.show("This browser wouldn't copy the list.", kind: :error)
@@ -25,7 +25,7 @@ pub view Gaps() {
     <header>
       <hgroup>
         <h2>"Left uncovered"</h2>
-        <p>"Who could learn each, before {plan.week.label()}."</p>
+        <p>"Who could learn each, before {choices.week.label()}."</p>
       </hgroup>
       <button class="small" disabled={dashboard.gaps.is_empty()} on.click={copy_checklist()}>
         "Copy list"
@@ -48,15 +48,15 @@ view WorkloadLimit() {
   <label class="slider">
     <span>
       "Workload limit: "
-      <b>"{plan.max_workload.with_noun("review", "reviews")} in {workload_days} days"</b>
+      <b>"{choices.max_workload.with_noun("review", "reviews")} in {workload_days} days"</b>
     </span>
     <input
       type="range"
       aria-label="Workload limit"
       min="0"
       max="40"
-      value={plan.max_workload}
-      on.input={plan.set_max_workload(value)}
+      value={choices.max_workload}
+      on.input={choices.set_max_workload(value)}
     />
     <small>"Nobody who's over it, or away, is suggested."</small>
   </label>
@@ -84,7 +84,7 @@ view GapCard(gap: Gap) {
 view Learner(person: Person, folder: Folder) {
   live nearby = review_count(dashboard.history.changes, person, folder.parent())
   live load = workload(dashboard.history.changes, person)
-  live points = score(dashboard.history.changes, person, folder, plan.scoring.half_life)
+  live points = score(dashboard.history.changes, person, folder, choices.scoring.half_life)
 
   <div class="learner">
     <Avatar name={person}/>
@@ -98,11 +98,11 @@ view Learner(person: Person, folder: Folder) {
       class="readiness"
       data-tip="{person}'s familiarity with this folder, and what it takes to review it"
     >
-      <small>"{in_reviews(@points)} of {plan.scoring.bar}"</small>
+      <small>"{in_reviews(@points)} of {choices.scoring.bar}"</small>
       <progress
         aria-label="{person}'s familiarity with {folder.path()}"
         value={@points}
-        max={plan.scoring.bar * fresh_points}
+        max={choices.scoring.bar * fresh_points}
       ></progress>
     </div>
   </div>

@@ -7,29 +7,29 @@ import ../rules/season { Week }
 with test_tabs
 
 // Compares the list with the model's, and checks each card.
-pub fn expect_gaps(tab: BrowserTab, choices: Choices) {
-  (history, away) = (choices.history(), choices.away())
+pub fn expect_gaps(tab: BrowserTab, chosen: Choices) {
+  (history, away) = (chosen.history(), chosen.away())
   panel = "[aria-label='Uncovered folders']"
   expect tab.texts(css("{panel} hgroup p"))
-    == ["Who could learn each, before {choices.week.label()}."]
+    == ["Who could learn each, before {chosen.week.label()}."]
   expect tab.texts(css("{panel} .slider b"))
-    == ["{choices.limit.with_noun("review", "reviews")} in 30 days"]
+    == ["{chosen.limit.with_noun("review", "reviews")} in 30 days"]
 
-  (paths, folders) = (model.paths(), choices.experts_of_each_folder())
+  (paths, folders) = (model.paths(), chosen.experts_of_each_folder())
   uncovered = List
     .filled_by(paths.size, index => (paths[index], folders[index]))
     .filter(((_, experts)) => experts.all(it => away.has(it)))
   expect tab.texts(css(".gaps .link")) == uncovered.map(((path, _)) => path)
 
   present = history.team.filter(it => not away.has(it))
-  free = present.filter(it => model.workload(history, it) <= choices.limit)
+  free = present.filter(it => model.workload(history, it) <= chosen.limit)
   var asked = List<Text>()
   for index, (path, experts) in uncovered {
     card = ".gaps li:nth-child({index + 1})"
     cause = if experts.is_empty() { "Nobody knows it" } else { model.are_away(experts) }
     expect tab.texts(css("{card} .cause")) == [cause]
-    if model.learner(history, path, free, asked, choices.half_life) is some(learner) {
-      expect_card(tab, card, history, path, learner, choices)
+    if model.learner(history, path, free, asked, chosen.half_life) is some(learner) {
+      expect_card(tab, card, history, path, learner, chosen)
       asked.push(learner)
     } else {
       expect tab.texts(css("{card} .no-learner"))
@@ -44,19 +44,19 @@ fn expect_card(
   history: History,
   path: Str,
   learner: Str,
-  choices: Choices,
+  chosen: Choices,
 ) {
   (parent, _) = path.cut_last('/')
   nearby = model.reviews_by(model.changes_in(history, parent), learner)
   own = model.reviews_by(model.changes_in(history, path), learner)
-  points = model.points(own, half_life: choices.half_life)
+  points = model.points(own, half_life: chosen.half_life)
   load = model.workload(history, learner)
   expect tab.texts(css("{card} .learner b")) == [learner]
   expect tab.attribute(css("{card} progress"), "value") == "{points}"
-  expect tab.attribute(css("{card} progress"), "max") == "{choices.bar * 1000}"
+  expect tab.attribute(css("{card} progress"), "max") == "{chosen.bar * 1000}"
   expect tab.texts(css("{card} small")) == [
     "{nearby.size.with_noun("review", "reviews")} in {parent} · workload {load}",
-    "{points / 1000}.{points / 100 % 10} of {choices.bar}",
+    "{points / 1000}.{points / 100 % 10} of {chosen.bar}",
   ]
 }
 
@@ -91,9 +91,9 @@ test "a learner who's marked away is replaced" {
   tab = open_tab("/")
   learner = tab.texts(css(".learner b"))[0]
   tab.click("{learner} is away")
-  var choices = Choices {}
-  choices.toggle(learner)
-  expect_gaps(tab, choices)
+  var chosen = Choices {}
+  chosen.toggle(learner)
+  expect_gaps(tab, chosen)
 }
 
 test "selecting a folder changes neither the list nor anyone's workload" {

@@ -1,8 +1,8 @@
 // The season's learning plan: each folder's open weeks, its entries, and who could be added.
 import icons { Icon }
 import widgets/toasts
+import ../choices
 import ../dashboard
-import ../plan
 import ../rules/folder { Folder }
 import ../rules/lessons { Course, Entry }
 import ../rules/offers { Agenda, Offer, agendas }
@@ -34,11 +34,11 @@ pub view LearningPlan() {
         <button
           class="small primary"
           data-tip="Adds each folder's first offer, until it has none"
-          on.click={plan.fill_entries()}
+          on.click={choices.fill_plan()}
         >
           "Fill"
         </button>
-        <button class="small" disabled={plan.entries.is_empty()} on.click={plan.empty_entries()}>
+        <button class="small" disabled={choices.entries.is_empty()} on.click={choices.empty_plan()}>
           "Empty"
         </button>
         <button class="small" disabled={dashboard.courses.is_empty()} on.click={copy_plan()}>
@@ -51,7 +51,7 @@ pub view LearningPlan() {
       for agenda in @listed { <FolderRow agenda={agenda}/> }
     </ul>
     <p class="note">
-      "Planned workload is someone's workload plus 1 for each lesson that they take. The limit is {plan.max_workload}, and older entries come first."
+      "Planned workload is someone's workload plus 1 for each lesson that they take. The limit is {choices.max_workload}, and older entries come first."
     </p>
   </section>
 }
@@ -97,7 +97,7 @@ view FolderRow(agenda: Agenda) {
 
 // The second half of a double click may land on a button that has only just moved there.
 fn set_entry(entry: Entry, is_planned: Bool, click: PointerEvent) {
-  if click.click_count <= 1 { plan.set_entry(entry, is_planned) }
+  if click.click_count <= 1 { choices.set_entry(entry, is_planned) }
 }
 
 view EntryLine(course: Course) {

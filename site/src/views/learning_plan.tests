@@ -23,8 +23,8 @@ fn wrens_load(tab: BrowserTab) -> List<Text> {
 }
 
 // Compares every row of the panel, and its tally, with the model's.
-pub fn expect_learning_plan(tab: BrowserTab, choices: Choices) {
-  listed = choices.learning_plan()
+pub fn expect_learning_plan(tab: BrowserTab, chosen: Choices) {
+  listed = chosen.learning_plan()
   expect tab.texts(css(".agendas h3")) == listed.map(row => row.path)
   for row in listed {
     weeks = if row.open.is_empty() { "No open week" } else { "Open {model.names(row.open)}" }
@@ -44,7 +44,7 @@ pub fn expect_learning_plan(tab: BrowserTab, choices: Choices) {
 
   held = listed.sum(row => row.entries.count(text => not text.contains(". Ready ")))
   open = listed.count(row => not row.open.is_empty())
-  var tally = choices.entries.size.with_noun("entry", "entries")
+  var tally = chosen.entries.size.with_noun("entry", "entries")
   if held > 0 { tally.add(", {held} on hold") }
   tally.add(match open {
     0 => ". Every folder has a reviewer all season."
@@ -85,15 +85,15 @@ test "entries name their teachers, or are learned alone, until they aren't neede
 
 test "the panel agrees with the model, for any team, calendar and entries" {
   set_time_limit(120s)
-  choices = model.drawn_choices(each(1..=4))
-  expect_learning_plan(open_with(choices), choices)
+  chosen = model.drawn_choices(each(1..=4))
+  expect_learning_plan(open_with(chosen), chosen)
 }
 
 test "with nothing open and no entries, the panel says so" {
-  choices = Choices { absences: [], bar: 1 }
-  tab = open_with(choices)
+  chosen = Choices { absences: [], bar: 1 }
+  tab = open_with(chosen)
   expect tab.texts(css(".tally")) == ["0 entries. Every folder has a reviewer all season."]
-  expect_learning_plan(tab, choices)
+  expect_learning_plan(tab, chosen)
 }
 
 test "the keyboard keeps its place when its button goes" {
@@ -130,14 +130,14 @@ test "Fill takes each folder's first offers, a second adds nothing, and the plan
 
 test "Fill keeps the entries that were there, and the copy has the oldest first, held or not" {
   set_time_limit(120s)
-  var choices = model.drawn_choices(each(5, 6))
-  tab = open_with(choices)
+  var chosen = model.drawn_choices(each(5, 6))
+  tab = open_with(chosen)
   expect tab.count(css(".on-hold")) > 0
   tab.click("Fill")
-  choices.fill()
-  expect_learning_plan(tab, choices)
+  chosen.fill()
+  expect_learning_plan(tab, chosen)
   expect copied_lines(tab)
-    == choices.studies(choices.history()).map(it => "- [ ] `{it.path}`: {it.text}")
+    == chosen.studies(chosen.history()).map(it => "- [ ] `{it.path}`: {it.text}")
 }
 
 const first_bars = "1 2 2 6 6 6 4 1"

@@ -1,7 +1,7 @@
 // The panel round the treemap, with its legend and a line about the selected folder.
 import icons { Icon }
+import ../choices
 import ../dashboard
-import ../plan
 import ../rules/coverage { Level, count_at }
 import ../rules/folder { root }
 import ../sample/blueprint { repository_name }
@@ -13,7 +13,7 @@ pub view FolderMap() {
   <section class="panel" aria-label="Map of folders">
     <header>
       <hgroup>
-        <h2>"Coverage in the week of {plan.week.label()}"</h2>
+        <h2>"Coverage in the week of {choices.week.label()}"</h2>
         <p>"Larger folders have more files. Click one to filter the reviews below."</p>
       </hgroup>
       <FileFinder/>
@@ -29,8 +29,8 @@ pub view FolderMap() {
         <input
           type="checkbox"
           role="switch"
-          checked={plan.counts_entries}
-          on.change={plan.count_entries(checked)}
+          checked={choices.counts_entries}
+          on.change={choices.count_plan(checked)}
         />
         "Count the plan"
       </label>

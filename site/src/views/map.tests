@@ -5,13 +5,13 @@ import ../model { Choices }
 with test_tabs
 
 // Compares every tile's color, names and tip, the legend and the answer, with the model's.
-pub fn expect_map(tab: BrowserTab, choices: Choices) {
-  (folders, away) = (choices.experts_of_each_folder(), choices.away())
-  expect tab.is_visible("Coverage in the week of {choices.week.label()}")
-  expect tab.texts(css(".selection p")) == [choices.answer()]
-  expect tab.is_checked("Count the plan") == choices.counts_entries
+pub fn expect_map(tab: BrowserTab, chosen: Choices) {
+  (folders, away) = (chosen.experts_of_each_folder(), chosen.away())
+  expect tab.is_visible("Coverage in the week of {chosen.week.label()}")
+  expect tab.texts(css(".selection p")) == [chosen.answer()]
+  expect tab.is_checked("Count the plan") == chosen.counts_entries
 
-  known = choices.without_plan().experts_of_each_folder()
+  known = chosen.without_plan().experts_of_each_folder()
   var levels = List<Text>()
   for index, path in model.paths() {
     experts = folders[index]
@@ -49,11 +49,11 @@ test "each tile shows who can review its folder, and follows the absences" {
   tab = open_tab("/")
   expect_map(tab, Choices {})
   tab.click("Week of Jul 5")
-  var choices = Choices { week: :jul_5 }
-  expect_map(tab, choices)
+  var chosen = Choices { week: :jul_5 }
+  expect_map(tab, chosen)
   tab.click("Idris is away")
-  choices.toggle("Idris")
-  expect_map(tab, choices)
+  chosen.toggle("Idris")
+  expect_map(tab, chosen)
 }
 
 test "a click selects a folder, and a second click or the trail goes back up" {
@@ -106,8 +106,8 @@ test "every parent names just those who can review each folder inside it" {
   set_scoring(tab, half_life: half_life, bar: bar)
   for path in model.parent_paths() {
     click_on_map(tab, path)
-    choices = Choices { seed, absences: model.vacations(seed), half_life, bar, path }
-    expect tab.texts(css(".selection p")) == [choices.answer()]
+    chosen = Choices { seed, absences: model.vacations(seed), half_life, bar, path }
+    expect tab.texts(css(".selection p")) == [chosen.answer()]
   }
 }
 

@@ -5,9 +5,9 @@ import ../model { Choices }
 with test_tabs
 
 // Compares every count and total, and which columns are gray, with the model's.
-pub fn expect_grid(tab: BrowserTab, choices: Choices) {
-  (history, away) = (choices.history(), choices.away())
-  changes = model.changes_in(history, choices.path)
+pub fn expect_grid(tab: BrowserTab, chosen: Choices) {
+  (history, away) = (chosen.history(), chosen.away())
+  changes = model.changes_in(history, chosen.path)
   expect tab.texts(css(".pairs thead th")) == history.team
   expect tab.texts(css(".pairs thead .away")) == away
   expect tab.texts(css(".pairs tbody th")) == history.team

@@ -1,6 +1,6 @@
 // A calendar of the season, for marking people away and choosing the week to look at.
+import ../choices
 import ../dashboard
-import ../plan
 import ../rules/coverage { count_at, count_held_by }
 import ../rules/lessons { with_learners }
 import ../rules/reviews { Person }
@@ -9,7 +9,7 @@ import ../rules/season { Week }
 pub view Planner() {
   live uncovered = Week.all.map(week => {
     folders = with_learners(dashboard.surveyed, dashboard.counted, week)
-    count_at(folders, plan.schedule.away_in(week, dashboard.history.team), :uncovered)
+    count_at(folders, choices.schedule.away_in(week, dashboard.history.team), :uncovered)
   })
 
   live worst = max(1, @uncovered.max() else 0)
@@ -22,8 +22,8 @@ pub view Planner() {
       </hgroup>
       <button
         class="small"
-        disabled={plan.schedule.absences.is_empty()}
-        on.click={plan.clear_schedule()}
+        disabled={choices.schedule.absences.is_empty()}
+        on.click={choices.clear_calendar()}
       >
         "Clear all"
       </button>
@@ -48,13 +48,13 @@ pub view Planner() {
 }
 
 view WeekHeading(week: Week, uncovered: Int, worst: Int) {
-  <th scope="col" class.current={week == plan.week}>
+  <th scope="col" class.current={week == choices.week}>
     <button
       class="plain week"
       aria-label="Week of {week.label()}"
-      aria-pressed={week == plan.week}
+      aria-pressed={week == choices.week}
       data-tip="{uncovered.with_noun("folder", "folders")} uncovered"
-      on.click={plan.show_week(week)}
+      on.click={choices.show_week(week)}
     >
       <b class.clear={uncovered == 0}>{uncovered}</b>
       <span class="bar" style.height="{28 * uncovered / worst}px"></span>
@@ -84,7 +84,7 @@ view PersonRow(person: Person) {
           type="checkbox"
           aria-label="{person} is away"
           checked={dashboard.away.has(person)}
-          on.change={plan.mark(person, plan.week, checked)}
+          on.change={choices.mark(person, choices.week, checked)}
           on.keyup={if moves_focus(event) { dashboard.tab_to(person) }}
           on.blur={dashboard.tab_to(none)}
         />
@@ -95,14 +95,14 @@ view PersonRow(person: Person) {
 
     // The keyboard can do the same with a week's heading and the checkbox, so Tab skips these.
     for week in Week.all {
-      is_away = plan.schedule.is_away(person, week)
-      <td class.current={week == plan.week}>
+      is_away = choices.schedule.is_away(person, week)
+      <td class.current={week == choices.week}>
         <button
           class="plain slot"
           tabindex="-1"
           aria-label="{person} is away in the week of {week.label()}"
           aria-pressed={is_away}
-          on.click={plan.mark(person, week, not is_away)}
+          on.click={choices.mark(person, week, not is_away)}
         ></button>
       </td>
     }

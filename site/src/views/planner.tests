@@ -6,17 +6,17 @@ import ../rules/season { Week }
 with test_tabs
 
 // Compares every square, and each week's count and bar, with the model's.
-pub fn expect_calendar(tab: BrowserTab, choices: Choices) {
-  history = choices.history()
-  absent = Week.all.map(week => Choices { ..choices, week }.away())
+pub fn expect_calendar(tab: BrowserTab, chosen: Choices) {
+  history = chosen.history()
+  absent = Week.all.map(week => Choices { ..chosen, week }.away())
   uncovered = Week.all.map(week => {
-    folders = Choices { ..choices, week }.experts_of_each_folder()
+    folders = Choices { ..chosen, week }.experts_of_each_folder()
     folders.count(it => model.level(it, absent[Int(week)]) == "uncovered")
   })
 
   expect tab.texts(css(".week b")) == uncovered.map(count => "{count}")
   expect tab.attribute(css(".week[aria-pressed=true]"), "aria-label")
-    == "Week of {choices.week.label()}"
+    == "Week of {chosen.week.label()}"
 
   worst = max(1, uncovered.max() else 0)
   for index, week in Week.all {
@@ -29,10 +29,10 @@ pub fn expect_calendar(tab: BrowserTab, choices: Choices) {
   }
 }
 
-pub fn expect_ticks_and_badges(tab: BrowserTab, choices: Choices) {
-  away = choices.away()
-  left = choices.experts_of_each_folder().map(experts => experts.filter(it => not away.has(it)))
-  for index, person in choices.history().team {
+pub fn expect_ticks_and_badges(tab: BrowserTab, chosen: Choices) {
+  away = chosen.away()
+  left = chosen.experts_of_each_folder().map(experts => experts.filter(it => not away.has(it)))
+  for index, person in chosen.history().team {
     row = ".planner tbody tr:nth-child({index + 1})"
     held = left.count(people => people == [person])
     expect tab.texts(css("{row} .held")).join("") == if held == 0 { "" } else { "{held}" }
@@ -57,9 +57,9 @@ test "a badge counts the folders in which someone is the last reviewer left" {
 test "a click on a marked square unmarks it, and no other" {
   tab = open_tab("/")
   tab.click("Kenji is away in the week of Jul 26")
-  var choices = Choices {}
-  choices.toggle("Kenji")
-  expect_calendar(tab, choices)
+  var chosen = Choices {}
+  chosen.toggle("Kenji")
+  expect_calendar(tab, chosen)
 }
 
 test "a tick is for the week that's showing, and no other" {

@@ -1,7 +1,7 @@
 // The table of reviewer loads for the selected folder.
 import extra/data_table { Column, column }
+import ../choices
 import ../dashboard
-import ../plan
 import ../rules/familiarity { fresh_points, in_reviews }
 import ../rules/folder { root }
 import ../rules/loads { Load, loads_in }
@@ -22,7 +22,7 @@ fn columns_for(is_parent: Bool, is_root: Bool) -> List<Column> {
 
 pub view Reviewers() {
   live rows =
-    loads_in(dashboard.history, dashboard.surveyed, dashboard.selected, plan.scoring.half_life)
+    loads_in(dashboard.history, dashboard.surveyed, dashboard.selected, choices.scoring.half_life)
   live columns = columns_for(dashboard.is_parent_selected, dashboard.selected == root)
   live table = data_table.table(@rows, load => load.person, @columns, default_sort: "-familiarity")
 
@@ -30,7 +30,7 @@ pub view Reviewers() {
   live line = if dashboard.is_parent_selected {
     none
   } else {
-    some(plan.scoring.bar * fresh_points)
+    some(choices.scoring.bar * fresh_points)
   }
 
   live scale = max(@rows.map(load => load.familiarity).max() else 0, @line else 1)
@@ -100,6 +100,6 @@ view Familiarity(load: Load, line: Int?, scale: Int) {
 }
 
 view Workload(load: Load) {
-  if load.workload > plan.max_workload { <span class="badge warning">"over"</span> " " }
+  if load.workload > choices.max_workload { <span class="badge warning">"over"</span> " " }
   {load.workload}
 }

@@ -12,9 +12,9 @@ fn cells(tab: BrowserTab, column_number: Int) -> List<Text> {
 fn headings(tab: BrowserTab) -> List<Text> { tab.texts(css(".loads th")) }
 
 // Compares every row, and the headline, with the model's.
-pub fn expect_loads(tab: BrowserTab, choices: Choices) {
-  (history, away, half_life) = (choices.history(), choices.away(), choices.half_life)
-  changes = model.changes_in(history, choices.path)
+pub fn expect_loads(tab: BrowserTab, chosen: Choices) {
+  (history, away, half_life) = (chosen.history(), chosen.away(), chosen.half_life)
+  changes = model.changes_in(history, chosen.path)
   var people = history.team.filter(person => not model.reviews_by(changes, person).is_empty())
   expect tab.texts(css(".concentration")).first() == headline(changes, people)
 
@@ -22,12 +22,12 @@ pub fn expect_loads(tab: BrowserTab, choices: Choices) {
   expect cells(tab, 1) == people.map(it => if away.has(it) { "{it} away" } else { it })
 
   scores = people.map(it => model.points(model.reviews_by(changes, it), half_life: half_life))
-  needed = choices.bar * 1000
-  (has_line, inside) = (model.paths().has(choices.path), choices.without_plan().experts_inside())
+  needed = chosen.bar * 1000
+  (has_line, inside) = (model.paths().has(chosen.path), chosen.without_plan().experts_inside())
   expect headings(tab)
     == if has_line {
       ["Reviewer", "Familiarity", "Year", "30 days", "Workload"]
-    } else if choices.path.is_empty() {
+    } else if chosen.path.is_empty() {
       ["Reviewer", "Familiarity", "Can review", "Year", "Workload"]
     } else {
       ["Reviewer", "Familiarity", "Can review", "Year", "30 days", "Workload"]
@@ -45,11 +45,11 @@ pub fn expect_loads(tab: BrowserTab, choices: Choices) {
     }
 
     figures.push("{given.size}")
-    if choices.path != "" {
+    if chosen.path != "" {
       figures.push("{given.count(review => review.days_ago <= 29)}")
     }
 
-    figures.push(if load > choices.limit { "over {load}" } else { "{load}" })
+    figures.push(if load > chosen.limit { "over {load}" } else { "{load}" })
     expect tab.texts(css("{row} td"))[1..] == figures
     expect (tab.count(css("{row} .expert")) == 1) == (has_line and points >= needed)
     expect tab.attribute(css("{row} .fill"), "style") == "width: {100 * points / scale}%;"

@@ -2,7 +2,7 @@
 import icons { Icon }
 import widgets/floating { Placement }
 import widgets/menus { Popover }
-import ../plan
+import ../choices
 import ../rules/familiarity { HalfLife, fresh_points, points }
 
 pub view ScoringButton() {
@@ -14,28 +14,28 @@ pub view ScoringButton() {
         <b>"familiarity"</b>
         " with a folder is what their reviews there are worth on the eve of the season."
       </p>
-      <FadeCurve half_life={plan.scoring.half_life}/>
+      <FadeCurve half_life={choices.scoring.half_life}/>
       <label class="slider">
-        <span>"Its worth halves every " <b>"{plan.scoring.half_life} days"</b></span>
+        <span>"Its worth halves every " <b>"{choices.scoring.half_life} days"</b></span>
         <input
           type="range"
           aria-label="Half-life"
           min="30"
           max="360"
           step="30"
-          value={plan.scoring.half_life}
-          on.input={plan.set_half_life(value)}
+          value={choices.scoring.half_life}
+          on.input={choices.set_half_life(value)}
         />
       </label>
       <label class="slider">
-        <span>"A reviewer needs a familiarity of " <b>{plan.scoring.bar}</b></span>
+        <span>"A reviewer needs a familiarity of " <b>{choices.scoring.bar}</b></span>
         <input
           type="range"
           aria-label="Familiarity needed"
           min="1"
           max="8"
-          value={plan.scoring.bar}
-          on.input={plan.set_bar(value)}
+          value={choices.scoring.bar}
+          on.input={choices.set_bar(value)}
         />
       </label>
     </div>

@@ -1,7 +1,7 @@
 // The treemap. Its tiles are buttons, so they work by keyboard and their text wraps.
 import icons { Icon }
+import ../choices
 import ../dashboard
-import ../plan
 import ../rules/coverage { Coverage }
 import ../rules/folder { Folder, root }
 import ../rules/lessons { ready_learners }
@@ -54,7 +54,7 @@ view Tiles(tiles: [Tile]) {
 
 view Leaf(coverage: Coverage) {
   live learner = dashboard.gaps.first_where(gap => gap.folder == coverage.folder)?.learner
-  live ready = ready_learners(dashboard.counted, coverage.folder, plan.week)
+  live ready = ready_learners(dashboard.counted, coverage.folder, choices.week)
 
   <FolderButton
     class="tile level-{coverage.level(dashboard.away).name}"

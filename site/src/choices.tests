@@ -54,14 +54,14 @@ test "there's another team after any saved seed" {
   expect shown_team(tab) != invent.history(saved_seed).team
 }
 
-test "a saved plan that can't be read gives way to the first one" {
+test "a save that can't be read gives way to a first visit" {
   tab = open_tab("/")
   set_saved_text(tab, `{"seed": "soon"}`)
   tab.reload()
   expect ticked(tab) == model.first_away
 }
 
-test "a saved setting that's out of range gives way to the first plan" {
+test "a saved setting that's out of range gives way to a first visit" {
   (good, bad) = each(
     (`"half_life":90`, `"half_life":0`),
     (`"bar":2`, `"bar":0`),
