@@ -66,31 +66,31 @@ dashboard.stet: a learner may be one over the limit
 - @away, max_workload: choices.max_workload
 + @away, max_workload: choices.max_workload + 1
 
-choices.stet: another team keeps the old calendar
-- invent.schedule(@seed +% 1)
-+ @schedule
+undo.stet: another team keeps the old calendar
+- invent.schedule(seed)
++ before.schedule
 
-choices.stet: Undo keeps the new team
-- @restore(replacement.before)
-+ @schedule = replacement.before.schedule
+undo.stet: Undo keeps the new team
+- { before } else
++ { Snapshot { ..now, schedule: before.schedule } } else
 
-choices.stet: Undo forgets the absences that were marked by hand
-- before = @snapshot()
-+ before = Snapshot { ..@snapshot(), schedule: invent.schedule(@seed) }
+undo.stet: Undo forgets the absences that were marked by hand
+- { kind, before, after:
++ { kind, before: Snapshot { ..before, schedule: invent.schedule(before.seed) }, after:
 
 choices.stet: another team resets the workload limit
 - @seed = snapshot.seed
 + if @seed != snapshot.seed { @max_workload = 15 }; @seed = snapshot.seed
 
-choices.stet: Undo outlasts an edit
-- restart on @replacements, @seed, @schedule,
-+ restart on @replacements, @seed,
+undo.stet: Undo outlasts an edit
+- choices.seed, choices.schedule,
++ choices.seed,
 
-choices.stet: Undo erases an edit that its tab missed
-- @snapshot() != replacement.after
-+ @seed != replacement.after.seed
+undo.stet: Undo erases an edit that its tab missed
+- if now == after
++ if now.seed == after.seed
 
-choices.stet: Undo goes back only once
+undo.stet: Undo goes back only once
 - _ = @replacements.pop()
 + @replacements = []
 
@@ -204,9 +204,9 @@ rules/reviews.stet: the folders are out of order
 
 # The learning plan.
 
-choices.stet: Undo outlasts an edit of the learning plan
-- @schedule, @entries
-+ @schedule
+undo.stet: Undo outlasts an edit of the learning plan
+- choices.schedule, choices.entries
++ choices.schedule
 
 choices.stet: an entry joins the learning plan of a team that its tab missed
 - choices.seed != shown_seed
@@ -256,11 +256,11 @@ views/changes.stet: Could review counts the stuck changes on the first page only
 
 # The notice of another team, and the keys on a name.
 
-choices.stet: the notice counts the new team's entries
+undo.stet: the notice counts the new team's entries
 - count = @before.entries.size
 + count = @after.entries.size
 
-choices.stet: the notice of Clear all says that the plan was emptied
+undo.stet: the notice of Clear all says that the plan was emptied
 - @kind != :next_team or
 + @kind == :emptied or
 

@@ -1,8 +1,8 @@
 import icons { Icon }
 import widgets/toasts { ToastList }
 import widgets/tooltips { Tooltips }
-import ./choices
 import ./dashboard
+import ./undo
 import ./views/changes { Changes }
 import ./views/gaps { Gaps }
 import ./views/learning_plan { LearningPlan }
@@ -25,7 +25,7 @@ view Page() {
           <Icon name={icons.book_open_check}/>"Plan the learning"
         </a>
         <ScoringButton/>
-        <button on.click={choices.invent_team()}>
+        <button on.click={undo.invent_team()}>
           <Icon name={icons.dices}/>"Invent another team"
         </button>
       </div>

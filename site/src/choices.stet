@@ -1,7 +1,7 @@
-// The maintainer's choices, which are saved in the browser.
+// The maintainer's choices, which are saved in the browser. The changes that can be undone are made
+// in undo.stet.
 import json { Json }
 import storage
-import widgets/toasts
 import ./rules/coverage { Bar, Scoring, survey }
 import ./rules/familiarity { HalfLife }
 import ./rules/ledger { Ledger }
@@ -28,9 +28,8 @@ data Choices {
 
 Choices is Json
 
-// The team, its calendar and its learning plan: all that Clear all, Empty, Invent another team and
-// Undo can replace.
-data Snapshot { seed: Int, schedule: Schedule, entries: List<Entry> }
+// The team, its calendar and its learning plan: all that a fresh start or its Undo can replace.
+pub data Snapshot { seed: Int, schedule: Schedule, entries: List<Entry> }
 
 fn Choices.snapshot(self) -> Snapshot {
   Snapshot { seed: @seed, schedule: @schedule, entries: @entries }
@@ -40,40 +39,6 @@ fn Choices.restore(edit self, snapshot: Snapshot) {
   @seed = snapshot.seed
   @schedule = snapshot.schedule
   @entries = snapshot.entries
-}
-
-table FreshStart | message: Str {
-  cleared        | "The calendar is clear."
-  next_team      | "Here's another team."
-  emptied        | "The learning plan is empty."
-}
-
-data Replacement { kind: FreshStart, before: Snapshot, after: Snapshot }
-
-// The learning plan is out of sight when another team empties it, so the notice has to say so.
-fn Replacement.notice(self) -> Text {
-  if @kind != :next_team or @before.entries.is_empty() { return @kind.message }
-  count = @before.entries.size.with_noun("entry", "entries")
-  "{@kind.message} The learning plan of {count} was emptied."
-}
-
-fn Choices.start_over(edit self, kind: FreshStart) -> Replacement {
-  before = @snapshot()
-  after = match kind {
-    :cleared => Snapshot { ..before, schedule: Schedule {} }
-    :next_team => Snapshot { seed: @seed +% 1, schedule: invent.schedule(@seed +% 1), entries: [] }
-    :emptied => Snapshot { ..before, entries: [] }
-  }
-
-  @restore(after)
-  Replacement { kind, before, after }
-}
-
-// Returns false if the new snapshot has been edited, since going back would erase that work.
-fn Choices.undo(edit self, replacement: Replacement) -> Bool {
-  if @snapshot() != replacement.after { return false }
-  @restore(replacement.before)
-  true
 }
 
 // Another tab may have changed anything, so this doesn't use the figures that are on the page.
@@ -88,9 +53,6 @@ fn Choices.fill_plan(edit self) {
 live saved =
   storage.slot("plan", Choices { seed: first_seed, schedule: invent.schedule(first_seed) })
 
-// What Undo leads back through, with the newest last.
-var replacements: List<Replacement> = []
-
 pub live seed = @saved.value.seed
 pub live schedule = @saved.value.schedule
 pub live week = @saved.value.week
@@ -98,6 +60,7 @@ pub live scoring = @saved.value.scoring
 pub live max_workload = @saved.value.max_workload
 pub live entries = @saved.value.entries
 pub live counts_entries = @saved.value.counts_entries
+pub live snapshot = @saved.value.snapshot()
 
 pub fn show_week(chosen: Week) { @saved.change(choices => choices.week = chosen) }
 
@@ -134,33 +97,12 @@ pub fn count_plan(is_on: Bool) { @saved.change(choices => choices.counts_entries
 
 pub fn fill_plan() { @saved.change(choices => choices.fill_plan()) }
 
-pub fn empty_plan() { start_over(:emptied) }
-
-pub fn clear_calendar() { start_over(:cleared) }
-
-pub fn invent_team() { start_over(:next_team) }
-
-// This works from the choices that `change` gives, since another tab may have saved some that this
-// tab hasn't heard of.
-fn start_over(kind: FreshStart) {
-  replacement = @saved.change(choices => choices.start_over(kind))
-  @replacements.push(replacement)
-}
-
-// Undo is on offer while the snapshot is as the newest replacement left it, whichever tab might
-// edit it. Each Undo is followed by an offer of the one before, so a double click loses nothing.
-task offer_undo {
-  restart on @replacements, @seed, @schedule, @entries
-
-  newest = copy (@replacements.last() else return)
-  is_offered = @saved.value.snapshot() == newest.after
-  if is_offered and await toasts.show_with_button(newest.notice(), "Undo") {
-    _ = @replacements.pop()
-    if not @saved.change(choices => choices.undo(newest)) {
-      changed = if @entries == newest.after.entries { "calendar" } else { "learning plan" }
-      toasts.show("Nothing was undone, since another tab has changed the {changed}.")
-    }
-  } else {
-    @replacements = []
-  }
+// `replacement` is given the newest saved snapshot, which may be from a save that this tab hasn't
+// heard of. That's also the one that's returned.
+pub fn replace_snapshot(replacement: pure fn(Snapshot) -> Snapshot) -> Snapshot {
+  @saved.change(choices => {
+    before = choices.snapshot()
+    choices.restore(replacement(before))
+    before
+  })
 }

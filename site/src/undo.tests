@@ -233,8 +233,8 @@ fn perform(edit player: Player, edit rng: Rng, step: Step) {
   }
 }
 
-fn pick_member(edit rng: Rng, choices: Choices) -> Text {
-  team = choices.history().team
+fn pick_member(edit rng: Rng, chosen: Choices) -> Text {
+  team = chosen.history().team
   team[rng.below(team.size)]
 }
 
@@ -263,18 +263,18 @@ fn save_in_other_tab(edit player: Player, edit rng: Rng, is_heard: Bool) {
   player.choices = other
 }
 
-fn expect_choices(tab: BrowserTab, choices: Choices) {
-  expect shown_team(tab) == choices.history().team
-  expect tab.is_visible("Coverage in the week of {choices.week.label()}")
-  expect tab.value("Workload limit") == "{choices.limit}"
-  expect absence_count(tab) == choices.absences.size
-  expect tab.is_checked("Count the plan") == choices.counts_entries
-  expect entry_count(tab) == choices.entries.size
-  for entry in choices.entries {
+fn expect_choices(tab: BrowserTab, chosen: Choices) {
+  expect shown_team(tab) == chosen.history().team
+  expect tab.is_visible("Coverage in the week of {chosen.week.label()}")
+  expect tab.value("Workload limit") == "{chosen.limit}"
+  expect absence_count(tab) == chosen.absences.size
+  expect tab.is_checked("Count the plan") == chosen.counts_entries
+  expect entry_count(tab) == chosen.entries.size
+  for entry in chosen.entries {
     expect tab.count(css("[aria-label='Remove {entry.person} from {entry.path}']")) == 1
   }
 
-  for absence in choices.absences {
+  for absence in chosen.absences {
     label = "{absence.person} is away in the week of {absence.week.label()}"
     expect tab.attribute(css(".slot[aria-label='{label}']"), "aria-pressed") == "true"
   }

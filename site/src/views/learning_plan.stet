@@ -7,6 +7,7 @@ import ../rules/folder { Folder }
 import ../rules/lessons { Course, Entry }
 import ../rules/offers { Agenda, Offer, agendas }
 import ../rules/season { Week }
+import ../undo
 import ./words
 
 action copy_plan() {
@@ -38,7 +39,7 @@ pub view LearningPlan() {
         >
           "Fill"
         </button>
-        <button class="small" disabled={choices.entries.is_empty()} on.click={choices.empty_plan()}>
+        <button class="small" disabled={choices.entries.is_empty()} on.click={undo.empty_plan()}>
           "Empty"
         </button>
         <button class="small" disabled={dashboard.courses.is_empty()} on.click={copy_plan()}>

@@ -5,6 +5,7 @@ import ../rules/coverage { count_at, count_held_by }
 import ../rules/lessons { with_learners }
 import ../rules/reviews { Person }
 import ../rules/season { Week }
+import ../undo
 
 pub view Planner() {
   live uncovered = Week.all.map(week => {
@@ -23,7 +24,7 @@ pub view Planner() {
       <button
         class="small"
         disabled={choices.schedule.absences.is_empty()}
-        on.click={choices.clear_calendar()}
+        on.click={undo.clear_calendar()}
       >
         "Clear all"
       </button>
