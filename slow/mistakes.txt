@@ -28,7 +28,7 @@ views/pair_grid.stet: a cell's heat isn't scaled
 - {100 * count / most}
 + {min(count, most)}
 
-views/planner.stet: a week's bar isn't scaled
+views/calendar.stet: a week's bar isn't scaled
 - {28 * uncovered / worst}
 + {min(uncovered, worst)}
 
@@ -60,30 +60,30 @@ dashboard.stet: only the first team's members can be away
 
 dashboard.stet: August's learners are picked with July's absences
 - away: @away,
-+ away: choices.schedule.away_in(if choices.week.month == "Aug" { :jul_26 } else { choices.week }, @history.team),
++ away: choices.calendar.away_in(if choices.week.month == "Aug" { :jul_26 } else { choices.week }, @history.team),
 
 dashboard.stet: a learner may be one over the limit
 - @away, max_workload: choices.max_workload
 + @away, max_workload: choices.max_workload + 1
 
 undo.stet: another team keeps the old calendar
-- invent.schedule(seed)
-+ before.schedule
+- invent.calendar(seed)
++ before.calendar
 
 undo.stet: Undo keeps the new team
 - { before } else
-+ { Snapshot { ..now, schedule: before.schedule } } else
++ { Snapshot { ..now, calendar: before.calendar } } else
 
 undo.stet: Undo forgets the absences that were marked by hand
 - { kind, before, after:
-+ { kind, before: Snapshot { ..before, schedule: invent.schedule(before.seed) }, after:
++ { kind, before: Snapshot { ..before, calendar: invent.calendar(before.seed) }, after:
 
 choices.stet: another team resets the workload limit
 - @seed = snapshot.seed
 + if @seed != snapshot.seed { @max_workload = 15 }; @seed = snapshot.seed
 
 undo.stet: Undo outlasts an edit
-- choices.seed, choices.schedule,
+- choices.seed, choices.calendar,
 + choices.seed,
 
 undo.stet: Undo erases an edit that its tab missed
@@ -148,7 +148,7 @@ views/pair_grid.stet: an absent author's row is grayed, and not their column
 -       class.away={dashboard.away.has(reviewer)}
 +       class.away={dashboard.away.has(author)}
 
-views/planner.stet: a square can't be unmarked
+views/calendar.stet: a square can't be unmarked
 - week, not is_away)
 + week, true)
 
@@ -205,8 +205,8 @@ rules/reviews.stet: the folders are out of order
 # The learning plan.
 
 undo.stet: Undo outlasts an edit of the learning plan
-- choices.schedule, choices.entries
-+ choices.schedule
+- choices.calendar, choices.entries
++ choices.calendar
 
 choices.stet: an entry joins the learning plan of a team that its tab missed
 - choices.seed != shown_seed
@@ -216,7 +216,7 @@ views/reviewers.stet: the loads count the learning plan
 - dashboard.surveyed
 + dashboard.folders
 
-views/planner.stet: the bars count the learning plan as of the week that's showing
+views/calendar.stet: the bars count the learning plan as of the week that's showing
 - dashboard.counted, week)
 + dashboard.counted, choices.week)
 
@@ -264,7 +264,7 @@ undo.stet: the notice of Clear all says that the plan was emptied
 - @kind != :next_team or
 + @kind == :emptied or
 
-views/planner.stet: the keys that change the browser's tab pick someone out
+views/calendar.stet: the keys that change the browser's tab pick someone out
 - press.ctrl or press.alt
 + press.alt
 

@@ -3,12 +3,12 @@ import widgets/toasts { ToastList }
 import widgets/tooltips { Tooltips }
 import ./dashboard
 import ./undo
+import ./views/calendar { CalendarPanel }
 import ./views/changes { Changes }
 import ./views/gaps { Gaps }
 import ./views/learning_plan { LearningPlan }
 import ./views/map { FolderMap }
 import ./views/pair_grid { PairGrid }
-import ./views/planner { Planner }
 import ./views/reviewers { Reviewers }
 import ./views/scoring { ScoringButton }
 
@@ -31,7 +31,7 @@ view Page() {
       </div>
     </header>
     <div class="band">
-      <Planner/>
+      <CalendarPanel/>
       <FolderMap/>
     </div>
     <div class="band lower">

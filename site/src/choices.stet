@@ -8,7 +8,7 @@ import ./rules/ledger { Ledger }
 import ./rules/lessons { Entry, Facts }
 import ./rules/offers
 import ./rules/reviews { Person }
-import ./rules/season { Schedule, Week }
+import ./rules/season { Calendar, Week }
 import ./sample/invent
 
 const first_seed = 4
@@ -18,7 +18,7 @@ pub type WorkloadLimit = Int where 0 <= it <= 40
 // A first visit opens in the middle of the season, where there's most to see.
 data Choices {
   seed: Int,
-  schedule: Schedule,
+  calendar: Calendar,
   week: Week = :jul_26,
   scoring: Scoring = Scoring {},
   max_workload: WorkloadLimit = 15,
@@ -26,18 +26,19 @@ data Choices {
   counts_entries: Bool = true,
 }
 
-Choices is Json
+// The calendar has always been saved under this name.
+Choices is Json { calendar as "schedule" }
 
 // The team, its calendar and its learning plan: all that a fresh start or its Undo can replace.
-pub data Snapshot { seed: Int, schedule: Schedule, entries: List<Entry> }
+pub data Snapshot { seed: Int, calendar: Calendar, entries: List<Entry> }
 
 fn Choices.snapshot(self) -> Snapshot {
-  Snapshot { seed: @seed, schedule: @schedule, entries: @entries }
+  Snapshot { seed: @seed, calendar: @calendar, entries: @entries }
 }
 
 fn Choices.restore(edit self, snapshot: Snapshot) {
   @seed = snapshot.seed
-  @schedule = snapshot.schedule
+  @calendar = snapshot.calendar
   @entries = snapshot.entries
 }
 
@@ -45,16 +46,16 @@ fn Choices.restore(edit self, snapshot: Snapshot) {
 fn Choices.fill_plan(edit self) {
   history = invent.history(@seed)
   ledger = Ledger(history, survey(history, @scoring), @scoring.half_life)
-  facts = Facts { ledger, bar: @scoring.bar, schedule: @schedule, max_workload: @max_workload }
+  facts = Facts { ledger, bar: @scoring.bar, calendar: @calendar, max_workload: @max_workload }
   offers.fill(facts, edit @entries)
 }
 
 // The key is older than the learning plan, and has to stay for people's saves to be found.
 live saved =
-  storage.slot("plan", Choices { seed: first_seed, schedule: invent.schedule(first_seed) })
+  storage.slot("plan", Choices { seed: first_seed, calendar: invent.calendar(first_seed) })
 
 pub live seed = @saved.value.seed
-pub live schedule = @saved.value.schedule
+pub live calendar = @saved.value.calendar
 pub live week = @saved.value.week
 pub live scoring = @saved.value.scoring
 pub live max_workload = @saved.value.max_workload
@@ -67,7 +68,7 @@ pub fn show_week(chosen: Week) { @saved.change(choices => choices.week = chosen)
 // This also turns to that week, so that the map shows what the change did.
 pub fn mark(person: Person, during: Week, is_away: Bool) {
   @saved.change(choices => {
-    choices.schedule.mark(person, during, is_away)
+    choices.calendar.mark(person, during, is_away)
     choices.week = during
   })
 }

@@ -28,9 +28,9 @@ test "a save with every choice opens, and is written back in the same words" {
 test "a save from before the learning plan loads with its choices, and no entries" {
   tab = open_tab("/")
   tab.click("Add Wren to mobile/android")
-  calendar = `"schedule":{"absences":[{"person":"Uma","week":"aug_2"}]}`
+  absences = `"schedule":{"absences":[{"person":"Uma","week":"aug_2"}]}`
   settings = `"week":"aug_2","scoring":{"half_life":90,"bar":2},"max_workload":9`
-  set_saved_text(tab, "\{\"seed\":4,{calendar},{settings}}")
+  set_saved_text(tab, "\{\"seed\":4,{absences},{settings}}")
   tab.reload()
   expect absence_count(tab) == 1 and tab.is_checked("Uma is away")
   expect tab.value("Workload limit") == "9" and entry_count(tab) == 0

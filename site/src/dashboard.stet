@@ -21,7 +21,7 @@ live ledger = Ledger(@history, @surveyed, choices.scoring.half_life)
 pub live facts = Facts {
   ledger: @ledger,
   bar: choices.scoring.bar,
-  schedule: choices.schedule,
+  calendar: choices.calendar,
   max_workload: choices.max_workload,
 }
 
@@ -33,7 +33,7 @@ pub live folders = with_learners(@surveyed, @counted, choices.week)
 pub live inside = within(@folders, @selected)
 pub live is_parent_selected = @inside.any(coverage => coverage.folder != @selected)
 pub live selected_coverage = coverage_of(@history, @folders, @selected, choices.scoring.half_life)
-pub live away = choices.schedule.away_in(choices.week, @history.team)
+pub live away = choices.calendar.away_in(choices.week, @history.team)
 
 live limits = Limits { away: @away, max_workload: choices.max_workload }
 pub live gaps = find_gaps(@history, @folders, @limits, choices.scoring.half_life)
@@ -42,7 +42,7 @@ pub live gaps = find_gaps(@history, @folders, @limits, choices.scoring.half_life
 // event.
 tested claim every gap in @gaps {
   if gap.learner is some(learner) {
-    not choices.schedule.is_away(learner, choices.week)
+    not choices.calendar.is_away(learner, choices.week)
       and workload(@history.changes, learner) <= choices.max_workload
   }
 }
@@ -53,9 +53,9 @@ tested claim every course in @courses {
     person = course.entry.person
     workload(@history.changes, person) + lessons_taken(@courses, person) <= choices.max_workload
       and every lesson in lessons {
-        not choices.schedule.is_away(person, lesson.week)
+        not choices.calendar.is_away(person, lesson.week)
           and if lesson.teacher is some(teacher) {
-            not choices.schedule.is_away(teacher, lesson.week)
+            not choices.calendar.is_away(teacher, lesson.week)
           }
       }
   }

@@ -27,7 +27,7 @@ pub data Choices {
 
 pub data Entry { person: Text, path: Text }
 
-pub fn vacations(team_seed: Int) -> List<Absence> { invent.schedule(team_seed).absences }
+pub fn vacations(team_seed: Int) -> List<Absence> { invent.calendar(team_seed).absences }
 
 pub fn Choices.history(self) -> History { invent.history(@seed) }
 

@@ -5,12 +5,12 @@ import ./helpers { click_on_map, open_with, set_scoring }
 import ./model { Choices }
 import ./player { Player }
 import ./rules/season { Week }
+import ./views/calendar { expect_calendar, expect_ticks_and_badges }
 import ./views/changes { expect_changes }
 import ./views/gaps { expect_gaps }
 import ./views/learning_plan { expect_learning_plan }
 import ./views/map { expect_learners_as_listed, expect_map }
 import ./views/pair_grid { expect_grid }
-import ./views/planner { expect_calendar, expect_ticks_and_badges }
 import ./views/reviewers { expect_loads }
 
 with test_tabs

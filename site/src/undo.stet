@@ -1,7 +1,7 @@
 // The three fresh starts, which are Clear all, Empty and Invent another team, and their Undo.
 import widgets/toasts
 import ./choices { Snapshot }
-import ./rules/season { Schedule }
+import ./rules/season { Calendar }
 import ./sample/invent
 
 table FreshStart | message: Str {
@@ -12,10 +12,10 @@ table FreshStart | message: Str {
 
 fn FreshStart.applied_to(self, before: Snapshot) -> Snapshot {
   match self {
-    :cleared => Snapshot { ..before, schedule: Schedule {} }
+    :cleared => Snapshot { ..before, calendar: Calendar {} }
     :next_team => {
       seed = before.seed +% 1
-      Snapshot { seed, schedule: invent.schedule(seed), entries: [] }
+      Snapshot { seed, calendar: invent.calendar(seed), entries: [] }
     }
     :emptied => Snapshot { ..before, entries: [] }
   }
@@ -57,7 +57,7 @@ fn go_back(replacement: Replacement) {
 // Undo is on offer while the snapshot is as the newest replacement left it, whichever tab might
 // edit it. Each Undo is followed by an offer of the one before, so a double click loses nothing.
 task offer_undo {
-  restart on @replacements, choices.seed, choices.schedule, choices.entries
+  restart on @replacements, choices.seed, choices.calendar, choices.entries
 
   newest = copy (@replacements.last() else return)
   is_offered = choices.snapshot == newest.after

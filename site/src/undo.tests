@@ -39,7 +39,7 @@ test "another team has its own people and vacations, and Undo goes back by one" 
   tab.click("Undo")
   tab.reload()
   expect shown_team(tab) == invent.history(model.seed + 1).team
-  expect absence_count(tab) == invent.schedule(model.seed + 1).absences.size
+  expect absence_count(tab) == invent.calendar(model.seed + 1).absences.size
 }
 
 test "a double click on Invent another team doesn't lose the calendar" {

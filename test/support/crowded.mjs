@@ -9,7 +9,7 @@ export async function openCrowded(tab, { seed, onlyIn, limit = 0, path, font, fo
   const away = onlyIn ? team.filter((person) => !onlyIn.includes(person)) : [];
   saved.schedule.absences = away.map((person) => ({ person, week: "jul_26" }));
   await tab.visit({ saved, font, forcedColors });
-  assert.equal((await tab.texts(".planner input:checked")).length, away.length);
+  assert.equal((await tab.texts(".calendar input:checked")).length, away.length);
   if (path) await tab.clickOnMap(path);
 }
 

@@ -4,7 +4,7 @@ import ./folder { Folder }
 import ./ledger { Ledger }
 import ./lessons { Entry, Facts }
 import ./reviews { Change, File, History }
-import ./season { Absence, Schedule, Week }
+import ./season { Absence, Calendar, Week }
 
 // `approvers` and `paths` are separated by spaces.
 pub fn change(author: Str, approvers: Str, paths: Str, days_ago: Size = 0) -> Change {
@@ -37,9 +37,9 @@ pub fn small_team(away: [(Text, Week)] = [], limit: Int = 10, bar: Bar = 2) -> F
     change("Ana", "Eli", "web/app/c.ts"),
   ]
   (history, scoring) = (History(words("Ana Ben Cy Dee Eli"), changes), Scoring { bar })
-  schedule = Schedule { absences: away.map(((person, week)) => Absence { person, week }) }
+  calendar = Calendar { absences: away.map(((person, week)) => Absence { person, week }) }
   ledger = Ledger(history, survey(history, scoring), scoring.half_life)
-  Facts { ledger, bar, schedule, max_workload: limit }
+  Facts { ledger, bar, calendar, max_workload: limit }
 }
 
 // Reads entries such as "Cy:api/auth Dee:web/app".

@@ -3,7 +3,7 @@ import ./coverage { Coverage, Scoring, count_at, survey }
 import ./familiarity { HalfLife, fresh_points, score }
 import ./folder { Folder }
 import ./reviews { History, Person, review_count, workload }
-import ./season { Schedule, Week }
+import ./season { Calendar, Week }
 
 // Someone who has made a start on the folder itself has less to learn than someone who only knows
 // its neighbors, so those reviews count this many times more.
@@ -113,19 +113,19 @@ fn fit(history: History, person: Str, folder: Folder, half_life: HalfLife) -> In
 pub proof fn weeks_list_is_right(
   history: History,
   scoring: Scoring,
-  schedule: Schedule,
+  calendar: Calendar,
   week: Week,
   limits: Limits,
   folder: Folder,
 ) {
-  require limits.away == schedule.away_in(week, history.team)
+  require limits.away == calendar.away_in(week, history.team)
 
   spec folders = survey(history, scoring)
   spec gaps = find_gaps(history, folders, limits, scoring.half_life)
   spec has_files = history.checkout.any(file => file.folder == folder)
     or history.changes.any(change => change.files.any(file => file.folder == folder))
   spec has_reviewer = any person in history.team {
-    not schedule.is_away(person, week)
+    not calendar.is_away(person, week)
       and score(history.changes, person, folder, scoring.half_life) >= scoring.bar * fresh_points
   }
 
@@ -133,6 +133,6 @@ pub proof fn weeks_list_is_right(
   claim gaps.all_distinct(gap => gap.folder)
   claim gaps.size == count_at(folders, limits.away, :uncovered)
   claim every gap in gaps {
-    if gap.learner is some(learner) { not schedule.is_away(learner, week) }
+    if gap.learner is some(learner) { not calendar.is_away(learner, week) }
   }
 }

@@ -4,7 +4,7 @@ import ./familiarity { fresh_points, score }
 import ./folder { Folder }
 import ./ledger { Ledger, Standing, Subject }
 import ./reviews { History, Person, workload }
-import ./season { Schedule, Week }
+import ./season { Calendar, Week }
 
 // One person learning one folder of files.
 pub data Entry { person: Person, folder: Folder }
@@ -19,7 +19,7 @@ pub type Outcome = booked(lessons: List<Lesson>, ready: Week) | on_hold(Hold)
 pub data Course { key entry: Entry, familiarity: Int, outcome: Outcome }
 
 // All that the entries are worked out from.
-pub data Facts { ledger: Ledger, bar: Bar, schedule: Schedule, max_workload: Int }
+pub data Facts { ledger: Ledger, bar: Bar, calendar: Calendar, max_workload: Int }
 
 pub fn Course.lesson_count(self) -> Size {
   match @outcome {
@@ -62,17 +62,17 @@ fn lessons_needed(familiarity: Int, bar: Bar) -> Int {
 
 fn Facts.can_study(self, subject: Subject, person: Person, week: Week) -> Bool {
   claim result
-    == (not @schedule.is_away(person, week)
+    == (not @calendar.is_away(person, week)
       and (subject.experts.is_empty()
-        or any it in subject.experts { not @schedule.is_away(it, week) }))
+        or any it in subject.experts { not @calendar.is_away(it, week) }))
 
-  not @schedule.is_away(person, week)
+  not @calendar.is_away(person, week)
     and (subject.experts.is_empty() or @teacher(subject, week) is not none)
 }
 
 // The survey has the most familiar first.
 fn Facts.teacher(self, subject: Subject, week: Week) -> Person? {
-  subject.experts.first_where(person => not @schedule.is_away(person, week))
+  subject.experts.first_where(person => not @calendar.is_away(person, week))
 }
 
 // How an entry would work out, if it came after the `earlier` ones.
@@ -98,10 +98,10 @@ spec fn Facts.is_sound(self, subject: Subject, learner: Standing, outcome: Outco
     and lessons.all_distinct(lesson => lesson.week)
     and every lesson in lessons {
       Int(lesson.week) < Int(ready)
-        and not @schedule.is_away(learner.person, lesson.week)
+        and not @calendar.is_away(learner.person, lesson.week)
         and match lesson.teacher {
           some(teacher) =>
-            subject.experts.has(teacher) and not @schedule.is_away(teacher, lesson.week)
+            subject.experts.has(teacher) and not @calendar.is_away(teacher, lesson.week)
           none => subject.experts.is_empty()
         }
     }
@@ -235,9 +235,9 @@ pub proof fn lessons_can_be_given(
 ) {
   require facts.are_from(history, scoring) and facts.work_out(entries).has(course)
   require course.outcome is :booked(lessons, _) and lessons.has(lesson)
-  claim not facts.schedule.is_away(course.entry.person, lesson.week)
+  claim not facts.calendar.is_away(course.entry.person, lesson.week)
   claim if lesson.teacher is some(teacher) {
-    not facts.schedule.is_away(teacher, lesson.week)
+    not facts.calendar.is_away(teacher, lesson.week)
       and score(history.changes, teacher, course.entry.folder, scoring.half_life)
         >= scoring.bar * fresh_points
   }
@@ -269,11 +269,11 @@ pub proof fn cover_is_in_and_ready(
 ) {
   require facts.are_from(history, scoring)
   require with_learners(survey(history, scoring), facts.work_out(entries), week).has(coverage)
-  require coverage.present(facts.schedule.away_in(week, history.team)).has(person)
+  require coverage.present(facts.calendar.away_in(week, history.team)).has(person)
 
   spec lacking =
     scoring.bar * fresh_points - score(history.changes, person, coverage.folder, scoring.half_life)
-  claim not facts.schedule.is_away(person, week)
+  claim not facts.calendar.is_away(person, week)
   claim lacking <= 0 or any course in facts.work_out(entries) {
     course.entry.person == person
       and course.entry.folder == coverage.folder

@@ -12,15 +12,15 @@ pub data Offer { key person: Person, weeks: List<Week>, lessons: Size, workload:
 pub data Agenda { key folder: Folder, open: List<Week>, courses: List<Course>, offers: List<Offer> }
 
 fn covers(facts: Facts, course: Course, week: Week) -> Bool {
-  course.is_ready(week) and not facts.schedule.is_away(course.entry.person, week)
+  course.is_ready(week) and not facts.calendar.is_away(course.entry.person, week)
 }
 
 fn is_open(facts: Facts, courses: [Course], subject: Subject, week: Week) -> Bool {
   // These are the people whom the map counts.
   spec reviewers = subject.experts + ready_learners(courses, subject.folder, week)
-  claim result == every person in reviewers { facts.schedule.is_away(person, week) }
+  claim result == every person in reviewers { facts.calendar.is_away(person, week) }
 
-  subject.experts.all(person => facts.schedule.is_away(person, week))
+  subject.experts.all(person => facts.calendar.is_away(person, week))
     and not courses.any(it => it.entry.folder == subject.folder and covers(facts, it, week))
 }
 
@@ -63,7 +63,7 @@ spec fn would_cover(
 ) -> Bool {
   facts.course(courses, subject, learner).outcome is :booked(_, ready)
     and Int(ready) <= Int(week)
-    and not facts.schedule.is_away(learner.person, week)
+    and not facts.calendar.is_away(learner.person, week)
 }
 
 spec fn may_be_added(facts: Facts, courses: [Course], subject: Subject, learner: Standing) -> Bool {
@@ -79,7 +79,7 @@ spec fn may_be_added(facts: Facts, courses: [Course], subject: Subject, learner:
 // An offer promises no week that its learner is away for, and no more work than the limit.
 spec fn is_fair(facts: Facts, courses: [Course], subject: Subject, offer: Offer) -> Bool {
   offer.workload <= facts.max_workload
-    and offer.weeks.all(week => not facts.schedule.is_away(offer.person, week))
+    and offer.weeks.all(week => not facts.calendar.is_away(offer.person, week))
     and any learner in subject.standings {
       offer.person == learner.person and may_be_added(facts, courses, subject, learner)
     }

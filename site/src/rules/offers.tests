@@ -3,7 +3,7 @@ import ../views/words
 import ./coverage { Scoring, survey }
 import ./examples { entries, small_team }
 import ./ledger { Ledger }
-import ./season { Schedule }
+import ./season { Calendar }
 
 // Nobody who knows api/auth is in on Jul 12 or Aug 2.
 const gaps: List<(Text, Week)> = [
@@ -66,9 +66,9 @@ test "Fill keeps the entries that were there, and adds to a folder until it has 
 fn facts_for(choices: Choices) -> Facts {
   history = choices.history()
   scoring = Scoring { half_life: choices.half_life, bar: choices.bar }
-  schedule = Schedule { absences: choices.absences }
+  calendar = Calendar { absences: choices.absences }
   ledger = Ledger(history, survey(history, scoring), scoring.half_life)
-  Facts { ledger, bar: scoring.bar, schedule, max_workload: choices.limit }
+  Facts { ledger, bar: scoring.bar, calendar, max_workload: choices.limit }
 }
 
 fn entries_of(choices: Choices) -> List<Entry> {

@@ -3,7 +3,7 @@ import ./coverage { Coverage, Scoring, survey }
 import ./familiarity { fresh_points, score }
 import ./lessons { Course, with_learners }
 import ./reviews { Change, File, History, Person }
-import ./season { Schedule, Week }
+import ./season { Calendar, Week }
 
 // Each of those who are named could review the whole change alone. With nobody, it's stuck.
 pub type Prospect = named(List<Person>) | several | nobody
@@ -42,7 +42,7 @@ pub fn Prospect.new(
 data Situation {
   history: History,
   scoring: Scoring,
-  schedule: Schedule,
+  calendar: Calendar,
   courses: List<Course>,
   week: Week,
   folders: List<Coverage>,
@@ -56,7 +56,7 @@ spec fn Situation.is_surveyed(self) -> Bool {
 }
 
 spec fn Situation.prospect(self, change: Change) -> Prospect {
-  Prospect(change, @folders, @history.team, @schedule.away_in(@week, @history.team))
+  Prospect(change, @folders, @history.team, @calendar.away_in(@week, @history.team))
 }
 
 spec fn Situation.knows(self, person: Person, file: File) -> Bool {
@@ -71,7 +71,7 @@ spec fn Situation.knows(self, person: Person, file: File) -> Bool {
 spec fn Situation.can_review(self, person: Person, change: Change, file: File) -> Bool {
   @history.team.has(person)
     and person != change.author
-    and not @schedule.is_away(person, @week)
+    and not @calendar.is_away(person, @week)
     and @knows(person, file)
 }
 
@@ -125,7 +125,7 @@ pub proof fn stuck_means_a_file_has_no_reviewer(now: Situation, change: Change) 
 
   prove every file in change.files { now.is_listed(file) } by { file_is_listed(now, change, file) }
 
-  spec away = now.schedule.away_in(now.week, now.history.team)
+  spec away = now.calendar.away_in(now.week, now.history.team)
   spec needed = now.folders.filter(part => any file in change.files { file.folder == part.folder })
   spec others = now.history.team.filter(it => it != change.author and not away.has(it))
   spec is_shared = every part in needed {

@@ -27,15 +27,15 @@ pub fn Week.next(self) -> Week? {
 
 pub data Absence { person: Person, week: Week }
 
-pub data Schedule { absences: List<Absence> = [] }
+pub data Calendar { absences: List<Absence> = [] }
 
-pub fn Schedule.is_away(self, person: Person, week: Week) -> Bool {
+pub fn Calendar.is_away(self, person: Person, week: Week) -> Bool {
   claim result == any absence in @absences { absence.person == person and absence.week == week }
 
   @absences.has(Absence { person, week })
 }
 
-pub fn Schedule.mark(edit self, person: Person, week: Week, is_away: Bool) {
+pub fn Calendar.mark(edit self, person: Person, week: Week, is_away: Bool) {
   claim @is_away(person, week) == is_away
   claim every other: Absence {
     other == Absence { person, week } or @absences.has(other) == (old @absences).has(other)
@@ -46,7 +46,7 @@ pub fn Schedule.mark(edit self, person: Person, week: Week, is_away: Bool) {
   if is_away { @absences.push(absence) }
 }
 
-pub fn Schedule.away_in(self, week: Week, team: [Person]) -> List<Person> {
+pub fn Calendar.away_in(self, week: Week, team: [Person]) -> List<Person> {
   claim every person: Person {
     result.has(person) == (team.has(person) and @is_away(person, week))
   }
@@ -55,9 +55,9 @@ pub fn Schedule.away_in(self, week: Week, team: [Person]) -> List<Person> {
 }
 
 test "marking someone twice is undone by unmarking them once, and other weeks stay" {
-  var schedule = Schedule {}
-  for week in [Week.jul_5, :jul_5, :jul_12] { schedule.mark("Ben", week, true) }
-  schedule.mark("Ben", :jul_5, false)
-  expect schedule.away_in(:jul_5, ["Ana", "Ben"]).is_empty()
-  expect schedule.away_in(:jul_12, ["Ana", "Ben"]) == ["Ben"]
+  var calendar = Calendar {}
+  for week in [Week.jul_5, :jul_5, :jul_12] { calendar.mark("Ben", week, true) }
+  calendar.mark("Ben", :jul_5, false)
+  expect calendar.away_in(:jul_5, ["Ana", "Ben"]).is_empty()
+  expect calendar.away_in(:jul_12, ["Ana", "Ben"]) == ["Ben"]
 }

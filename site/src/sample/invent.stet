@@ -2,7 +2,7 @@
 import random { Rng }
 import ../rules/folder { Folder }
 import ../rules/reviews { Change, File, History, Person }
-import ../rules/season { Schedule, Week }
+import ../rules/season { Calendar, Week }
 import ./blueprint
 
 const team_size = 12
@@ -33,8 +33,8 @@ pub fn history(seed: Int) -> History {
 }
 
 // The same team's vacations, of one or two weeks each, which bunch up in the middle of the season.
-pub fn schedule(seed: Int) -> Schedule {
-  var rng = random.new(seed), booked = Schedule {}
+pub fn calendar(seed: Int) -> Calendar {
+  var rng = random.new(seed), booked = Calendar {}
   for member in invent_members(edit rng) {
     start = rng.below(4) + rng.below(4)
     length = if rng.chance(0.7) { 2 } else { 1 }

@@ -33,6 +33,6 @@ test "every folder of the blueprint has a sibling, and no subfolder" {
 
 test "the vacations are those of the same seed's team" {
   seed = each(1..4)
-  expect Set.of(schedule(seed).absences.map(absence => absence.person))
+  expect Set.of(calendar(seed).absences.map(absence => absence.person))
     == Set.of(history(seed).team)
 }

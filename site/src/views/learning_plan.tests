@@ -215,7 +215,7 @@ test "pointing at a learner picks out the folders that they're ready for" {
   tab.click("Add Wren to mobile/android")
   for (week, faded) in [("Jul 12", 1), ("Jul 19", 0)] {
     tab.click("Week of {week}")
-    tab.hover(css(".planner label", showing: "Wren"))
+    tab.hover(css(".calendar label", showing: "Wren"))
     expect tab.count(css(".faded[aria-label='mobile/android']")) == faded
   }
 }

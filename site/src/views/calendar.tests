@@ -33,7 +33,7 @@ pub fn expect_ticks_and_badges(tab: BrowserTab, chosen: Choices) {
   away = chosen.away()
   left = chosen.experts_of_each_folder().map(experts => experts.filter(it => not away.has(it)))
   for index, person in chosen.history().team {
-    row = ".planner tbody tr:nth-child({index + 1})"
+    row = ".calendar tbody tr:nth-child({index + 1})"
     held = left.count(people => people == [person])
     expect tab.texts(css("{row} .held")).join("") == if held == 0 { "" } else { "{held}" }
     expect tab.is_checked(css("{row} input")) == away.has(person)
@@ -76,7 +76,7 @@ test "a tick is for the week that's showing, and no other" {
 
 test "pointing at a name picks out that person's folders, until the pointer leaves" {
   tab = open_tab("/")
-  tab.hover(css(".planner label", showing: "Rosa"))
+  tab.hover(css(".calendar label", showing: "Rosa"))
   history = model.sample()
   for path in model.paths() {
     is_faded = tab.count(css(".faded[aria-label='{path}']")) == 1
@@ -89,7 +89,7 @@ test "pointing at a name picks out that person's folders, until the pointer leav
 
 test "the map isn't left faded when the name under the pointer goes" {
   tab = open_tab("/")
-  tab.hover(css(".planner label", showing: "Kenji"))
+  tab.hover(css(".calendar label", showing: "Kenji"))
   tab.press_in("Invent another team", "enter")
   expect not tab.is_visible("Kenji is away")
   expect tab.count(css(".faded")) < 27
@@ -115,7 +115,7 @@ test "the keyboard picks out just what the pointer does, for everyone, until it 
   tab = open_tab("/")
   team = model.sample().team
   for person in team {
-    tab.hover(css(".planner label", showing: person))
+    tab.hover(css(".calendar label", showing: person))
     expect_picked_out(tab, person)
   }
 
@@ -128,7 +128,7 @@ test "the keyboard picks out just what the pointer does, for everyone, until it 
 
   tab.press("shift+tab")
   expect_picked_out(tab, team[10])
-  tab.hover(css(".planner label", showing: team[0]))
+  tab.hover(css(".calendar label", showing: team[0]))
   expect_picked_out(tab, team[0])
   tab.hover(css("h1"))
   tab.press("tab")
@@ -141,7 +141,7 @@ test "a name that has gone picks nothing out, even when Undo brings it back" {
   if each(true, false) {
     tab.press_in("Idris is away", "tab")
   } else {
-    tab.hover(css(".planner label", showing: "Kenji"))
+    tab.hover(css(".calendar label", showing: "Kenji"))
   }
 
   expect_picked_out(tab, "Kenji")
@@ -202,7 +202,7 @@ test "no other key starts or stops picking someone out, however their name got t
     else => tab.press_in("Idris is away", "tab")
   }
 
-  if way == "tab, and then point elsewhere" { tab.hover(css(".planner label", showing: "Uma")) }
+  if way == "tab, and then point elsewhere" { tab.hover(css(".calendar label", showing: "Uma")) }
   tab.hover(css("h1"))
   for key in other_keys {
     tab.press(key)

@@ -7,10 +7,10 @@ import ../rules/reviews { Person }
 import ../rules/season { Week }
 import ../undo
 
-pub view Planner() {
+pub view CalendarPanel() {
   live uncovered = Week.all.map(week => {
     folders = with_learners(dashboard.surveyed, dashboard.counted, week)
-    count_at(folders, choices.schedule.away_in(week, dashboard.history.team), :uncovered)
+    count_at(folders, choices.calendar.away_in(week, dashboard.history.team), :uncovered)
   })
 
   live worst = max(1, @uncovered.max() else 0)
@@ -23,13 +23,13 @@ pub view Planner() {
       </hgroup>
       <button
         class="small"
-        disabled={choices.schedule.absences.is_empty()}
+        disabled={choices.calendar.absences.is_empty()}
         on.click={undo.clear_calendar()}
       >
         "Clear all"
       </button>
     </header>
-    <table class="planner">
+    <table class="calendar">
       <thead>
         <tr>
           <td class="note">"Folders uncovered in each week"</td>
@@ -96,7 +96,7 @@ view PersonRow(person: Person) {
 
     // The keyboard can do the same with a week's heading and the checkbox, so Tab skips these.
     for week in Week.all {
-      is_away = choices.schedule.is_away(person, week)
+      is_away = choices.calendar.is_away(person, week)
       <td class.current={week == choices.week}>
         <button
           class="plain slot"
