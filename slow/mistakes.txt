@@ -32,7 +32,7 @@ views/calendar.stet: a week's bar isn't scaled
 - {28 * uncovered / worst}
 + {min(uncovered, worst)}
 
-views/reviewers.stet: the loads ignore the half-life
+views/reviewer_loads.stet: the loads ignore the half-life
 - dashboard.selected, choices.scoring.half_life)
 + dashboard.selected, 90)
 
@@ -97,7 +97,7 @@ undo.stet: Undo goes back only once
 # What the panels draw.
 
 views/changes.stet: an author is named among their own reviewers
-- change.reviewers()
+- change.reviewed_by()
 + change.approvers
 
 views/finder.stet: a match ignores who's away
@@ -152,27 +152,27 @@ views/calendar.stet: a square can't be unmarked
 - week, not is_away)
 + week, true)
 
-views/reviewers.stet: the line stays at the first setting
+views/reviewer_loads.stet: the line stays at the first setting
 - some(choices.scoring.bar *
 + some(2 *
 
-views/reviewers.stet: the scale leaves the line out
+views/reviewer_loads.stet: the scale leaves the line out
 - @line else 1)
 + 1)
 
-views/reviewers.stet: a parent's bars mark those who can review some of it
+views/reviewer_loads.stet: a parent's bars mark those who can review some of it
 - line is not none and load
 + load
 
-views/reviewers.stet: a parent's count is out of the whole repository
+views/reviewer_loads.stet: a parent's count is out of the whole repository
 - of {dashboard.inside.size}
 + of {dashboard.folders.size}
 
-views/reviewers.stet: the headline names the most familiar, and not the busiest
+views/reviewer_loads.stet: the headline names the most familiar, and not the busiest
 - max_by(load => load.reviews)
 + max_by(load => load.familiarity)
 
-views/reviewers.stet: "over" goes by this folder's reviews alone
+views/reviewer_loads.stet: "over" goes by this folder's reviews alone
 - if load.workload >
 + if load.recent >
 
@@ -212,7 +212,7 @@ choices.stet: an entry joins the learning plan of a team that its tab missed
 - choices.seed != shown_seed
 + choices.seed < shown_seed
 
-views/reviewers.stet: the loads count the learning plan
+views/reviewer_loads.stet: the loads count the learning plan
 - dashboard.surveyed
 + dashboard.folders
 
@@ -225,8 +225,8 @@ views/learning_plan.stet: the learning plan's panel follows the switch
 + agendas(dashboard.facts, dashboard.counted)
 
 rules/lessons.stet: the least familiar reviewer teaches in the learning plan
-- subject.experts.first_where
-+ subject.experts.last_where
+- subject.reviewers.first_where
++ subject.reviewers.last_where
 
 rules/offers.stet: the learning plan's offers go by workload before lessons
 - offer.lessons, offer.workload

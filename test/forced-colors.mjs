@@ -45,7 +45,7 @@ async function expectAllToShow(look) {
   assert.ok(new Set(grounds(await look(".pairs tbody td:not(.own)"))).size > 2);
 
   // A crowded tile may cut off its last reviewers, so they're left to the first of them.
-  const words = "main :not(:disabled, :disabled *, .experts > :not(:first-child))";
+  const words = "main :not(:disabled, :disabled *, .reviewers > :not(:first-child))";
   assert.deepEqual(unreadable(await look(words, { isText: true })), []);
 }
 

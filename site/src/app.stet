@@ -9,7 +9,7 @@ import ./views/gaps { Gaps }
 import ./views/learning_plan { LearningPlan }
 import ./views/map { FolderMap }
 import ./views/pair_grid { PairGrid }
-import ./views/reviewers { Reviewers }
+import ./views/reviewer_loads { ReviewerLoads }
 import ./views/scoring { ScoringButton }
 
 view Page() {
@@ -37,7 +37,7 @@ view Page() {
     <div class="band lower">
       <Gaps/>
       <div class="details">
-        <Reviewers/>
+        <ReviewerLoads/>
         <PairGrid/>
 
         // The key takes the list back to its first page when another folder is selected.

@@ -99,16 +99,16 @@ fn ranking(history: History, path: Str, half_life: Int) -> List<(Text, Int)> {
   scores.sorted_by(it => -it.1)
 }
 
-pub fn experts(history: History, path: Str, half_life: Int = 90, bar: Int = 2) -> List<Text> {
+pub fn reviewers_of(history: History, path: Str, half_life: Int = 90, bar: Int = 2) -> List<Text> {
   ranking(history, path, half_life).filter(it => it.1 >= bar * 1000).map(it => it.0)
 }
 
-// Each folder's experts and the learners who count in the chosen week, in the order of `paths`.
-pub fn Choices.experts_of_each_folder(self) -> List<List<Text>> {
+// Each folder's reviewers and the learners who count in the chosen week, in the order of `paths`.
+pub fn Choices.reviewers_of_each_folder(self) -> List<List<Text>> {
   history = @history()
   ready = @studies(history).filter(it => @counts_entries and it.is_ready(Int(@week)))
   paths().map(path => {
-    known = experts(history, path, half_life: @half_life, bar: @bar)
+    known = reviewers_of(history, path, half_life: @half_life, bar: @bar)
     learners = ready.filter(it => it.path == path).map(it => it.person)
     if learners.is_empty() { return known }
     @team_by_familiarity(history, path).filter(person => known.has(person) or learners.has(person))
@@ -121,18 +121,18 @@ fn Choices.team_by_familiarity(self, history: History, path: Str) -> List<Text> 
 
 pub fn Choices.without_plan(self) -> Choices { Choices { ..self, entries: [] } }
 
-// The experts of each folder of files below the selected one. It's empty unless that's a parent.
-pub fn Choices.experts_inside(self) -> List<List<Text>> {
+// The reviewers of each folder of files below the selected one. It's empty unless that's a parent.
+pub fn Choices.reviewers_inside(self) -> List<List<Text>> {
   var inside = List<List<Text>>()
-  for index, people in @experts_of_each_folder() {
+  for index, people in @reviewers_of_each_folder() {
     if @path.is_empty() or paths()[index].starts_with("{@path}/") { inside.push(people) }
   }
 
   inside
 }
 
-pub fn level(experts: [Text], away: [Text]) -> Text {
-  ["uncovered", "one", "two", "shared"][min(3, experts.count(person => not away.has(person)))]
+pub fn level(reviewers: [Text], away: [Text]) -> Text {
+  ["uncovered", "one", "two", "shared"][min(3, reviewers.count(person => not away.has(person)))]
 }
 
 pub fn workload(history: History, person: Str) -> Int {
@@ -161,8 +161,8 @@ pub fn are_away(people: [Text]) -> Text {
   if people.size == 1 { "{people[0]} is away" } else { "{names(people)} are away" }
 }
 
-pub fn verdict(experts: [Text], away: [Text]) -> Text {
-  (left, gone) = (experts.filter(it => not away.has(it)), experts.filter(it => away.has(it)))
+pub fn verdict(reviewers: [Text], away: [Text]) -> Text {
+  (left, gone) = (reviewers.filter(it => not away.has(it)), reviewers.filter(it => away.has(it)))
   match (left.size, gone.size) {
     (0, 0) => "Nobody knows it well enough, even with everyone in."
     (0, _) => "Nobody can review it. {are_away(gone)}."
@@ -174,9 +174,9 @@ pub fn verdict(experts: [Text], away: [Text]) -> Text {
 // What's said of the selected folder.
 pub fn Choices.answer(self) -> Text {
   away = @away()
-  if paths().find(@path) is some(index) { return verdict(@experts_of_each_folder()[index], away) }
+  if paths().find(@path) is some(index) { return verdict(@reviewers_of_each_folder()[index], away) }
 
-  inside = @experts_inside()
+  inside = @reviewers_inside()
   uncovered = inside.count(it => level(it, away) == "uncovered")
   tally = "Uncovered inside: {uncovered} of {inside.size} folders."
   if @path.is_empty() { return tally }
@@ -194,7 +194,7 @@ pub fn Choices.answer(self) -> Text {
 // The "Could review" of each change in the selected folder, with the newest first.
 pub fn Choices.could_review(self) -> List<Text> {
   (history, away, all_paths) = (@history(), @away(), paths())
-  reviewers = @experts_of_each_folder()
+  reviewers = @reviewers_of_each_folder()
   changes_in(history, @path).map(change => {
     by_file = change.files.map(file => {
       index = all_paths.find(file.path().cut_last('/').0) else panic("it's in the blueprint")
@@ -275,7 +275,7 @@ pub fn Choices.studies(self, history: History) -> List<Study> {
 }
 
 fn Choices.listed(self, history: History, studies: [Study], path: Text) -> Listed {
-  reviewers = experts(history, path, half_life: @half_life, bar: @bar)
+  reviewers = reviewers_of(history, path, half_life: @half_life, bar: @bar)
   own = studies.filter(it => it.path == path)
   open = Week.all.map(week => Int(week)).filter(week => {
     able = reviewers + own.filter(it => it.is_ready(week)).map(it => it.person)

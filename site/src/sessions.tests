@@ -11,7 +11,7 @@ import ./views/gaps { expect_gaps }
 import ./views/learning_plan { expect_learning_plan }
 import ./views/map { expect_learners_as_listed, expect_map }
 import ./views/pair_grid { expect_grid }
-import ./views/reviewers { expect_loads }
+import ./views/reviewer_loads { expect_loads }
 
 with test_tabs
 

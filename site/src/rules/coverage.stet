@@ -15,31 +15,32 @@ pub table Level | label: Str {
   shared        | "Three or more"
 }
 
-// A folder and the people who know it well enough to review it, with the most familiar first.
-pub type Coverage { pub readonly key folder: Folder, pub readonly experts: List<Person> }
+// A folder's reviewers are the people who know it well enough to review it, whether they're in or
+// away. The most familiar comes first.
+pub type Coverage { pub readonly key folder: Folder, pub readonly reviewers: List<Person> }
   // A second mention would color a folder that depends on one person as having two.
-  claim @experts.all_distinct(person => person)
+  claim @reviewers.all_distinct(person => person)
 
 // This is private because it only suits a folder of files. A parent's score adds up its
 // subfolders', and says nothing of any one of them.
 fn Coverage.new(history: History, folder: Folder, scoring: Scoring) -> Coverage {
   claim result.folder == folder
-  claim every person in result.experts { history.team.has(person) }
+  claim every person in result.reviewers { history.team.has(person) }
   claim every person in history.team {
-    result.experts.has(person)
+    result.reviewers.has(person)
       == (score(history.changes, person, folder, scoring.half_life) >= scoring.bar * fresh_points)
   }
 
-  claim result.experts.is_sorted_by(
+  claim result.reviewers.is_sorted_by(
     person => -score(history.changes, person, folder, scoring.half_life)
   )
 
-  var experts = history.team.filter(person => is_expert(history, person, folder, scoring))
-  experts.sort_by(person => -score(history.changes, person, folder, scoring.half_life))
-  Coverage { folder, experts }
+  var reviewers = history.team.filter(person => is_reviewer(history, person, folder, scoring))
+  reviewers.sort_by(person => -score(history.changes, person, folder, scoring.half_life))
+  Coverage { folder, reviewers }
 }
 
-fn is_expert(history: History, person: Str, folder: Folder, scoring: Scoring) -> Bool {
+fn is_reviewer(history: History, person: Str, folder: Folder, scoring: Scoring) -> Bool {
   score(history.changes, person, folder, scoring.half_life) >= scoring.bar * fresh_points
 }
 
@@ -47,29 +48,29 @@ fn is_expert(history: History, person: Str, folder: Folder, scoring: Scoring) ->
 pub fn Coverage.joined_by(self, learners: [Person]) -> Coverage {
   claim result.folder == @folder
   claim every person: Person {
-    result.experts.has(person) == (@experts.has(person) or learners.has(person))
+    result.reviewers.has(person) == (@reviewers.has(person) or learners.has(person))
   }
 
   claim if learners.is_empty() { result == self }
 
-  var experts = @experts
-  for person in learners { experts.push_unique(person) }
-  Coverage { folder: @folder, experts }
+  var reviewers = @reviewers
+  for person in learners { reviewers.push_unique(person) }
+  Coverage { folder: @folder, reviewers }
 }
 
 pub fn Coverage.present(self, away: [Person]) -> List<Person> {
   claim every person: Person {
-    result.has(person) == (@experts.has(person) and not away.has(person))
+    result.has(person) == (@reviewers.has(person) and not away.has(person))
   }
 
   claim result.all_distinct(person => person)
 
-  @experts.filter(person => not away.has(person))
+  @reviewers.filter(person => not away.has(person))
 }
 
 pub fn Coverage.level(self, away: [Person]) -> Level {
-  spec left = @experts.count(person => not away.has(person))
-  claim (result == :uncovered) == (every person in @experts { away.has(person) })
+  spec left = @reviewers.count(person => not away.has(person))
+  claim (result == :uncovered) == (every person in @reviewers { away.has(person) })
   claim (result == :one) == (left == 1) and (result == :two) == (left == 2)
 
   match @present(away).size {
@@ -121,20 +122,20 @@ pub fn coverage_of(
   spec held = folders.filter(part => folder.holds(part.folder))
   claim result.folder == folder
   claim every person: Person {
-    result.experts.has(person)
+    result.reviewers.has(person)
       == (history.team.has(person)
         and not held.is_empty()
-        and every part in held { part.experts.has(person) })
+        and every part in held { part.reviewers.has(person) })
   }
 
-  claim result.experts.is_sorted_by(person => -score(history.changes, person, folder, half_life))
+  claim result.reviewers.is_sorted_by(person => -score(history.changes, person, folder, half_life))
 
   inside = within(folders, folder)
-  var experts = history.team.filter(
-    person => not inside.is_empty() and inside.all(part => part.experts.has(person))
+  var reviewers = history.team.filter(
+    person => not inside.is_empty() and inside.all(part => part.reviewers.has(person))
   )
-  experts.sort_by(person => -score(history.changes, person, folder, half_life))
-  Coverage { folder, experts }
+  reviewers.sort_by(person => -score(history.changes, person, folder, half_life))
+  Coverage { folder, reviewers }
 }
 
 pub fn count_at(folders: [Coverage], away: [Person], level: Level) -> Int {
@@ -184,7 +185,7 @@ pub proof fn named_can_review_every_file(
   file: File,
 ) {
   require history.files().has(file) and folder.holds(file.folder)
-  require coverage_of(history, survey(history, scoring), folder, scoring.half_life).experts
+  require coverage_of(history, survey(history, scoring), folder, scoring.half_life).reviewers
     .has(person)
   claim score(history.changes, person, file.folder, scoring.half_life) >= scoring.bar * fresh_points
 
@@ -206,7 +207,7 @@ pub proof fn whoever_can_review_every_file_is_named(
     }
   }
 
-  claim coverage_of(history, survey(history, scoring), folder, scoring.half_life).experts
+  claim coverage_of(history, survey(history, scoring), folder, scoring.half_life).reviewers
     .has(person)
 
   spec folders = survey(history, scoring)
@@ -216,12 +217,12 @@ pub proof fn whoever_can_review_every_file_is_named(
   }
 
   prove every part in folders {
-    if folder.holds(part.folder) { part.experts.has(person) }
+    if folder.holds(part.folder) { part.reviewers.has(person) }
   }
 }
 
 // However much of a folder someone wrote and approved, that alone doesn't let them cover it.
-pub proof fn own_changes_make_no_expert(
+pub proof fn own_changes_make_no_reviewer(
   history: History,
   person: Person,
   folder: Folder,
@@ -231,5 +232,5 @@ pub proof fn own_changes_make_no_expert(
     if change.approvers.has(person) { change.author == person }
   }
 
-  claim not Coverage(history, folder, scoring).experts.has(person)
+  claim not Coverage(history, folder, scoring).reviewers.has(person)
 }

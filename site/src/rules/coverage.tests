@@ -10,14 +10,14 @@ fn small_history() -> History {
   History(words("Ana Ben Cy Dee"), changes)
 }
 
-test "an expert has reached the bar, and the most familiar comes first" {
+test "a reviewer has reached the bar, and the most familiar comes first" {
   // In web/app, Ben has 3 reviews' worth, Ana has exactly 2, and Cy has just under 2.
   folders = survey(small_history(), Scoring { bar: 2 })
   expect folders.map(it => it.folder) == [Folder("api/auth"), Folder("web/app"), Folder("web/ui")]
-  expect folders.map(it => it.experts) == [["Ben"], ["Ben", "Ana"], []]
+  expect folders.map(it => it.reviewers) == [["Ben"], ["Ben", "Ana"], []]
 }
 
-test "a folder's level falls as its experts leave, and nobody else affects it" {
+test "a folder's level falls as its reviewers leave, and nobody else affects it" {
   coverage = Coverage(small_history(), Folder("web/app"), Scoring { bar: 1 })
   expect coverage.level(words("Dee")) == :shared
   expect coverage.level(words("Ana Ana")) == :two
@@ -25,7 +25,7 @@ test "a folder's level falls as its experts leave, and nobody else affects it" {
   expect coverage.level(words("Ana Ben Cy")) == :uncovered
 }
 
-test "a person holds the folders in which they're the last expert left" {
+test "a person holds the folders in which they're the last reviewer left" {
   folders = survey(small_history(), Scoring { bar: 2 })
   expect count_held_by(folders, [], "Ben") == 1
   expect count_held_by(folders, ["Ana"], "Ben") == 2
@@ -51,7 +51,7 @@ test "a folder that no change has touched is surveyed, and nobody knows it" {
     File { folder: Folder("api"), name: "b.go" },
   ]
   history = History(words("Ana Ben"), [change("Ana", "Ben", "web/a.ts")], checkout: checkout)
-  expect survey(history, Scoring { bar: 1 }).map(it => (it.folder.path(), it.experts))
+  expect survey(history, Scoring { bar: 1 }).map(it => (it.folder.path(), it.reviewers))
     == [("api", []), ("web", ["Ben"])]
 }
 
@@ -67,9 +67,9 @@ test "a parent's reviewers can review each folder at any depth, and go by the pa
   ]
   history = History(words("Ana Ben Cy Dee"), changes)
   folders = survey(history, Scoring { bar: 1 })
-  expect coverage_of(history, folders, Folder("web"), 90).experts == ["Ben", "Ana"]
-  expect coverage_of(history, folders, Folder(""), 90).experts == ["Ben"]
-  expect coverage_of(history, folders, Folder("docs"), 90).experts.is_empty()
+  expect coverage_of(history, folders, Folder("web"), 90).reviewers == ["Ben", "Ana"]
+  expect coverage_of(history, folders, Folder(""), 90).reviewers == ["Ben"]
+  expect coverage_of(history, folders, Folder("docs"), 90).reviewers.is_empty()
   for part in folders {
     expect coverage_of(history, folders, part.folder, 90) == part
   }

@@ -16,8 +16,8 @@ fn Limits.allow(self, history: History, person: Str) -> Bool {
   not @away.has(person) and workload(history.changes, person) <= @max_workload
 }
 
-// An uncovered folder. All of its `experts`, if it has any, are away.
-pub data Gap { key folder: Folder, experts: List<Person>, learner: Person? }
+// An uncovered folder. All of its `reviewers`, if it has any, are away.
+pub data Gap { key folder: Folder, reviewers: List<Person>, learner: Person? }
 
 // Nearby code is whatever the folder's parent holds, which includes the folder itself.
 pub fn neighbors(history: History, folder: Folder) -> List<Person> {
@@ -60,14 +60,14 @@ pub fn find_gaps(
   limits: Limits,
   half_life: HalfLife,
 ) -> List<Gap> {
-  // The list has exactly the uncovered folders, each with its own experts.
+  // The list has exactly the uncovered folders, each with its own reviewers.
   spec uncovered = folders.filter(coverage => coverage.level(limits.away) == :uncovered)
   claim result.map(gap => gap.folder) == uncovered.map(coverage => coverage.folder)
-  claim result.map(gap => gap.experts) == uncovered.map(coverage => coverage.experts)
+  claim result.map(gap => gap.reviewers) == uncovered.map(coverage => coverage.reviewers)
 
   // Nobody who's in is given as the reason for a gap.
   claim every gap in result {
-    every person in gap.experts { limits.away.has(person) }
+    every person in gap.reviewers { limits.away.has(person) }
   }
 
   // A learner is never away or over the workload, and a folder only goes without if it has to.
@@ -82,7 +82,7 @@ pub fn find_gaps(
   for coverage in folders {
     if coverage.level(limits.away) != :uncovered { continue }
     learner = pick_learner(history, coverage.folder, limits, half_life, gaps)
-    gaps.push(Gap { folder: coverage.folder, experts: coverage.experts, learner })
+    gaps.push(Gap { folder: coverage.folder, reviewers: coverage.reviewers, learner })
   }
 
   gaps

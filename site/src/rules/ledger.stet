@@ -9,7 +9,7 @@ import ./reviews { History, Person, review_count, workload }
 pub data Standing { person: Person, familiarity: Int, is_nearby: Bool }
 
 // A folder of files, with its reviewers as in the survey, and a standing for everyone on the team.
-pub data Subject { folder: Folder, experts: List<Person>, standings: List<Standing> }
+pub data Subject { folder: Folder, reviewers: List<Person>, standings: List<Standing> }
 
 pub data Ledger { subjects: List<Subject>, workloads: Map<Person, Int> }
 
@@ -26,7 +26,7 @@ pub fn Ledger.new(history: History, folders: [Coverage], half_life: HalfLife) ->
 }
 
 fn Subject.new(history: History, coverage: Coverage, half_life: HalfLife) -> Subject {
-  claim result.folder == coverage.folder and result.experts == coverage.experts
+  claim result.folder == coverage.folder and result.reviewers == coverage.reviewers
   claim result.standings.map(it => it.person) == history.team
   claim every it in result.standings {
     it.familiarity == score(history.changes, it.person, coverage.folder, half_life)
@@ -40,5 +40,5 @@ fn Subject.new(history: History, coverage: Coverage, half_life: HalfLife) -> Sub
     is_nearby: history.changes.any(change => change.counts_for(person, parent)),
   })
 
-  Subject { folder: coverage.folder, experts: coverage.experts, standings }
+  Subject { folder: coverage.folder, reviewers: coverage.reviewers, standings }
 }

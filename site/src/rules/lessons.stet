@@ -63,16 +63,16 @@ fn lessons_needed(familiarity: Int, bar: Bar) -> Int {
 fn Facts.can_study(self, subject: Subject, person: Person, week: Week) -> Bool {
   claim result
     == (not @calendar.is_away(person, week)
-      and (subject.experts.is_empty()
-        or any it in subject.experts { not @calendar.is_away(it, week) }))
+      and (subject.reviewers.is_empty()
+        or any it in subject.reviewers { not @calendar.is_away(it, week) }))
 
   not @calendar.is_away(person, week)
-    and (subject.experts.is_empty() or @teacher(subject, week) is not none)
+    and (subject.reviewers.is_empty() or @teacher(subject, week) is not none)
 }
 
 // The survey has the most familiar first.
 fn Facts.teacher(self, subject: Subject, week: Week) -> Person? {
-  subject.experts.first_where(person => not @calendar.is_away(person, week))
+  subject.reviewers.first_where(person => not @calendar.is_away(person, week))
 }
 
 // How an entry would work out, if it came after the `earlier` ones.
@@ -101,8 +101,8 @@ spec fn Facts.is_sound(self, subject: Subject, learner: Standing, outcome: Outco
         and not @calendar.is_away(learner.person, lesson.week)
         and match lesson.teacher {
           some(teacher) =>
-            subject.experts.has(teacher) and not @calendar.is_away(teacher, lesson.week)
-          none => subject.experts.is_empty()
+            subject.reviewers.has(teacher) and not @calendar.is_away(teacher, lesson.week)
+          none => subject.reviewers.is_empty()
         }
     }
 }
@@ -192,8 +192,8 @@ pub fn ready_learners(courses: [Course], folder: Folder, week: Week) -> List<Per
 pub fn with_learners(folders: [Coverage], courses: [Course], week: Week) -> List<Coverage> {
   claim result.size == folders.size and every index, plain in folders {
     result[index].folder == plain.folder and every person: Person {
-      result[index].experts.has(person)
-        == (plain.experts.has(person) or ready_learners(courses, plain.folder, week).has(person))
+      result[index].reviewers.has(person)
+        == (plain.reviewers.has(person) or ready_learners(courses, plain.folder, week).has(person))
     }
   }
 
@@ -286,7 +286,8 @@ pub proof fn cover_is_in_and_ready(
   spec courses = facts.work_out(entries)
   prove any plain in folders {
     plain.folder == coverage.folder
-      and (plain.experts.has(person) or ready_learners(courses, coverage.folder, week).has(person))
+      and (plain.reviewers.has(person)
+        or ready_learners(courses, coverage.folder, week).has(person))
   }
 
   prove every course in courses { is_earned(history, scoring, course) } by {

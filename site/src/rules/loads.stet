@@ -35,7 +35,8 @@ fn Load.new(
     0
   })
 
-  claim result.can_review == folders.count(it => folder.holds(it.folder) and it.experts.has(person))
+  claim result.can_review
+    == folders.count(it => folder.holds(it.folder) and it.reviewers.has(person))
 
   // Nobody seems to have reviewed more than the others wrote, or to know more than they reviewed.
   claim result.reviews <= changes.count(it => it.author != person and it.touches(folder))
@@ -45,7 +46,7 @@ fn Load.new(
   Load {
     person,
     familiarity: score(changes, person, folder, half_life),
-    can_review: within(folders, folder).count(coverage => coverage.experts.has(person)),
+    can_review: within(folders, folder).count(coverage => coverage.reviewers.has(person)),
     reviews: review_count(changes, person, folder),
     recent: recent_count(changes, person, folder),
     workload: workload(changes, person),

@@ -17,10 +17,10 @@ fn covers(facts: Facts, course: Course, week: Week) -> Bool {
 
 fn is_open(facts: Facts, courses: [Course], subject: Subject, week: Week) -> Bool {
   // These are the people whom the map counts.
-  spec reviewers = subject.experts + ready_learners(courses, subject.folder, week)
+  spec reviewers = subject.reviewers + ready_learners(courses, subject.folder, week)
   claim result == every person in reviewers { facts.calendar.is_away(person, week) }
 
-  subject.experts.all(person => facts.calendar.is_away(person, week))
+  subject.reviewers.all(person => facts.calendar.is_away(person, week))
     and not courses.any(it => it.entry.folder == subject.folder and covers(facts, it, week))
 }
 

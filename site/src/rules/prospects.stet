@@ -17,9 +17,9 @@ pub fn Prospect.new(
 ) -> Prospect {
   spec needed = folders.filter(part => any file in change.files { file.folder == part.folder })
   spec others = team.filter(person => person != change.author and not away.has(person))
-  spec alone = others.filter(person => every part in needed { part.experts.has(person) })
+  spec alone = others.filter(person => every part in needed { part.reviewers.has(person) })
   spec is_shared = not others.is_empty() and every part in needed {
-    any person in others { part.experts.has(person) }
+    any person in others { part.reviewers.has(person) }
   }
 
   claim match result {
@@ -31,10 +31,10 @@ pub fn Prospect.new(
   // Approving your own change is no review, so its author is as good as away.
   free = team.filter(person => person != change.author and not away.has(person))
   touched = folders.filter(part => change.files.any(file => file.folder == part.folder))
-  able = free.filter(person => touched.all(part => part.experts.has(person)))
+  able = free.filter(person => touched.all(part => part.reviewers.has(person)))
   if not able.is_empty() { return :named(able.sorted()) }
 
-  is_covered = touched.all(part => free.any(person => part.experts.has(person)))
+  is_covered = touched.all(part => free.any(person => part.reviewers.has(person)))
   if is_covered and not free.is_empty() { :several } else { :nobody }
 }
 
@@ -79,7 +79,7 @@ spec fn Situation.can_review(self, person: Person, change: Change, file: File) -
 spec fn Situation.is_listed(self, file: File) -> Bool {
   (any part in @folders { part.folder == file.folder }) and every part in @folders {
     if part.folder == file.folder {
-      every person in @history.team { part.experts.has(person) == @knows(person, file) }
+      every person in @history.team { part.reviewers.has(person) == @knows(person, file) }
     }
   }
 }
@@ -113,7 +113,7 @@ pub proof fn whoever_could_review_alone_is_named(now: Situation, change: Change,
 
   spec needed = now.folders.filter(part => any file in change.files { file.folder == part.folder })
   prove now.can_review(person, change, change.files[0])
-  prove every part in needed { part.experts.has(person) }
+  prove every part in needed { part.reviewers.has(person) }
 }
 
 // A change that would wait is never missed, and there are no false alarms.
@@ -129,7 +129,7 @@ pub proof fn stuck_means_a_file_has_no_reviewer(now: Situation, change: Change) 
   spec needed = now.folders.filter(part => any file in change.files { file.folder == part.folder })
   spec others = now.history.team.filter(it => it != change.author and not away.has(it))
   spec is_shared = every part in needed {
-    any person in others { part.experts.has(person) }
+    any person in others { part.reviewers.has(person) }
   }
 
   prove not needed.is_empty() by { prove now.is_listed(change.files[0]) }
@@ -138,7 +138,8 @@ pub proof fn stuck_means_a_file_has_no_reviewer(now: Situation, change: Change) 
     every part in needed {
       if part.folder == file.folder {
         every person: Person {
-          now.can_review(person, change, file) == (others.has(person) and part.experts.has(person))
+          now.can_review(person, change, file)
+            == (others.has(person) and part.reviewers.has(person))
         }
       }
     }

@@ -65,8 +65,8 @@ pub fn History.files(self) -> List<File> {
 
 fn Change.is_reviewed_by(self, person: Str) -> Bool { person != @author and @approvers.has(person) }
 
-// In the order that they first approved.
-pub fn Change.reviewers(self) -> List<Person> {
+// Those whose approval counts as a review, in the order that they first approved.
+pub fn Change.reviewed_by(self) -> List<Person> {
   claim every person: Person {
     result.has(person) == (person != @author and @approvers.has(person))
   }

@@ -10,7 +10,7 @@ pub fn expect_calendar(tab: BrowserTab, chosen: Choices) {
   history = chosen.history()
   absent = Week.all.map(week => Choices { ..chosen, week }.away())
   uncovered = Week.all.map(week => {
-    folders = Choices { ..chosen, week }.experts_of_each_folder()
+    folders = Choices { ..chosen, week }.reviewers_of_each_folder()
     folders.count(it => model.level(it, absent[Int(week)]) == "uncovered")
   })
 
@@ -31,7 +31,8 @@ pub fn expect_calendar(tab: BrowserTab, chosen: Choices) {
 
 pub fn expect_ticks_and_badges(tab: BrowserTab, chosen: Choices) {
   away = chosen.away()
-  left = chosen.experts_of_each_folder().map(experts => experts.filter(it => not away.has(it)))
+  left =
+    chosen.reviewers_of_each_folder().map(reviewers => reviewers.filter(it => not away.has(it)))
   for index, person in chosen.history().team {
     row = ".calendar tbody tr:nth-child({index + 1})"
     held = left.count(people => people == [person])
@@ -80,7 +81,7 @@ test "pointing at a name picks out that person's folders, until the pointer leav
   history = model.sample()
   for path in model.paths() {
     is_faded = tab.count(css(".faded[aria-label='{path}']")) == 1
-    expect is_faded != model.experts(history, path).has("Rosa")
+    expect is_faded != model.reviewers_of(history, path).has("Rosa")
   }
 
   tab.hover(css("h1"))
@@ -104,7 +105,7 @@ test "tabbing to a name picks out that person's folders" {
 }
 
 fn expect_picked_out(tab: BrowserTab, person: Str) {
-  folders = Choices {}.experts_of_each_folder()
+  folders = Choices {}.reviewers_of_each_folder()
   for index, path in model.paths() {
     expect (tab.count(css(".faded[aria-label='{path}']")) == 1) != folders[index].has(person)
   }

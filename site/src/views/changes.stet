@@ -12,7 +12,7 @@ data Row {
   number: Int,
   title: Text,
   author: Text,
-  reviewers: Text,
+  reviewed_by: Text,
   is_self_approved: Bool,
   could_review: Text,
   is_stuck: Bool,
@@ -26,7 +26,7 @@ pub Row is fields.Fields
 const columns = [
   column("title", "Change", cell_class: "wrap"),
   column("author", "Author"),
-  column("reviewers", "Reviewed by", cell_class: "wrap"),
+  column("reviewed_by", "Reviewed by", cell_class: "wrap"),
   column("could_review", "Could review", cell_class: "wrap"),
   column("file_count", "Files here"),
   column("days_ago", "Days ago"),
@@ -38,7 +38,7 @@ fn Row.new(change: Change, folder: Folder, prospect: Prospect) -> Row {
     number: change.number,
     title: change.title,
     author: change.author,
-    reviewers: words.names(change.reviewers()),
+    reviewed_by: words.names(change.reviewed_by()),
     is_self_approved: change.approvers.has(change.author),
     could_review: words.could_review(prospect),
     is_stuck: prospect == :nobody,
@@ -78,7 +78,7 @@ pub view Changes(folder: Folder) {
       view cell(row, field) {
         match field {
           "title" => <span>"{row.title} " <small class="muted">"#{row.number}"</small></span>
-          "reviewers" => <Approvals row={row}/>
+          "reviewed_by" => <Approvals row={row}/>
           "could_review" => <span class.stuck={row.is_stuck} class.level-uncovered={row.is_stuck}>
             {row.could_review}
           </span>
@@ -98,7 +98,7 @@ pub view Changes(folder: Folder) {
 
 view Approvals(row: Row) {
   <span>
-    "{row.reviewers} "
+    "{row.reviewed_by} "
     if row.is_self_approved { <span class="badge">"own approval ignored"</span> }
   </span>
 }

@@ -23,12 +23,12 @@ pub fn expect_changes(tab: BrowserTab, chosen: Choices) {
     == could_review.first_items(10).filter(text => text == "Nobody")
 
   for index, change in changes.first_items(10) {
-    reviewers = change.approvers.filter(person => person != change.author).join(" and ")
+    reviewed_by = change.approvers.filter(person => person != change.author).join(" and ")
     badge = if change.approvers.has(change.author) { "own approval ignored" } else { "" }
     expect tab.texts(css(".changes tbody tr:nth-child({index + 1}) td")) == [
       "{change.title} #{change.number}",
       change.author,
-      "{reviewers} {badge}".trim(),
+      "{reviewed_by} {badge}".trim(),
       could_review[index],
       "{change.files.count(file => model.is_in(file, chosen.path))}",
       "{change.days_ago}",
@@ -46,7 +46,7 @@ test "the list has the selected folder's newest changes, and marks the self-appr
 
 test "someone who approved a change twice is named once" {
   row = Row(examples.change("Ana", "Cy Ana Ben Cy", "web/a.ts"), Folder("web"), :nobody)
-  expect row.reviewers == "Cy and Ben"
+  expect row.reviewed_by == "Cy and Ben"
 }
 
 // Shows 100 rows at a time, to reach the older changes.

@@ -15,18 +15,18 @@ pub fn expect_gaps(tab: BrowserTab, chosen: Choices) {
   expect tab.texts(css("{panel} .slider b"))
     == ["{chosen.limit.with_noun("review", "reviews")} in 30 days"]
 
-  (paths, folders) = (model.paths(), chosen.experts_of_each_folder())
+  (paths, folders) = (model.paths(), chosen.reviewers_of_each_folder())
   uncovered = List
     .filled_by(paths.size, index => (paths[index], folders[index]))
-    .filter(((_, experts)) => experts.all(it => away.has(it)))
+    .filter(((_, reviewers)) => reviewers.all(it => away.has(it)))
   expect tab.texts(css(".gaps .link")) == uncovered.map(((path, _)) => path)
 
   present = history.team.filter(it => not away.has(it))
   free = present.filter(it => model.workload(history, it) <= chosen.limit)
   var asked = List<Text>()
-  for index, (path, experts) in uncovered {
+  for index, (path, reviewers) in uncovered {
     card = ".gaps li:nth-child({index + 1})"
-    cause = if experts.is_empty() { "Nobody knows it" } else { model.are_away(experts) }
+    cause = if reviewers.is_empty() { "Nobody knows it" } else { model.are_away(reviewers) }
     expect tab.texts(css("{card} .cause")) == [cause]
     if model.learner(history, path, free, asked, chosen.half_life) is some(learner) {
       expect_card(tab, card, history, path, learner, chosen)

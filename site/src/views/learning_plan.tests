@@ -165,7 +165,7 @@ test "a learner counts on the map from the week when they're ready, while the sw
   }
 
   expect wrens_load(tab)[1] == "0.9" and wrens_load(tab)[4] == "9"
-  expect tab.count(css(".loads .expert")) == 1
+  expect tab.count(css(".loads .can-review")) == 1
 
   tab.click("Count the plan")
   expect bars(tab) == first_bars and answer(tab) == "Kenji can review it."

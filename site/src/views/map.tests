@@ -6,23 +6,23 @@ with test_tabs
 
 // Compares every tile's color, names and tip, the legend and the answer, with the model's.
 pub fn expect_map(tab: BrowserTab, chosen: Choices) {
-  (folders, away) = (chosen.experts_of_each_folder(), chosen.away())
+  (folders, away) = (chosen.reviewers_of_each_folder(), chosen.away())
   expect tab.is_visible("Coverage in the week of {chosen.week.label()}")
   expect tab.texts(css(".selection p")) == [chosen.answer()]
   expect tab.is_checked("Count the plan") == chosen.counts_entries
 
-  known = chosen.without_plan().experts_of_each_folder()
+  known = chosen.without_plan().reviewers_of_each_folder()
   var levels = List<Text>()
   for index, path in model.paths() {
-    experts = folders[index]
-    level = model.level(experts, away)
+    reviewers = folders[index]
+    level = model.level(reviewers, away)
     tile = ".tile[aria-label='{path}']"
     expect tab.count(css("{tile}.level-{level}")) == 1
-    expect tab.texts(css("{tile} .experts span")) == experts.filter(it => not away.has(it))
-    expect tab.texts(css("{tile} s")) == experts.filter(it => away.has(it))
+    expect tab.texts(css("{tile} .reviewers span")) == reviewers.filter(it => not away.has(it))
+    expect tab.texts(css("{tile} s")) == reviewers.filter(it => away.has(it))
     expect tab.texts(css("{tile} .ready")).sorted()
-      == experts.filter(it => not known[index].has(it)).sorted()
-    expect tab.attribute(css(tile), "data-tip") == "{path}: {model.verdict(experts, away)}"
+      == reviewers.filter(it => not known[index].has(it)).sorted()
+    expect tab.attribute(css(tile), "data-tip") == "{path}: {model.verdict(reviewers, away)}"
     levels.push(level)
   }
 

@@ -49,7 +49,7 @@
   background-image: repeating-linear-gradient(135deg, transparent 0 7px, #0002 7px 10px);
 }
 
-.experts { display: flex; flex-basis: 100%; flex-wrap: wrap; align-items: baseline; column-gap: 0.45em; font-size: 0.75rem }
+.reviewers { display: flex; flex-basis: 100%; flex-wrap: wrap; align-items: baseline; column-gap: 0.45em; font-size: 0.75rem }
 
 /* The map's key in map.css draws a ready learner the same way. */
 .ready { padding-inline: 0.25em; border: 1px dashed; border-radius: 0.25rem; font-style: italic }
@@ -72,7 +72,7 @@
 
 @container (width < 4.25rem) or (height < 3rem) {
   .tile b { font-size: 0.75rem }
-  .experts { font-size: 0.6875rem; line-height: 1.15 }
+  .reviewers { font-size: 0.6875rem; line-height: 1.15 }
 }
 
 /* A narrow tile has no room for the learner's cap. */

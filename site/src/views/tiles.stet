@@ -58,21 +58,21 @@ view Leaf(coverage: Coverage) {
 
   <FolderButton
     class="tile level-{coverage.level(dashboard.away).name}"
-    class.faded={dashboard.spotlight is some(person) and not coverage.experts.has(person)}
+    class.faded={dashboard.spotlight is some(person) and not coverage.reviewers.has(person)}
     folder={coverage.folder}
     data-tip="{coverage.folder.path()}: {words.verdict(coverage, dashboard.away)}"
   >
     if @learner is some(person) {
       <span class="suggested"><Icon name={icons.graduation_cap}/>{person}</span>
     }
-    <span class="experts">
+    <span class="reviewers">
       for person in coverage.present(dashboard.away) {
         <span class.ready={@ready.has(person)}>{person}</span>
       }
-      for person in coverage.experts if dashboard.away.has(person) {
+      for person in coverage.reviewers if dashboard.away.has(person) {
         <s class.ready={@ready.has(person)}>{person}</s>
       }
-      if coverage.experts.is_empty() { <i>"nobody"</i> }
+      if coverage.reviewers.is_empty() { <i>"nobody"</i> }
     </span>
   </FolderButton>
 }

@@ -23,19 +23,19 @@ fn names_are(people: [Person]) -> Text {
 
 // Answers the question in the page's title.
 pub fn verdict(coverage: Coverage, away: [Person]) -> Text {
-  if coverage.experts.is_empty() { return "Nobody knows it well enough, even with everyone in." }
+  if coverage.reviewers.is_empty() { return "Nobody knows it well enough, even with everyone in." }
   who_can_review("it", coverage, away)
 }
 
 // The same for a folder that has subfolders.
 pub fn parent_verdict(coverage: Coverage, away: [Person]) -> Text {
-  if coverage.experts.is_empty() { return "No one person can review all of it." }
+  if coverage.reviewers.is_empty() { return "No one person can review all of it." }
   who_can_review("all of it", coverage, away)
 }
 
 fn who_can_review(what: Str, coverage: Coverage, away: [Person]) -> Text {
   present = coverage.present(away)
-  absent = coverage.experts.filter(person => away.has(person))
+  absent = coverage.reviewers.filter(person => away.has(person))
   answer = "{if present.is_empty() { "Nobody" } else { names(present) }} can review {what}."
   if absent.is_empty() { answer } else { "{answer} {names_are(absent)} away." }
 }
@@ -54,7 +54,7 @@ pub fn stuck_count(count: Int, week: Week) -> Text {
 }
 
 pub fn cause(gap: Gap) -> Text {
-  if gap.experts.is_empty() { "Nobody knows it" } else { "{names_are(gap.experts)} away" }
+  if gap.reviewers.is_empty() { "Nobody knows it" } else { "{names_are(gap.reviewers)} away" }
 }
 
 // A checklist in Markdown, to paste into an issue or a chat.

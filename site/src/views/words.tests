@@ -7,5 +7,5 @@ test "a verdict says who's in and who's away" {
   coverage = survey(history, Scoring { bar: 1 })[0]
   expect verdict(coverage, ["Dee"]) == "Ana, Ben and Cy can review it."
   expect verdict(coverage, ["Ben"]) == "Ana and Cy can review it. Ben is away."
-  expect verdict(coverage, coverage.experts) == "Nobody can review it. Ana, Ben and Cy are away."
+  expect verdict(coverage, coverage.reviewers) == "Nobody can review it. Ana, Ben and Cy are away."
 }

@@ -20,7 +20,7 @@ fn columns_for(is_parent: Bool, is_root: Bool) -> List<Column> {
   columns
 }
 
-pub view Reviewers() {
+pub view ReviewerLoads() {
   live rows =
     loads_in(dashboard.history, dashboard.surveyed, dashboard.selected, choices.scoring.half_life)
   live columns = columns_for(dashboard.is_parent_selected, dashboard.selected == root)
@@ -88,7 +88,7 @@ view Familiarity(load: Load, line: Int?, scale: Int) {
     <span class="track">
       <span
         class="fill"
-        class.expert={line is not none and load.can_review > 0}
+        class.can-review={line is not none and load.can_review > 0}
         style.width="{100 * load.familiarity / scale}%"
       ></span>
       if line is some(needed) {

@@ -23,7 +23,7 @@
   transition: width 0.25s;
 }
 
-.fill.expert { background: light-dark(#3f9884, #58b39e) }
+.fill.can-review { background: light-dark(#3f9884, #58b39e) }
 .line { position: absolute; inset-block: -0.3rem; width: 1.5px; background: var(--foreground) }
 
 /* Where six columns are tight, the headings shrink and wrap, and a badge can go under its name. */

@@ -23,7 +23,7 @@ pub fn expect_loads(tab: BrowserTab, chosen: Choices) {
 
   scores = people.map(it => model.points(model.reviews_by(changes, it), half_life: half_life))
   needed = chosen.bar * 1000
-  (has_line, inside) = (model.paths().has(chosen.path), chosen.without_plan().experts_inside())
+  (has_line, inside) = (model.paths().has(chosen.path), chosen.without_plan().reviewers_inside())
   expect headings(tab)
     == if has_line {
       ["Reviewer", "Familiarity", "Year", "30 days", "Workload"]
@@ -51,7 +51,7 @@ pub fn expect_loads(tab: BrowserTab, chosen: Choices) {
 
     figures.push(if load > chosen.limit { "over {load}" } else { "{load}" })
     expect tab.texts(css("{row} td"))[1..] == figures
-    expect (tab.count(css("{row} .expert")) == 1) == (has_line and points >= needed)
+    expect (tab.count(css("{row} .can-review")) == 1) == (has_line and points >= needed)
     expect tab.attribute(css("{row} .fill"), "style") == "width: {100 * points / scale}%;"
     if has_line {
       expect tab.attribute(css("{row} .line"), "style") == "left: {100 * needed / scale}%;"
@@ -104,7 +104,7 @@ test "a parent's rows count the folders that each person can review, in or away"
   click_on_map(tab, "server/api")
   expect cells(tab, 1) == ["Rosa away", "Emeka", "Idris", "Priya away", "Uma", "Mateo"]
   expect cells(tab, 3) == ["2 of 4", "1 of 4", "3 of 4", "1 of 4", "0 of 4", "0 of 4"]
-  expect tab.count(css(".loads :is(.line, .expert)")) == 0
+  expect tab.count(css(".loads :is(.line, .can-review)")) == 0
 }
 
 test "enough familiarity with a parent doesn't count as reviewing any folder in it" {
