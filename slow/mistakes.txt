@@ -9,7 +9,7 @@ dashboard.stet: the learners are picked with the first half-life
 + @limits, 90)
 
 dashboard.stet: the selected folder's reviewers ignore the scoring
-- coverage_of(@history, @folders,
+- coverage_of(@history, @coverages,
 + coverage_of(@history, survey(@history, coverage.Scoring {}),
 
 views/gaps.stet: a learner's familiarity ignores the half-life
@@ -22,7 +22,7 @@ views/gaps.stet: a learner's bar shows their reviews nearby
 
 views/map.stet: "Uncovered inside" counts the folders outside too
 - count_at(dashboard.inside,
-+ count_at(dashboard.folders,
++ count_at(dashboard.coverages,
 
 views/pair_grid.stet: a cell's heat isn't scaled
 - {100 * count / most}
@@ -166,7 +166,7 @@ views/reviewer_loads.stet: a parent's bars mark those who can review some of it
 
 views/reviewer_loads.stet: a parent's count is out of the whole repository
 - of {dashboard.inside.size}
-+ of {dashboard.folders.size}
++ of {dashboard.coverages.size}
 
 views/reviewer_loads.stet: the headline names the most familiar, and not the busiest
 - max_by(load => load.reviews)
@@ -214,7 +214,7 @@ choices.stet: an entry joins the learning plan of a team that its tab missed
 
 views/reviewer_loads.stet: the loads count the learning plan
 - dashboard.surveyed
-+ dashboard.folders
++ dashboard.coverages
 
 views/calendar.stet: the bars count the learning plan as of the week that's showing
 - dashboard.counted, week)
@@ -235,11 +235,11 @@ rules/offers.stet: the learning plan's offers go by workload before lessons
 # The changes that would be stuck.
 
 views/changes.stet: Could review leaves out the learning plan
-- dashboard.folders
+- dashboard.coverages
 + dashboard.surveyed
 
 views/changes.stet: Could review looks only inside the selected folder
-- dashboard.folders
+- dashboard.coverages
 + dashboard.inside
 
 views/changes.stet: Could review names those who are away

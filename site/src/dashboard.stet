@@ -28,15 +28,15 @@ pub live facts = Facts {
 pub live courses = @facts.work_out(choices.entries)
 pub live counted: List<Course> = if choices.counts_entries { @courses } else { [] }
 
-// Unlike `surveyed`, this has the learners who count in the week that's showing.
-pub live folders = with_learners(@surveyed, @counted, choices.week)
-pub live inside = within(@folders, @selected)
+// Unlike `surveyed`, this has the ready learners who count in the week that's showing.
+pub live coverages = with_learners(@surveyed, @counted, choices.week)
+pub live inside = within(@coverages, @selected)
 pub live is_parent_selected = @inside.any(coverage => coverage.folder != @selected)
-pub live selected_coverage = coverage_of(@history, @folders, @selected, choices.scoring.half_life)
+pub live selected_coverage = coverage_of(@history, @coverages, @selected, choices.scoring.half_life)
 pub live away = choices.calendar.away_in(choices.week, @history.team)
 
 live limits = Limits { away: @away, max_workload: choices.max_workload }
-pub live gaps = find_gaps(@history, @folders, @limits, choices.scoring.half_life)
+pub live gaps = find_gaps(@history, @coverages, @limits, choices.scoring.half_life)
 
 // The proofs don't cover what `find_gaps` is given, so every page test checks this after each
 // event.

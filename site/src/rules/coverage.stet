@@ -1,4 +1,8 @@
 // Who can review each folder, and how many of them are left when some people are away.
+//
+// A list of Coverage has one of two names. `surveyed` is what `survey` gives, from the history
+// alone. `coverages` is the same with any ready learners among the reviewers, which `with_learners`
+// in lessons.stet adds while the learning plan is counted.
 import ./familiarity { HalfLife, fresh_points, score }
 import ./folder { Folder }
 import ./reviews { File, History, Person }
@@ -107,19 +111,19 @@ pub fn survey(history: History, scoring: Scoring) -> List<Coverage> {
   folders.map(folder => Coverage(history, folder, scoring))
 }
 
-// The surveyed folders that this one holds. A folder of files holds itself.
-pub fn within(folders: [Coverage], folder: Folder) -> List<Coverage> {
-  folders.filter(coverage => folder.holds(coverage.folder))
+// The coverages of the folders that this one holds. A folder of files holds itself.
+pub fn within(coverages: [Coverage], folder: Folder) -> List<Coverage> {
+  coverages.filter(coverage => folder.holds(coverage.folder))
 }
 
-// Who can review all of a folder, whether or not it has subfolders. `folders` is the survey.
+// Who can review all of a folder, whether or not it has subfolders.
 pub fn coverage_of(
   history: History,
-  folders: [Coverage],
+  coverages: [Coverage],
   folder: Folder,
   half_life: HalfLife,
 ) -> Coverage {
-  spec held = folders.filter(part => folder.holds(part.folder))
+  spec held = coverages.filter(part => folder.holds(part.folder))
   claim result.folder == folder
   claim every person: Person {
     result.reviewers.has(person)
@@ -130,7 +134,7 @@ pub fn coverage_of(
 
   claim result.reviewers.is_sorted_by(person => -score(history.changes, person, folder, half_life))
 
-  inside = within(folders, folder)
+  inside = within(coverages, folder)
   var reviewers = history.team.filter(
     person => not inside.is_empty() and inside.all(part => part.reviewers.has(person))
   )
@@ -138,19 +142,19 @@ pub fn coverage_of(
   Coverage { folder, reviewers }
 }
 
-pub fn count_at(folders: [Coverage], away: [Person], level: Level) -> Int {
-  claim result == folders.filter(coverage => coverage.level(away) == level).size
+pub fn count_at(coverages: [Coverage], away: [Person], level: Level) -> Int {
+  claim result == coverages.filter(coverage => coverage.level(away) == level).size
 
-  folders.count(coverage => coverage.level(away) == level)
+  coverages.count(coverage => coverage.level(away) == level)
 }
 
 // The number of folders that would become uncovered if this person left too.
-pub fn count_held_by(folders: [Coverage], away: [Person], person: Person) -> Int {
-  claim result == folders.count(
+pub fn count_held_by(coverages: [Coverage], away: [Person], person: Person) -> Int {
+  claim result == coverages.count(
     coverage => coverage.level(away) == :one and coverage.present(away).has(person)
   )
 
-  folders.count(coverage => coverage.present(away) == [person])
+  coverages.count(coverage => coverage.present(away) == [person])
 }
 
 // A folder that's colored as having two reviewers can spare any one person, and one that's colored
@@ -189,8 +193,8 @@ pub proof fn named_can_review_every_file(
     .has(person)
   claim score(history.changes, person, file.folder, scoring.half_life) >= scoring.bar * fresh_points
 
-  spec folders = survey(history, scoring)
-  prove any part in folders { part.folder == file.folder }
+  spec surveyed = survey(history, scoring)
+  prove any part in surveyed { part.folder == file.folder }
 }
 
 // Naming nobody would satisfy that, so this says that nobody is left out.
@@ -210,13 +214,13 @@ pub proof fn whoever_can_review_every_file_is_named(
   claim coverage_of(history, survey(history, scoring), folder, scoring.half_life).reviewers
     .has(person)
 
-  spec folders = survey(history, scoring)
-  prove any part in folders { folder.holds(part.folder) }
-  prove every part in folders {
+  spec surveyed = survey(history, scoring)
+  prove any part in surveyed { folder.holds(part.folder) }
+  prove every part in surveyed {
     any file in history.files() { file.folder == part.folder }
   }
 
-  prove every part in folders {
+  prove every part in surveyed {
     if folder.holds(part.folder) { part.reviewers.has(person) }
   }
 }

@@ -12,9 +12,9 @@ fn small_history() -> History {
 
 test "a reviewer has reached the bar, and the most familiar comes first" {
   // In web/app, Ben has 3 reviews' worth, Ana has exactly 2, and Cy has just under 2.
-  folders = survey(small_history(), Scoring { bar: 2 })
-  expect folders.map(it => it.folder) == [Folder("api/auth"), Folder("web/app"), Folder("web/ui")]
-  expect folders.map(it => it.reviewers) == [["Ben"], ["Ben", "Ana"], []]
+  surveyed = survey(small_history(), Scoring { bar: 2 })
+  expect surveyed.map(it => it.folder) == [Folder("api/auth"), Folder("web/app"), Folder("web/ui")]
+  expect surveyed.map(it => it.reviewers) == [["Ben"], ["Ben", "Ana"], []]
 }
 
 test "a folder's level falls as its reviewers leave, and nobody else affects it" {
@@ -26,11 +26,11 @@ test "a folder's level falls as its reviewers leave, and nobody else affects it"
 }
 
 test "a person holds the folders in which they're the last reviewer left" {
-  folders = survey(small_history(), Scoring { bar: 2 })
-  expect count_held_by(folders, [], "Ben") == 1
-  expect count_held_by(folders, ["Ana"], "Ben") == 2
-  expect count_held_by(folders, ["Ben"], "Ben") == 0
-  expect count_at(folders, ["Ben"], :uncovered) == 2
+  surveyed = survey(small_history(), Scoring { bar: 2 })
+  expect count_held_by(surveyed, [], "Ben") == 1
+  expect count_held_by(surveyed, ["Ana"], "Ben") == 2
+  expect count_held_by(surveyed, ["Ben"], "Ben") == 0
+  expect count_at(surveyed, ["Ben"], :uncovered) == 2
 }
 
 expect survey(History([], []), Scoring {}).is_empty()
@@ -66,11 +66,11 @@ test "a parent's reviewers can review each folder at any depth, and go by the pa
     change("Dee", "Ben", "web/kit/forms/b.ts"),
   ]
   history = History(words("Ana Ben Cy Dee"), changes)
-  folders = survey(history, Scoring { bar: 1 })
-  expect coverage_of(history, folders, Folder("web"), 90).reviewers == ["Ben", "Ana"]
-  expect coverage_of(history, folders, Folder(""), 90).reviewers == ["Ben"]
-  expect coverage_of(history, folders, Folder("docs"), 90).reviewers.is_empty()
-  for part in folders {
-    expect coverage_of(history, folders, part.folder, 90) == part
+  surveyed = survey(history, Scoring { bar: 1 })
+  expect coverage_of(history, surveyed, Folder("web"), 90).reviewers == ["Ben", "Ana"]
+  expect coverage_of(history, surveyed, Folder(""), 90).reviewers == ["Ben"]
+  expect coverage_of(history, surveyed, Folder("docs"), 90).reviewers.is_empty()
+  for part in surveyed {
+    expect coverage_of(history, surveyed, part.folder, 90) == part
   }
 }

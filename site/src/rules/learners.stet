@@ -56,12 +56,12 @@ spec fn may_learn(history: History, limits: Limits, person: Person, folder: Fold
 
 pub fn find_gaps(
   history: History,
-  folders: [Coverage],
+  coverages: [Coverage],
   limits: Limits,
   half_life: HalfLife,
 ) -> List<Gap> {
   // The list has exactly the uncovered folders, each with its own reviewers.
-  spec uncovered = folders.filter(coverage => coverage.level(limits.away) == :uncovered)
+  spec uncovered = coverages.filter(coverage => coverage.level(limits.away) == :uncovered)
   claim result.map(gap => gap.folder) == uncovered.map(coverage => coverage.folder)
   claim result.map(gap => gap.reviewers) == uncovered.map(coverage => coverage.reviewers)
 
@@ -79,7 +79,7 @@ pub fn find_gaps(
   }
 
   var gaps = List<Gap>()
-  for coverage in folders {
+  for coverage in coverages {
     if coverage.level(limits.away) != :uncovered { continue }
     learner = pick_learner(history, coverage.folder, limits, half_life, gaps)
     gaps.push(Gap { folder: coverage.folder, reviewers: coverage.reviewers, learner })
@@ -109,7 +109,8 @@ fn fit(history: History, person: Str, folder: Folder, half_life: HalfLife) -> In
   nearby + head_start_bonus * score(history.changes, person, folder, half_life)
 }
 
-// Puts the survey, the calendar and the list together, as the dashboard does.
+// Puts the survey, the calendar and the list together, with no learning plan. The dashboard also
+// counts ready learners, and for that there are just the claims of `find_gaps` and `with_learners`.
 pub proof fn weeks_list_is_right(
   history: History,
   scoring: Scoring,
@@ -120,8 +121,8 @@ pub proof fn weeks_list_is_right(
 ) {
   require limits.away == calendar.away_in(week, history.team)
 
-  spec folders = survey(history, scoring)
-  spec gaps = find_gaps(history, folders, limits, scoring.half_life)
+  spec surveyed = survey(history, scoring)
+  spec gaps = find_gaps(history, surveyed, limits, scoring.half_life)
   spec has_files = history.checkout.any(file => file.folder == folder)
     or history.changes.any(change => change.files.any(file => file.folder == folder))
   spec has_reviewer = any person in history.team {
@@ -131,7 +132,7 @@ pub proof fn weeks_list_is_right(
 
   claim gaps.any(gap => gap.folder == folder) == (has_files and not has_reviewer)
   claim gaps.all_distinct(gap => gap.folder)
-  claim gaps.size == count_at(folders, limits.away, :uncovered)
+  claim gaps.size == count_at(surveyed, limits.away, :uncovered)
   claim every gap in gaps {
     if gap.learner is some(learner) { not calendar.is_away(learner, week) }
   }

@@ -13,14 +13,13 @@ pub data Subject { folder: Folder, reviewers: List<Person>, standings: List<Stan
 
 pub data Ledger { subjects: List<Subject>, workloads: Map<Person, Int> }
 
-// `folders` is the survey.
-pub fn Ledger.new(history: History, folders: [Coverage], half_life: HalfLife) -> Ledger {
-  claim result.subjects == folders.map(coverage => Subject(history, coverage, half_life))
+pub fn Ledger.new(history: History, surveyed: [Coverage], half_life: HalfLife) -> Ledger {
+  claim result.subjects == surveyed.map(coverage => Subject(history, coverage, half_life))
   claim every person, load in result.workloads { load == workload(history.changes, person) }
   claim every person in history.team { result.workloads.has(person) }
 
   Ledger {
-    subjects: folders.map(coverage => Subject(history, coverage, half_life)),
+    subjects: surveyed.map(coverage => Subject(history, coverage, half_life)),
     workloads: Map.of(history.team, person => (person, workload(history.changes, person))),
   }
 }

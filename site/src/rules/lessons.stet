@@ -189,8 +189,8 @@ pub fn ready_learners(courses: [Course], folder: Folder, week: Week) -> List<Per
 }
 
 // The survey, with each folder's ready learners among its reviewers.
-pub fn with_learners(folders: [Coverage], courses: [Course], week: Week) -> List<Coverage> {
-  claim result.size == folders.size and every index, plain in folders {
+pub fn with_learners(surveyed: [Coverage], courses: [Course], week: Week) -> List<Coverage> {
+  claim result.size == surveyed.size and every index, plain in surveyed {
     result[index].folder == plain.folder and every person: Person {
       result[index].reviewers.has(person)
         == (plain.reviewers.has(person) or ready_learners(courses, plain.folder, week).has(person))
@@ -198,9 +198,9 @@ pub fn with_learners(folders: [Coverage], courses: [Course], week: Week) -> List
   }
 
   // With no entry that's booked, there might as well be no plan.
-  claim if courses.all(course => course.outcome is :on_hold(_)) { result == folders }
+  claim if courses.all(course => course.outcome is :on_hold(_)) { result == surveyed }
 
-  folders.map(coverage => coverage.joined_by(ready_learners(courses, coverage.folder, week)))
+  surveyed.map(coverage => coverage.joined_by(ready_learners(courses, coverage.folder, week)))
 }
 
 // The facts are put together as the dashboard does it.
@@ -282,9 +282,9 @@ pub proof fn cover_is_in_and_ready(
       and every lesson in lessons { Int(lesson.week) < Int(week) }
   }
 
-  spec folders = survey(history, scoring)
+  spec surveyed = survey(history, scoring)
   spec courses = facts.work_out(entries)
-  prove any plain in folders {
+  prove any plain in surveyed {
     plain.folder == coverage.folder
       and (plain.reviewers.has(person)
         or ready_learners(courses, coverage.folder, week).has(person))

@@ -19,7 +19,7 @@ pub Load is fields.Fields
 
 fn Load.new(
   changes: [Change],
-  folders: [Coverage],
+  surveyed: [Coverage],
   person: Person,
   folder: Folder,
   half_life: HalfLife,
@@ -36,7 +36,7 @@ fn Load.new(
   })
 
   claim result.can_review
-    == folders.count(it => folder.holds(it.folder) and it.reviewers.has(person))
+    == surveyed.count(it => folder.holds(it.folder) and it.reviewers.has(person))
 
   // Nobody seems to have reviewed more than the others wrote, or to know more than they reviewed.
   claim result.reviews <= changes.count(it => it.author != person and it.touches(folder))
@@ -46,27 +46,27 @@ fn Load.new(
   Load {
     person,
     familiarity: score(changes, person, folder, half_life),
-    can_review: within(folders, folder).count(coverage => coverage.reviewers.has(person)),
+    can_review: within(surveyed, folder).count(coverage => coverage.reviewers.has(person)),
     reviews: review_count(changes, person, folder),
     recent: recent_count(changes, person, folder),
     workload: workload(changes, person),
   }
 }
 
-// Leaves out the people who have never reviewed the folder. `folders` is the survey.
+// Leaves out the people who have never reviewed the folder.
 pub fn loads_in(
   history: History,
-  folders: [Coverage],
+  surveyed: [Coverage],
   folder: Folder,
   half_life: HalfLife,
 ) -> List<Load> {
   claim result.map(load => load.person)
     == history.team.filter(person => history.changes.any(it => it.counts_for(person, folder)))
   claim every load in result {
-    load == Load(history.changes, folders, load.person, folder, half_life)
+    load == Load(history.changes, surveyed, load.person, folder, half_life)
   }
 
-  everyone = history.team.map(person => Load(history.changes, folders, person, folder, half_life))
+  everyone = history.team.map(person => Load(history.changes, surveyed, person, folder, half_life))
 
   prove everyone.map(load => load.person) == history.team
   everyone.filter(load => load.reviews > 0)

@@ -8,14 +8,13 @@ import ./season { Calendar, Week }
 // Each of those who are named could review the whole change alone. With nobody, it's stuck.
 pub type Prospect = named(List<Person>) | several | nobody
 
-// `folders` is the survey, with any learners who count.
 pub fn Prospect.new(
   change: Change,
-  folders: [Coverage],
+  coverages: [Coverage],
   team: [Person],
   away: [Person],
 ) -> Prospect {
-  spec needed = folders.filter(part => any file in change.files { file.folder == part.folder })
+  spec needed = coverages.filter(part => any file in change.files { file.folder == part.folder })
   spec others = team.filter(person => person != change.author and not away.has(person))
   spec alone = others.filter(person => every part in needed { part.reviewers.has(person) })
   spec is_shared = not others.is_empty() and every part in needed {
@@ -30,7 +29,7 @@ pub fn Prospect.new(
 
   // Approving your own change is no review, so its author is as good as away.
   free = team.filter(person => person != change.author and not away.has(person))
-  touched = folders.filter(part => change.files.any(file => file.folder == part.folder))
+  touched = coverages.filter(part => change.files.any(file => file.folder == part.folder))
   able = free.filter(person => touched.all(part => part.reviewers.has(person)))
   if not able.is_empty() { return :named(able.sorted()) }
 
@@ -45,18 +44,18 @@ data Situation {
   calendar: Calendar,
   courses: List<Course>,
   week: Week,
-  folders: List<Coverage>,
+  coverages: List<Coverage>,
 }
 
-// The folders are put together as the dashboard does it.
-spec fn Situation.is_surveyed(self) -> Bool {
+// The coverages are put together as the dashboard does it.
+spec fn Situation.has_weeks_coverages(self) -> Bool {
   survey(@history, @scoring) returns _
     and with_learners(survey(@history, @scoring), @courses, @week) returns _
-    and @folders == with_learners(survey(@history, @scoring), @courses, @week)
+    and @coverages == with_learners(survey(@history, @scoring), @courses, @week)
 }
 
 spec fn Situation.prospect(self, change: Change) -> Prospect {
-  Prospect(change, @folders, @history.team, @calendar.away_in(@week, @history.team))
+  Prospect(change, @coverages, @history.team, @calendar.away_in(@week, @history.team))
 }
 
 spec fn Situation.knows(self, person: Person, file: File) -> Bool {
@@ -77,7 +76,7 @@ spec fn Situation.can_review(self, person: Person, change: Change, file: File) -
 
 // The file's folder is there, with just those who know it.
 spec fn Situation.is_listed(self, file: File) -> Bool {
-  (any part in @folders { part.folder == file.folder }) and every part in @folders {
+  (any part in @coverages { part.folder == file.folder }) and every part in @coverages {
     if part.folder == file.folder {
       every person in @history.team { part.reviewers.has(person) == @knows(person, file) }
     }
@@ -85,7 +84,7 @@ spec fn Situation.is_listed(self, file: File) -> Bool {
 }
 
 proof fn file_is_listed(now: Situation, change: Change, file: File) {
-  require now.is_surveyed() and now.history.changes.has(change) and change.files.has(file)
+  require now.has_weeks_coverages() and now.history.changes.has(change) and change.files.has(file)
   claim now.is_listed(file)
 }
 
@@ -96,7 +95,7 @@ pub proof fn named_are_in_and_know_every_file(
   person: Person,
   file: File,
 ) {
-  require now.is_surveyed() and now.history.changes.has(change) and change.files.has(file)
+  require now.has_weeks_coverages() and now.history.changes.has(change) and change.files.has(file)
   require now.prospect(change) is :named(people) and people.has(person)
   claim now.can_review(person, change, file)
 
@@ -105,20 +104,25 @@ pub proof fn named_are_in_and_know_every_file(
 
 // Naming nobody would satisfy that, so this says that nobody is left out.
 pub proof fn whoever_could_review_alone_is_named(now: Situation, change: Change, person: Person) {
-  require now.is_surveyed() and now.history.changes.has(change) and not change.files.is_empty()
+  require now.has_weeks_coverages()
+    and now.history.changes.has(change)
+    and not change.files.is_empty()
   require every file in change.files { now.can_review(person, change, file) }
   claim now.prospect(change) is :named(people) and people.has(person)
 
   prove every file in change.files { now.is_listed(file) } by { file_is_listed(now, change, file) }
 
-  spec needed = now.folders.filter(part => any file in change.files { file.folder == part.folder })
+  spec needed =
+    now.coverages.filter(part => any file in change.files { file.folder == part.folder })
   prove now.can_review(person, change, change.files[0])
   prove every part in needed { part.reviewers.has(person) }
 }
 
 // A change that would wait is never missed, and there are no false alarms.
 pub proof fn stuck_means_a_file_has_no_reviewer(now: Situation, change: Change) {
-  require now.is_surveyed() and now.history.changes.has(change) and not change.files.is_empty()
+  require now.has_weeks_coverages()
+    and now.history.changes.has(change)
+    and not change.files.is_empty()
   claim (now.prospect(change) == :nobody) == any file in change.files {
     every person in now.history.team { not now.can_review(person, change, file) }
   }
@@ -126,7 +130,8 @@ pub proof fn stuck_means_a_file_has_no_reviewer(now: Situation, change: Change) 
   prove every file in change.files { now.is_listed(file) } by { file_is_listed(now, change, file) }
 
   spec away = now.calendar.away_in(now.week, now.history.team)
-  spec needed = now.folders.filter(part => any file in change.files { file.folder == part.folder })
+  spec needed =
+    now.coverages.filter(part => any file in change.files { file.folder == part.folder })
   spec others = now.history.team.filter(it => it != change.author and not away.has(it))
   spec is_shared = every part in needed {
     any person in others { part.reviewers.has(person) }

@@ -13,8 +13,8 @@ fn prospect_of(author: Str, paths: Str, away: Str = "") -> Prospect {
     change("Eli", "Eli", "docs/d.md"),
   ]
   history = History(words("Eli Dee Cy Ana Ben"), changes)
-  folders = survey(history, Scoring { bar: 1 })
-  Prospect(change(author, "", paths), folders, history.team, words(away))
+  surveyed = survey(history, Scoring { bar: 1 })
+  Prospect(change(author, "", paths), surveyed, history.team, words(away))
 }
 
 test "those who are in and know every folder are named, in alphabetical order" {

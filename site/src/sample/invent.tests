@@ -19,8 +19,8 @@ test "an invented history is well formed, and has the cases that the rules are a
     change => change.files.any(file => file.folder != change.files[0].folder)
   )
 
-  folders = survey(invented, Scoring {})
-  for level in [Level.one, :two, :shared] { expect count_at(folders, [], level) > 0 }
+  surveyed = survey(invented, Scoring {})
+  for level in [Level.one, :two, :shared] { expect count_at(surveyed, [], level) > 0 }
 }
 
 test "every folder of the blueprint has a sibling, and no subfolder" {

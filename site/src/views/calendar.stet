@@ -9,8 +9,8 @@ import ../undo
 
 pub view CalendarPanel() {
   live uncovered = Week.all.map(week => {
-    folders = with_learners(dashboard.surveyed, dashboard.counted, week)
-    count_at(folders, choices.calendar.away_in(week, dashboard.history.team), :uncovered)
+    coverages = with_learners(dashboard.surveyed, dashboard.counted, week)
+    count_at(coverages, choices.calendar.away_in(week, dashboard.history.team), :uncovered)
   })
 
   live worst = max(1, @uncovered.max() else 0)
@@ -71,7 +71,7 @@ fn moves_focus(press: KeyEvent) -> Bool {
 }
 
 view PersonRow(person: Person) {
-  live held = count_held_by(dashboard.folders, dashboard.away, person)
+  live held = count_held_by(dashboard.coverages, dashboard.away, person)
 
   <tr>
     <th scope="row">

@@ -10,8 +10,8 @@ pub fn expect_calendar(tab: BrowserTab, chosen: Choices) {
   history = chosen.history()
   absent = Week.all.map(week => Choices { ..chosen, week }.away())
   uncovered = Week.all.map(week => {
-    folders = Choices { ..chosen, week }.reviewers_of_each_folder()
-    folders.count(it => model.level(it, absent[Int(week)]) == "uncovered")
+    by_folder = Choices { ..chosen, week }.reviewers_of_each_folder()
+    by_folder.count(it => model.level(it, absent[Int(week)]) == "uncovered")
   })
 
   expect tab.texts(css(".week b")) == uncovered.map(count => "{count}")
@@ -105,9 +105,9 @@ test "tabbing to a name picks out that person's folders" {
 }
 
 fn expect_picked_out(tab: BrowserTab, person: Str) {
-  folders = Choices {}.reviewers_of_each_folder()
+  by_folder = Choices {}.reviewers_of_each_folder()
   for index, path in model.paths() {
-    expect (tab.count(css(".faded[aria-label='{path}']")) == 1) != folders[index].has(person)
+    expect (tab.count(css(".faded[aria-label='{path}']")) == 1) != by_folder[index].has(person)
   }
 }
 

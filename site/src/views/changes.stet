@@ -52,7 +52,11 @@ pub view Changes(folder: Folder) {
   var query = Query { page_size: 10 }
   live changes = dashboard.history.changes.filter(change => change.touches(folder))
   live rows = @changes.map(change => {
-    Row(change, folder, Prospect(change, dashboard.folders, dashboard.history.team, dashboard.away))
+    Row(
+      change,
+      folder,
+      Prospect(change, dashboard.coverages, dashboard.history.team, dashboard.away),
+    )
   })
 
   live table = data_table.table(

@@ -39,7 +39,7 @@ pub view FileFinder() {
 view Match(file: File) {
   <span class="match">
     {file.path()}
-    if dashboard.folders.first_where(it => it.folder == file.folder) is some(coverage) {
+    if dashboard.coverages.first_where(it => it.folder == file.folder) is some(coverage) {
       <small class="muted">{words.verdict(coverage, dashboard.away)}</small>
     }
   </span>

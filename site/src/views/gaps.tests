@@ -15,9 +15,9 @@ pub fn expect_gaps(tab: BrowserTab, chosen: Choices) {
   expect tab.texts(css("{panel} .slider b"))
     == ["{chosen.limit.with_noun("review", "reviews")} in 30 days"]
 
-  (paths, folders) = (model.paths(), chosen.reviewers_of_each_folder())
+  (paths, by_folder) = (model.paths(), chosen.reviewers_of_each_folder())
   uncovered = List
-    .filled_by(paths.size, index => (paths[index], folders[index]))
+    .filled_by(paths.size, index => (paths[index], by_folder[index]))
     .filter(((_, reviewers)) => reviewers.all(it => away.has(it)))
   expect tab.texts(css(".gaps .link")) == uncovered.map(((path, _)) => path)
 

@@ -44,7 +44,7 @@ view Legend() {
   <ul class="legend" aria-label="Folders at each level">
     for level in Level.all {
       <li>
-        <b class="level-{level.name}">{count_at(dashboard.folders, dashboard.away, level)}</b>
+        <b class="level-{level.name}">{count_at(dashboard.coverages, dashboard.away, level)}</b>
         " {level.label}"
       </li>
     }

@@ -6,7 +6,7 @@ with test_tabs
 
 // Compares every tile's color, names and tip, the legend and the answer, with the model's.
 pub fn expect_map(tab: BrowserTab, chosen: Choices) {
-  (folders, away) = (chosen.reviewers_of_each_folder(), chosen.away())
+  (by_folder, away) = (chosen.reviewers_of_each_folder(), chosen.away())
   expect tab.is_visible("Coverage in the week of {chosen.week.label()}")
   expect tab.texts(css(".selection p")) == [chosen.answer()]
   expect tab.is_checked("Count the plan") == chosen.counts_entries
@@ -14,7 +14,7 @@ pub fn expect_map(tab: BrowserTab, chosen: Choices) {
   known = chosen.without_plan().reviewers_of_each_folder()
   var levels = List<Text>()
   for index, path in model.paths() {
-    reviewers = folders[index]
+    reviewers = by_folder[index]
     level = model.level(reviewers, away)
     tile = ".tile[aria-label='{path}']"
     expect tab.count(css("{tile}.level-{level}")) == 1

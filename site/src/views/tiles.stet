@@ -39,7 +39,7 @@ view Tiles(tiles: [Tile]) {
         style.width="{tile.frame.width}%"
         style.height="{tile.frame.height}%"
       >
-        if dashboard.folders.first_where(it => it.folder == tile.folder) is some(coverage) {
+        if dashboard.coverages.first_where(it => it.folder == tile.folder) is some(coverage) {
           <Leaf coverage={coverage}/>
         } else {
           <div class="group">
