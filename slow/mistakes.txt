@@ -10,7 +10,7 @@ dashboard.stet: the learners are picked with the first half-life
 
 dashboard.stet: the selected folder's reviewers ignore the scoring
 - coverage_of(@history, @coverages,
-+ coverage_of(@history, survey(@history, coverage.Scoring {}),
++ coverage_of(@history, coverage.survey(@history, coverage.Scoring {}),
 
 views/gaps.stet: a learner's familiarity ignores the half-life
 - folder, choices.scoring.half_life)
@@ -47,8 +47,8 @@ dashboard.stet: the learners come from the first team
 + find_gaps(invent.history(4),
 
 dashboard.stet: the map surveys the first team
-- survey(@history,
-+ survey(invent.history(4),
+- @ledger.surveyed
++ coverage.survey(invent.history(4), choices.scoring)
 
 dashboard.stet: the selected folder's reviewers come from the first team
 - coverage_of(@history,

@@ -2,7 +2,7 @@
 // in undo.stet.
 import json { Json }
 import storage
-import ./rules/coverage { Bar, Scoring, survey }
+import ./rules/coverage { Bar, Scoring }
 import ./rules/familiarity { HalfLife }
 import ./rules/ledger { Ledger }
 import ./rules/lessons { Entry, Facts }
@@ -44,9 +44,7 @@ fn Choices.restore(edit self, snapshot: Snapshot) {
 
 // Another tab may have changed anything, so this doesn't use the figures that are on the page.
 fn Choices.fill_plan(edit self) {
-  history = invent.history(@seed)
-  ledger = Ledger(history, survey(history, @scoring), @scoring.half_life)
-  facts = Facts { ledger, bar: @scoring.bar, calendar: @calendar, max_workload: @max_workload }
+  facts = Facts(Ledger(invent.history(@seed), @scoring), @calendar, @max_workload)
   offers.fill(facts, edit @entries)
 }
 

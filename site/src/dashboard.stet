@@ -1,6 +1,6 @@
 // What's being looked at, and the figures that follow from it.
 import ./choices
-import ./rules/coverage { coverage_of, survey, within }
+import ./rules/coverage { coverage_of, within }
 import ./rules/folder { Folder, root }
 import ./rules/learners { Limits, find_gaps }
 import ./rules/ledger { Ledger }
@@ -14,17 +14,11 @@ var tabbed_to: Person? = none
 
 pub live history = invent.history(choices.seed)
 pub live files = @history.files()
-pub live surveyed = survey(@history, choices.scoring)
 
-live ledger = Ledger(@history, @surveyed, choices.scoring.half_life)
+live ledger = Ledger(@history, choices.scoring)
 
-pub live facts = Facts {
-  ledger: @ledger,
-  bar: choices.scoring.bar,
-  calendar: choices.calendar,
-  max_workload: choices.max_workload,
-}
-
+pub live surveyed = @ledger.surveyed
+pub live facts = Facts(@ledger, choices.calendar, choices.max_workload)
 pub live courses = @facts.work_out(choices.entries)
 pub live counted: List<Course> = if choices.counts_entries { @courses } else { [] }
 

@@ -1,5 +1,5 @@
 // Helpers for writing small histories by hand.
-import ./coverage { Bar, Scoring, survey }
+import ./coverage { Bar, Scoring }
 import ./folder { Folder }
 import ./ledger { Ledger }
 import ./lessons { Entry, Facts }
@@ -38,8 +38,7 @@ pub fn small_team(away: [(Text, Week)] = [], limit: Int = 10, bar: Bar = 2) -> F
   ]
   (history, scoring) = (History(words("Ana Ben Cy Dee Eli"), changes), Scoring { bar })
   calendar = Calendar { absences: away.map(((person, week)) => Absence { person, week }) }
-  ledger = Ledger(history, survey(history, scoring), scoring.half_life)
-  Facts { ledger, bar, calendar, max_workload: limit }
+  Facts(Ledger(history, scoring), calendar, limit)
 }
 
 // Reads entries such as "Cy:api/auth Dee:web/app".

@@ -1,4 +1,13 @@
 // Works out the learning plan: each entry's lessons, or the reason why it's on hold.
+//
+// The plan's types build on each other, in this order.
+// - A Ledger (ledger.stet) is read from the history once for each team and scoring. It has a
+//   Subject for each folder of files, and each Subject has a Standing for each person.
+// - The Facts are a Ledger, the calendar and the workload limit.
+// - An Entry is all that's saved. `Facts.work_out` turns each into a Course, by the Standing of its
+//   person in the Subject of its folder.
+// - An Agenda (offers.stet) gathers one folder's Courses, its open weeks, and the Offers that would
+//   close them. The panel has a row for each.
 import ./coverage { Bar, Coverage, Scoring, survey }
 import ./familiarity { fresh_points, score }
 import ./folder { Folder }
@@ -19,7 +28,17 @@ pub type Outcome = booked(lessons: List<Lesson>, ready: Week) | on_hold(Hold)
 pub data Course { key entry: Entry, familiarity: Int, outcome: Outcome }
 
 // All that the entries are worked out from.
-pub data Facts { ledger: Ledger, bar: Bar, calendar: Calendar, max_workload: Int }
+pub type Facts {
+  pub readonly ledger: Ledger,
+  pub readonly calendar: Calendar,
+  pub readonly max_workload: Int,
+}
+
+// This takes a ledger, and not a history, so that the dashboard can keep one as the calendar
+// changes.
+pub fn Facts.new(take ledger: Ledger, take calendar: Calendar, max_workload: Int) -> Facts {
+  Facts { ledger, calendar, max_workload }
+}
 
 pub fn Course.lesson_count(self) -> Size {
   match @outcome {
@@ -94,7 +113,9 @@ pub fn Facts.course(self, earlier: [Course], subject: Subject, learner: Standing
 // Enough lessons, one a week and all before they're ready, at which both people are in.
 spec fn Facts.is_sound(self, subject: Subject, learner: Standing, outcome: Outcome) -> Bool {
   :booked(lessons, ready) = outcome else return true
-  learner.familiarity < @bar * fresh_points <= learner.familiarity + lessons.size * fresh_points
+  learner.familiarity
+      < @ledger.bar * fresh_points
+      <= learner.familiarity + lessons.size * fresh_points
     and lessons.all_distinct(lesson => lesson.week)
     and every lesson in lessons {
       Int(lesson.week) < Int(ready)
@@ -108,7 +129,7 @@ spec fn Facts.is_sound(self, subject: Subject, learner: Standing, outcome: Outco
 }
 
 fn Facts.outcome(self, earlier: [Course], subject: Subject, learner: Standing) -> Outcome {
-  spec count = lessons_needed(learner.familiarity, @bar)
+  spec count = lessons_needed(learner.familiarity, @ledger.bar)
   spec in_time =
     Week.all.count(week => week != :aug_23 and @can_study(subject, learner.person, week))
   spec fits = @planned_workload(earlier, learner.person) + count <= @max_workload
@@ -130,7 +151,7 @@ fn Facts.outcome(self, earlier: [Course], subject: Subject, learner: Standing) -
     }
   }
 
-  needed = lessons_needed(learner.familiarity, @bar)
+  needed = lessons_needed(learner.familiarity, @ledger.bar)
   if needed == 0 { return :on_hold(:can_review) }
 
   free = Week.all.filter(week => @can_study(subject, learner.person, week))
@@ -203,11 +224,8 @@ pub fn with_learners(surveyed: [Coverage], courses: [Course], week: Week) -> Lis
   surveyed.map(coverage => coverage.joined_by(ready_learners(courses, coverage.folder, week)))
 }
 
-// The facts are put together as the dashboard does it.
 spec fn Facts.are_from(self, history: History, scoring: Scoring) -> Bool {
-  Ledger(history, survey(history, scoring), scoring.half_life) returns _
-    and identical(@ledger, Ledger(history, survey(history, scoring), scoring.half_life))
-    and @bar == scoring.bar
+  Ledger(history, scoring) returns _ and identical(@ledger, Ledger(history, scoring))
 }
 
 // Whatever the entries are, and whatever has changed since they were added.

@@ -1,6 +1,6 @@
 import ../model { Choices }
 import ../views/words
-import ./coverage { Scoring, survey }
+import ./coverage { Scoring }
 import ./examples { entries, small_team }
 import ./ledger { Ledger }
 import ./season { Calendar }
@@ -64,11 +64,8 @@ test "Fill keeps the entries that were there, and adds to a folder until it has 
 }
 
 fn facts_for(choices: Choices) -> Facts {
-  history = choices.history()
   scoring = Scoring { half_life: choices.half_life, bar: choices.bar }
-  calendar = Calendar { absences: choices.absences }
-  ledger = Ledger(history, survey(history, scoring), scoring.half_life)
-  Facts { ledger, bar: scoring.bar, calendar, max_workload: choices.limit }
+  Facts(Ledger(choices.history(), scoring), Calendar { absences: choices.absences }, choices.limit)
 }
 
 fn entries_of(choices: Choices) -> List<Entry> {
