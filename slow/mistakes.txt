@@ -55,12 +55,12 @@ dashboard.stet: the selected folder's reviewers come from the first team
 + coverage_of(invent.history(4),
 
 dashboard.stet: only the first team's members can be away
-- choices.week, @history.team)
-+ choices.week, invent.history(4).team)
+- away = away_in(choices.week)
++ away = choices.calendar.away_in(choices.week, invent.history(4).team)
 
 dashboard.stet: August's learners are picked with July's absences
 - away: @away,
-+ away: choices.calendar.away_in(if choices.week.month == "Aug" { :jul_26 } else { choices.week }, @history.team),
++ away: away_in(if choices.week.month == "Aug" { :jul_26 } else { choices.week }),
 
 dashboard.stet: a learner may be one over the limit
 - @away, max_workload: choices.max_workload
@@ -216,9 +216,9 @@ views/reviewer_loads.stet: the loads count the learning plan
 - dashboard.surveyed
 + dashboard.coverages
 
-views/calendar.stet: the bars count the learning plan as of the week that's showing
-- dashboard.counted, week)
-+ dashboard.counted, choices.week)
+dashboard.stet: the bars count the learning plan as of the week that's showing
+- count_at(coverages_in(week),
++ count_at(coverages_in(choices.week),
 
 views/learning_plan.stet: the learning plan's panel follows the switch
 - agendas(dashboard.facts, dashboard.courses)

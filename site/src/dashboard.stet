@@ -1,11 +1,12 @@
 // What's being looked at, and the figures that follow from it.
 import ./choices
-import ./rules/coverage { coverage_of, within }
+import ./rules/coverage { Coverage, count_at, coverage_of, within }
 import ./rules/folder { Folder, root }
 import ./rules/learners { Limits, find_gaps }
 import ./rules/ledger { Ledger }
 import ./rules/lessons { Course, Facts, lessons_taken, with_learners }
 import ./rules/reviews { Person, workload }
+import ./rules/season { Week }
 import ./sample/invent
 
 pub var selected = root
@@ -22,12 +23,20 @@ pub live facts = Facts(@ledger, choices.calendar, choices.max_workload)
 pub live courses = @facts.work_out(choices.entries)
 pub live counted: List<Course> = if choices.counts_entries { @courses } else { [] }
 
-// Unlike `surveyed`, this has the ready learners who count in the week that's showing.
-pub live coverages = with_learners(@surveyed, @counted, choices.week)
+// Unlike `surveyed`, this has the ready learners who count in that week.
+fn coverages_in(week: Week) -> List<Coverage> { with_learners(@surveyed, @counted, week) }
+
+fn away_in(week: Week) -> List<Person> { choices.calendar.away_in(week, @history.team) }
+
+pub live uncovered_by_week =
+  Week.all.map(week => count_at(coverages_in(week), away_in(week), :uncovered))
+
+// The rest are for the week that's showing.
+pub live away = away_in(choices.week)
+pub live coverages = coverages_in(choices.week)
 pub live inside = within(@coverages, @selected)
 pub live is_parent_selected = @inside.any(coverage => coverage.folder != @selected)
 pub live selected_coverage = coverage_of(@history, @coverages, @selected, choices.scoring.half_life)
-pub live away = choices.calendar.away_in(choices.week, @history.team)
 
 live limits = Limits { away: @away, max_workload: choices.max_workload }
 pub live gaps = find_gaps(@history, @coverages, @limits, choices.scoring.half_life)

@@ -1,19 +1,13 @@
 // A calendar of the season, for marking people away and choosing the week to look at.
 import ../choices
 import ../dashboard
-import ../rules/coverage { count_at, count_held_by }
-import ../rules/lessons { with_learners }
+import ../rules/coverage { count_held_by }
 import ../rules/reviews { Person }
 import ../rules/season { Week }
 import ../undo
 
 pub view CalendarPanel() {
-  live uncovered = Week.all.map(week => {
-    coverages = with_learners(dashboard.surveyed, dashboard.counted, week)
-    count_at(coverages, choices.calendar.away_in(week, dashboard.history.team), :uncovered)
-  })
-
-  live worst = max(1, @uncovered.max() else 0)
+  live worst = max(1, dashboard.uncovered_by_week.max() else 0)
 
   <section class="panel" aria-label="Who's away">
     <header>
@@ -34,7 +28,7 @@ pub view CalendarPanel() {
         <tr>
           <td class="note">"Folders uncovered in each week"</td>
           for index, week in Week.all key index {
-            <WeekHeading week={week} uncovered={@uncovered[index]} worst={@worst}/>
+            <WeekHeading week={week} uncovered={dashboard.uncovered_by_week[index]} worst={@worst}/>
           }
         </tr>
       </thead>

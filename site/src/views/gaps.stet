@@ -1,23 +1,19 @@
 // The folders left uncovered, each with a suggested learner.
 import avatar { Avatar }
 import icons { Icon }
-import widgets/toasts
 import ../choices
 import ../dashboard
 import ../rules/familiarity { fresh_points, in_reviews, score }
 import ../rules/folder { Folder }
 import ../rules/learners { Gap, least_busy_neighbor, neighbors }
 import ../rules/reviews { Person, review_count, workload, workload_days }
+import ./clipboard { copy_checklist }
 import ./words
 
-action copy_checklist() {
+action copy_list() {
   skip if running
 
-  if await Clipboard.write(words.checklist(dashboard.gaps, choices.week)) {
-    toasts.show("Copied as a checklist.", kind: :success)
-  } else {
-    toasts.show("This browser wouldn't copy the list.", kind: :error)
-  }
+  await copy_checklist(words.checklist(dashboard.gaps, choices.week), "list")
 }
 
 pub view Gaps() {
@@ -27,7 +23,7 @@ pub view Gaps() {
         <h2>"Left uncovered"</h2>
         <p>"Who could learn each, before {choices.week.label()}."</p>
       </hgroup>
-      <button class="small" disabled={dashboard.gaps.is_empty()} on.click={copy_checklist()}>
+      <button class="small" disabled={dashboard.gaps.is_empty()} on.click={copy_list()}>
         "Copy list"
       </button>
     </header>

@@ -1,6 +1,5 @@
 // The season's learning plan: each folder's open weeks, its entries, and who could be added.
 import icons { Icon }
-import widgets/toasts
 import ../choices
 import ../dashboard
 import ../rules/folder { Folder }
@@ -8,16 +7,13 @@ import ../rules/lessons { Course, Entry }
 import ../rules/offers { Agenda, Offer, agendas }
 import ../rules/season { Week }
 import ../undo
+import ./clipboard { copy_checklist }
 import ./words
 
 action copy_plan() {
   skip if running
 
-  if await Clipboard.write(words.plan_checklist(dashboard.courses)) {
-    toasts.show("Copied as a checklist.", kind: :success)
-  } else {
-    toasts.show("This browser wouldn't copy the plan.", kind: :error)
-  }
+  await copy_checklist(words.plan_checklist(dashboard.courses), "plan")
 }
 
 pub view LearningPlan() {
