@@ -20,6 +20,10 @@ html, body { background: var(--paper) }
 /* A level's color is its meaning, so a high contrast theme mustn't replace it. */
 [class*="level-"] { forced-color-adjust: none }
 
+/* The learners' marks are the same on a tile and in the map's key. */
+.mark-ready { padding-inline: 0.25em; border: 1px dashed; border-radius: 0.25rem; font-style: italic }
+.mark-suggested { padding-inline: 0.4rem; border-radius: 1rem; background: #fff; color: #8f1b30; forced-color-adjust: none }
+
 .dashboard {
   display: grid;
   grid-template-columns: minmax(0, 1fr);

@@ -167,9 +167,9 @@ test "with a full plan, each panel counts it or not as it should, and with the s
   choices = model.drawn_choices(draw)
   var player = Player { tab: open_with(choices), choices }
   play(edit player, [:fill, :show(:aug_9), :set_limit(13), click])
-  expect player.tab.count(css(".tile .ready")) > 0 and player.tab.count(css(".on-hold")) > 0
+  expect player.tab.count(css(".tile .mark-ready")) > 0 and player.tab.count(css(".on-hold")) > 0
   play(edit player, [:flip_switch])
-  expect player.tab.count(css(".tile .ready")) == 0
+  expect player.tab.count(css(".tile .mark-ready")) == 0
 }
 
 // One step of every kind, in any order. Stet would generate 200 sessions, which take minutes.

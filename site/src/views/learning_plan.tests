@@ -151,7 +151,7 @@ test "a learner counts on the map from the week when they're ready, while the sw
   expect entries_in(tab, "mobile/android") == [wrens_entry] and bars(tab) == "1 2 2 5 5 6 4 1"
   click_on_map(tab, "mobile/android")
   expect answer(tab) == "Wren can review it. Kenji is away."
-  expect tab.texts(css(".tile .ready")) == ["Wren"]
+  expect tab.texts(css(".tile .mark-ready")) == ["Wren"]
   for (week, expected) in [
     ("Jul 12", "Kenji can review it."),
     ("Jul 19", "Kenji and Wren can review it."),

@@ -1,16 +1,8 @@
 .key { display: flex; flex-wrap: wrap; align-items: center; justify-content: space-between; gap: 0.5rem }
 .key .note { display: flex; flex-wrap: wrap; align-items: center; gap: 0.25rem 0.75rem; margin: 0 }
-.key .note i { padding-inline: 0.25em; border: 1px dashed; border-radius: 0.25rem }
 
-/* This is drawn as on a tile, since a narrow tile leaves the cap out. */
-.key .note span {
-  padding-inline: 0.4rem;
-  border-radius: 1rem;
-  background: #fff;
-  box-shadow: 0 0 0 1px currentColor;
-  color: #8f1b30;
-  forced-color-adjust: none;
-}
+/* The key has no tile's color behind this mark, so an outline shows its shape. */
+.key .mark-suggested { box-shadow: 0 0 0 1px currentColor }
 
 .count-plan { margin: 0; font-size: 0.875rem; white-space: nowrap }
 

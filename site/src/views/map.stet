@@ -22,8 +22,8 @@ pub view FolderMap() {
       <Legend/>
       <p class="note">
         <s>"Away"</s>
-        <i>"Ready learner"</i>
-        <span><Icon name={icons.graduation_cap}/>" Suggested learner"</span>
+        <i class="mark-ready">"Ready learner"</i>
+        <span class="mark-suggested"><Icon name={icons.graduation_cap}/>" Suggested learner"</span>
       </p>
       <label class="count-plan">
         <input

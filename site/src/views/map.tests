@@ -20,7 +20,7 @@ pub fn expect_map(tab: BrowserTab, chosen: Choices) {
     expect tab.count(css("{tile}.level-{level}")) == 1
     expect tab.texts(css("{tile} .reviewers span")) == reviewers.filter(it => not away.has(it))
     expect tab.texts(css("{tile} s")) == reviewers.filter(it => away.has(it))
-    expect tab.texts(css("{tile} .ready")).sorted()
+    expect tab.texts(css("{tile} .mark-ready")).sorted()
       == reviewers.filter(it => not known[index].has(it)).sorted()
     expect tab.attribute(css(tile), "data-tip") == "{path}: {model.verdict(reviewers, away)}"
     levels.push(level)

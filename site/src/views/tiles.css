@@ -50,21 +50,7 @@
 }
 
 .reviewers { display: flex; flex-basis: 100%; flex-wrap: wrap; align-items: baseline; column-gap: 0.45em; font-size: 0.75rem }
-
-/* The map's key in map.css draws a ready learner the same way. */
-.ready { padding-inline: 0.25em; border: 1px dashed; border-radius: 0.25rem; font-style: italic }
-
-.suggested {
-  display: flex;
-  align-items: center;
-  gap: 0.25rem;
-  padding: 0.0625rem 0.4rem;
-  border-radius: 1rem;
-  background: #fff;
-  color: #8f1b30;
-  font-size: 0.75rem;
-  font-weight: 600;
-}
+.suggested { display: flex; align-items: center; gap: 0.25rem; padding-block: 0.0625rem; font-size: 0.75rem; font-weight: 600 }
 
 .faded { opacity: 0.3 }
 .selected { z-index: 1 }

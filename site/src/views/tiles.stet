@@ -63,14 +63,14 @@ view Leaf(coverage: Coverage) {
     data-tip="{coverage.folder.path()}: {words.verdict(coverage, dashboard.away)}"
   >
     if @learner is some(person) {
-      <span class="suggested"><Icon name={icons.graduation_cap}/>{person}</span>
+      <span class="suggested mark-suggested"><Icon name={icons.graduation_cap}/>{person}</span>
     }
     <span class="reviewers">
       for person in coverage.present(dashboard.away) {
-        <span class.ready={@ready.has(person)}>{person}</span>
+        <span class.mark-ready={@ready.has(person)}>{person}</span>
       }
       for person in coverage.reviewers if dashboard.away.has(person) {
-        <s class.ready={@ready.has(person)}>{person}</s>
+        <s class.mark-ready={@ready.has(person)}>{person}</s>
       }
       if coverage.reviewers.is_empty() { <i>"nobody"</i> }
     </span>
