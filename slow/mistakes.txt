@@ -1,8 +1,8 @@
 # Mistakes that no proof would notice, for plant-mistakes to try on the tests. Each has a heading
-# that names its file in site/src, then the text to replace, and then what to put there.
+# that names its file in site/src, then the text to replace, and then what to put there. They're
+# grouped by file.
 
-# Eight mistakes got past the first page tests. They weren't written down, so these nine are worked
-# back from the checks that commit 828166f added for them.
+# What the dashboard gives the rules.
 
 dashboard.stet: the learners are picked with the first half-life
 - @limits, choices.scoring.half_life)
@@ -11,36 +11,6 @@ dashboard.stet: the learners are picked with the first half-life
 dashboard.stet: the selected folder's reviewers ignore the scoring
 - coverage_of(@history, @coverages,
 + coverage_of(@history, coverage.survey(@history, coverage.Scoring {}),
-
-views/gaps.stet: a learner's familiarity ignores the half-life
-- folder, choices.scoring.half_life)
-+ folder, 90)
-
-views/gaps.stet: a learner's bar shows their reviews nearby
-- value={@points}
-+ value={@nearby}
-
-views/map.stet: "Uncovered inside" counts the folders outside too
-- count_at(dashboard.inside,
-+ count_at(dashboard.coverages,
-
-views/pair_grid.stet: a cell's heat isn't scaled
-- {100 * count / most}
-+ {min(count, most)}
-
-views/calendar.stet: a week's bar isn't scaled
-- {28 * uncovered / worst}
-+ {min(uncovered, worst)}
-
-views/reviewer_loads.stet: the loads ignore the half-life
-- dashboard.selected, choices.scoring.half_life)
-+ dashboard.selected, 90)
-
-views/tiles.stet: a tile is as high as it should be wide
-- style.height="{tile.frame.height}%"
-+ style.height="{tile.frame.width}%"
-
-# What the page gives the rules.
 
 dashboard.stet: the learners come from the first team
 - find_gaps(@history,
@@ -66,6 +36,20 @@ dashboard.stet: a learner may be one over the limit
 - @away, max_workload: choices.max_workload
 + @away, max_workload: choices.max_workload + 1
 
+dashboard.stet: the bars count the learning plan as of the week that's showing
+- count_at(coverages_in(week),
++ count_at(coverages_in(choices.week),
+
+# Saving, fresh starts and Undo.
+
+choices.stet: another team resets the workload limit
+- @seed = snapshot.seed
++ if @seed != snapshot.seed { @max_workload = 15 }; @seed = snapshot.seed
+
+choices.stet: an entry joins the learning plan of a team that its tab missed
+- choices.seed != shown_seed
++ choices.seed < shown_seed
+
 undo.stet: another team keeps the old calendar
 - invent.calendar(seed)
 + before.calendar
@@ -77,10 +61,6 @@ undo.stet: Undo keeps the new team
 undo.stet: Undo forgets the absences that were marked by hand
 - { kind, before, after:
 + { kind, before: Snapshot { ..before, calendar: invent.calendar(before.seed) }, after:
-
-choices.stet: another team resets the workload limit
-- @seed = snapshot.seed
-+ if @seed != snapshot.seed { @max_workload = 15 }; @seed = snapshot.seed
 
 undo.stet: Undo outlasts an edit
 - choices.seed, choices.calendar,
@@ -94,11 +74,55 @@ undo.stet: Undo goes back only once
 - _ = @replacements.pop()
 + @replacements = []
 
+undo.stet: Undo outlasts an edit of the learning plan
+- choices.calendar, choices.entries
++ choices.calendar
+
+undo.stet: the notice counts the new team's entries
+- count = @before.entries.size
++ count = @after.entries.size
+
+undo.stet: the notice of Clear all says that the plan was emptied
+- @kind != :next_team or
++ @kind == :emptied or
+
 # What the panels draw.
+
+views/calendar.stet: a week's bar isn't scaled
+- {28 * uncovered / worst}
++ {min(uncovered, worst)}
+
+views/calendar.stet: a square can't be unmarked
+- week, not is_away)
++ week, true)
+
+views/calendar.stet: the keys that change the browser's tab pick someone out
+- press.ctrl or press.alt
++ press.alt
 
 views/changes.stet: an author is named among their own reviewers
 - change.reviewed_by()
 + change.approvers
+
+views/changes.stet: Could review leaves out the learning plan
+- dashboard.coverages
++ dashboard.surveyed
+
+views/changes.stet: Could review looks only inside the selected folder
+- dashboard.coverages
++ dashboard.inside
+
+views/changes.stet: Could review names those who are away
+- dashboard.away
++ []
+
+views/changes.stet: Could review marks a change for several people as stuck
+- prospect == :nobody
++ prospect is not :named(_)
+
+views/changes.stet: Could review counts the stuck changes on the first page only
+- @rows.count(
++ @rows.first_items(10).count(
 
 views/finder.stet: a match ignores who's away
 - dashboard.away)
@@ -111,6 +135,14 @@ views/finder.stet: a file's own name comes last
 views/finder.stet: the search stops at a hundred matches
 - options={@matches}
 + options={@matches.first_items(100)}
+
+views/gaps.stet: a learner's familiarity ignores the half-life
+- folder, choices.scoring.half_life)
++ folder, 90)
+
+views/gaps.stet: a learner's bar shows their reviews nearby
+- value={@points}
++ value={@nearby}
 
 views/gaps.stet: a learner's bar ends at the first setting
 - max={choices.scoring.bar * fresh_points}
@@ -132,6 +164,14 @@ views/gaps.stet: the limit's label doesn't follow its slider
 - {choices.max_workload.with_noun(
 + {15.with_noun(
 
+views/learning_plan.stet: the learning plan's panel follows the switch
+- agendas(dashboard.facts, dashboard.courses)
++ agendas(dashboard.facts, dashboard.counted)
+
+views/map.stet: "Uncovered inside" counts the folders outside too
+- count_at(dashboard.inside,
++ count_at(dashboard.coverages,
+
 views/map.stet: the map's title doesn't follow the week
 - {choices.week.label()}
 + {choices.week.month} 26
@@ -139,6 +179,10 @@ views/map.stet: the map's title doesn't follow the week
 views/map.stet: a parent's sentence ignores who's away
 - parent_verdict(dashboard.selected_coverage, dashboard.away)
 + parent_verdict(dashboard.selected_coverage, [])
+
+views/pair_grid.stet: a cell's heat isn't scaled
+- {100 * count / most}
++ {min(count, most)}
 
 views/pair_grid.stet: a cell's tip swaps the author and the reviewer
 - {reviewer} reviewed {count} of {author}'s
@@ -148,9 +192,9 @@ views/pair_grid.stet: an absent author's row is grayed, and not their column
 -       class.away={dashboard.away.has(reviewer)}
 +       class.away={dashboard.away.has(author)}
 
-views/calendar.stet: a square can't be unmarked
-- week, not is_away)
-+ week, true)
+views/reviewer_loads.stet: the loads ignore the half-life
+- dashboard.selected, choices.scoring.half_life)
++ dashboard.selected, 90)
 
 views/reviewer_loads.stet: the line stays at the first setting
 - some(choices.scoring.bar *
@@ -176,6 +220,14 @@ views/reviewer_loads.stet: "over" goes by this folder's reviews alone
 - if load.workload >
 + if load.recent >
 
+views/reviewer_loads.stet: the loads count the learning plan
+- dashboard.surveyed
++ dashboard.coverages
+
+views/tiles.stet: a tile is as high as it should be wide
+- style.height="{tile.frame.height}%"
++ style.height="{tile.frame.width}%"
+
 views/tiles.stet: a tile's tip ignores who's away
 - words.verdict(coverage, dashboard.away)
 + words.verdict(coverage, [])
@@ -198,32 +250,6 @@ rules/learners.stet: a start on the folder counts for too little
 - head_start_bonus = 4
 + head_start_bonus = 3
 
-rules/reviews.stet: the folders are out of order
-- (file.folder.names[..], file.name[..])
-+ (file.name[..], file.folder.names[..])
-
-# The learning plan.
-
-undo.stet: Undo outlasts an edit of the learning plan
-- choices.calendar, choices.entries
-+ choices.calendar
-
-choices.stet: an entry joins the learning plan of a team that its tab missed
-- choices.seed != shown_seed
-+ choices.seed < shown_seed
-
-views/reviewer_loads.stet: the loads count the learning plan
-- dashboard.surveyed
-+ dashboard.coverages
-
-dashboard.stet: the bars count the learning plan as of the week that's showing
-- count_at(coverages_in(week),
-+ count_at(coverages_in(choices.week),
-
-views/learning_plan.stet: the learning plan's panel follows the switch
-- agendas(dashboard.facts, dashboard.courses)
-+ agendas(dashboard.facts, dashboard.counted)
-
 rules/lessons.stet: the least familiar reviewer teaches in the learning plan
 - subject.reviewers.first_where
 + subject.reviewers.last_where
@@ -232,41 +258,9 @@ rules/offers.stet: the learning plan's offers go by workload before lessons
 - offer.lessons, offer.workload
 + offer.workload, offer.lessons
 
-# The changes that would be stuck.
-
-views/changes.stet: Could review leaves out the learning plan
-- dashboard.coverages
-+ dashboard.surveyed
-
-views/changes.stet: Could review looks only inside the selected folder
-- dashboard.coverages
-+ dashboard.inside
-
-views/changes.stet: Could review names those who are away
-- dashboard.away
-+ []
-
-views/changes.stet: Could review marks a change for several people as stuck
-- prospect == :nobody
-+ prospect is not :named(_)
-
-views/changes.stet: Could review counts the stuck changes on the first page only
-- @rows.count(
-+ @rows.first_items(10).count(
-
-# The notice of another team, and the keys on a name.
-
-undo.stet: the notice counts the new team's entries
-- count = @before.entries.size
-+ count = @after.entries.size
-
-undo.stet: the notice of Clear all says that the plan was emptied
-- @kind != :next_team or
-+ @kind == :emptied or
-
-views/calendar.stet: the keys that change the browser's tab pick someone out
-- press.ctrl or press.alt
-+ press.alt
+rules/reviews.stet: the folders are out of order
+- (file.folder.names[..], file.name[..])
++ (file.name[..], file.folder.names[..])
 
 # The style sheet.
 
